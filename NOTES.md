@@ -1,0 +1,18 @@
+# Notes
+
+## Open questions
+SPEC.md is a short brief, so these were decided here.
+
+- **When do results finish together?** Read as in the Mill, whose name for the queue is the *belt*: multiplying and dividing take several cycles, so they can finish in the same cycle as a later instruction. One instruction starts in each cycle. There are no wide bundles.
+- **Does a branch that isn't taken trap?** It does if it lists an empty position, since it refers to it. It doesn't for a wrong count, since it carries nothing.
+- **Is the scratchpad shared between calls?** No. Each call has its own, so recursion works.
+- **Does "without shifting any stored values" forbid copying at a branch?** Read as no. A value stays in one place for as long as it's on a belt. A branch, a call or a return copies the values that it lists, and no others.
+- **Is there a main memory?** No, since the brief names none.
+
+## Rules that must always hold
+1. Position n is always the nth newest result, with the value that it had when it joined. Only the oldest value ever drops off.
+2. Results that finish together always join in the same order: that in which their instructions started.
+3. A call changes my belt only by the values that it returns, and can't see or touch my other values or my scratchpad.
+4. After a branch, the belt holds exactly the values that I listed, in that order. Carrying the wrong number traps.
+5. Referring to an empty position traps, and never gives me a stale or made-up value. The trap's history is what really happened.
+6. No bytes, however damaged, crash the program that imports this package.
