@@ -1,0 +1,162 @@
+// The instruction set, and its encoding as bytes.
+//
+// An instruction is an opcode byte and then its operands, in the order that its case lists them.
+// An age or a count is one byte, a list is its length in one byte and then its ages, and a constant
+// is a signed LEB128 number.
+
+import cursor { Cursor }
+import leb128
+
+must not panic
+
+// How many values the belt holds.
+pub const belt_size = 16
+
+// A position on the belt, where 0 is the newest value. Those from belt_size on are always empty.
+pub type Age = u8
+
+// A number of values that fits on the belt.
+pub type Count = u8 where it <= belt_size
+pub type Ages = List<Age> where it.size <= belt_size
+
+// An operator with `cycles` of 1 has its result on the belt for the next instruction.
+pub table Operator | opcode: u8 | cycles: u8 | results: Count {
+  add              | 0x20       | 1          | 1
+  sub              | 0x21       | 1          | 1
+  mul              | 0x22       | 3          | 1
+  div              | 0x23       | 4          | 2
+  bit_and          | 0x24       | 1          | 1
+  bit_or           | 0x25       | 1          | 1
+  bit_xor          | 0x26       | 1          | 1
+  shift_left       | 0x27       | 1          | 1
+  shift_right      | 0x28       | 1          | 1
+  equal            | 0x29       | 1          | 1
+  less             | 0x2a       | 1          | 1
+}
+
+pub type Instruction =
+  | function(Count, Count)  // Begins a function with this many parameters and results.
+  | ret(Ages)
+  | wait
+  | constant(Int)
+  | renew(Age)  // Puts a value at the front again, so that it lasts longer.
+  | compute(Operator, Age, Age)
+
+const function_opcode = 0x01
+const ret_opcode = 0x06
+const wait_opcode = 0x10
+const constant_opcode = 0x11
+const renew_opcode = 0x12
+
+// An instruction, and the offset of its first byte.
+pub data Site { offset: Size, instruction: Instruction }
+
+// Why some bytes aren't a program. The offset is that of the instruction at fault.
+pub data Invalid { offset: Size, flaw: Flaw }
+
+pub type Flaw = truncated | unknown_opcode(u8) | number_too_large | too_many_values(u8)
+
+Invalid is Shown {
+  fn text(self) -> Text {
+    reason = match @flaw {
+      :truncated => "the instruction is cut short"
+      :unknown_opcode(opcode) => "there's no opcode 0x{opcode.hex(2)}"
+      :number_too_large => "a number has too many bits"
+      :too_many_values(count) => "{count} values don't fit on a belt of {belt_size}"
+    }
+
+    "byte {@offset}: {reason}"
+  }
+}
+
+Instruction is Shown {
+  fn text(self) -> Text {
+    match self {
+      :function(parameters, results) => "function {parameters} -> {results}"
+      :ret(ages) => "ret {list_text(ages)}"
+      :wait => "wait"
+      :constant(value) => "constant {value}"
+      :renew(age) => "renew b{age}"
+      :compute(operator, left, right) => "{operator.name} b{left} b{right}"
+    }
+  }
+}
+
+Site is Shown {
+  fn text(self) -> Text { "`{@instruction}` at byte {@offset}" }
+}
+
+fn list_text(ages: [Age]) -> Text { "[{ages.map(age => "b{age}").join(" ")}]" }
+
+pub fn encode(instructions: [Instruction]) -> List<u8> {
+  var bytes = List<u8>()
+  for instruction in instructions {
+    match instruction {
+      :function(parameters, results) => bytes.extend([function_opcode, parameters, results])
+      :ret(ages) => {
+        bytes.push(ret_opcode)
+        put_ages(edit bytes, ages)
+      }
+      :wait => bytes.push(wait_opcode)
+      :constant(value) => {
+        bytes.push(constant_opcode)
+        leb128.put_signed(edit bytes, value)
+      }
+      :renew(age) => bytes.extend([renew_opcode, age])
+      :compute(operator, left, right) => bytes.extend([operator.opcode, left, right])
+    }
+  }
+
+  bytes
+}
+
+fn put_ages(edit bytes: List<u8>, ages: Ages) {
+  bytes.push(u8(ages.size))
+  bytes.extend(ages)
+}
+
+// Reads each instruction, without checking that together they make a program.
+pub fn decode(bytes: [u8]) -> List<Site> fails Invalid {
+  var sites = List<Site>(), input = cursor.new(bytes)
+  while not input.is_at_end() {
+    offset = input.position()
+    instruction = read_instruction(edit input) catch problem {
+      flaw: Flaw = match problem {
+        Flaw(own) => own
+        cursor.Error(error) => if error.kind is :truncated { :truncated } else { :number_too_large }
+      }
+
+      fail Invalid { offset, flaw }
+    }
+
+    sites.push(Site { offset, instruction })
+  }
+
+  sites
+}
+
+fn read_instruction(edit input: Cursor) -> Instruction {
+  opcode = input.u8()
+  match opcode {
+    instructions.function_opcode => :function(read_count(edit input), read_count(edit input))
+    instructions.ret_opcode => :ret(read_ages(edit input))
+    instructions.wait_opcode => :wait
+    instructions.constant_opcode => :constant(input.signed_varint())
+    instructions.renew_opcode => :renew(input.u8())
+    else => {
+      operator = Operator.all.first_where(each => each.opcode == opcode)
+        else fail Flaw.unknown_opcode(opcode)
+      :compute(operator, input.u8(), input.u8())
+    }
+  }
+}
+
+fn read_count(edit input: Cursor) -> Count {
+  count = input.u8()
+  Count.of(count) else fail Flaw.too_many_values(count)
+}
+
+fn read_ages(edit input: Cursor) -> Ages {
+  count = read_count(edit input)
+  copy input.bytes(count)
+}

@@ -1,0 +1,36 @@
+test "the format, worked by hand" {
+  program: List<Instruction> = [
+    :function(2, 1),
+    :constant(-2),
+    :constant(300),
+    :renew(3),
+    :compute(:mul, 0, 2),
+    :wait,
+    :ret([1, 0]),
+  ]
+
+  bytes: List<u8> = [1, 2, 1, 0x11, 0x7e, 0x11, 0xac, 2, 0x12, 3, 0x22, 0, 2, 0x10, 6, 2, 1, 0]
+  expect encode(program) == bytes
+  expect decode(bytes).map(site => site.offset) == [0, 3, 5, 8, 10, 13, 14]
+}
+
+test "decoding undoes encoding" (program: List<Instruction>) {
+  expect decode(encode(program)).map(site => site.instruction) == program
+}
+
+test "an instruction that's cut short anywhere is refused" (instruction: Instruction) {
+  bytes = encode([:wait, instruction])
+  for size in 2..bytes.size {
+    expect decode(bytes[..size]) fails Invalid { offset: 1, flaw: :truncated }
+  }
+}
+
+test "a refusal says what's wrong, and where" {
+  expect decode([0x10, 0]) fails Invalid { offset: 1, flaw: :unknown_opcode(0) }
+  expect decode([1, 17, 0]) fails Invalid { offset: 0, flaw: :too_many_values(17) }
+  expect decode([6, 17]) fails Invalid { offset: 0, flaw: :too_many_values(17) }
+
+  huge_constant: List<u8> = [0x11, 0x80, 0x80, 0x80, 0x80, 0x80, 0x80, 0x80, 0x80, 0x80, 2]
+  expect decode(huge_constant) fails Invalid { offset: 0, flaw: :number_too_large }
+  expect "{Invalid { offset: 4, flaw: :unknown_opcode(0xf) }}" == "byte 4: there's no opcode 0x0f"
+}
