@@ -4,20 +4,55 @@
 pub module
 
 import ./instructions
+import ./machine
+import ./outline
+import ./translate
+import ./traps
 
 pub const size = instructions.belt_size
 
 pub type Age = instructions.Age
 pub type Ages = instructions.Ages
 pub type Count = instructions.Count
+pub type Fault = traps.Fault
 pub type Flaw = instructions.Flaw
 pub type Instruction = instructions.Instruction
 pub type Invalid = instructions.Invalid
 pub type Operator = instructions.Operator
 pub type Site = instructions.Site
+pub type Trap = traps.Trap
 
 // Returns the bytes of some instructions.
 pub fn encode(program: [Instruction]) -> List<u8> { instructions.encode(program) }
 
 // Returns each instruction in some bytes, with its offset.
 pub fn decode(bytes: [u8]) -> List<Site> fails Invalid { instructions.decode(bytes) }
+
+// Loads a program and runs it once.
+pub fn run(bytes: [u8], arguments: [Int]) -> List<Int> fails Invalid | Trap {
+  load(bytes).run(arguments)
+}
+
+// A program that's ready to be run any number of times.
+pub type Program { sites: List<Site>, functions: List<outline.Function>, code: translate.Code }
+
+// Refuses bytes that aren't a program. Bad references and wrong counts are left to trap when
+// they're reached.
+pub fn load(bytes: [u8]) -> Program fails Invalid {
+  sites = decode(bytes)
+  functions = outline.find_functions(sites)
+  code = translate.translate(sites, functions)
+  Program { sites, functions, code }
+}
+
+// Calls the first function, with the first argument at b0, and returns its results.
+pub fn Program.run(self, arguments: [Int]) -> List<Int> fails Trap {
+  expected = @functions[0].parameters
+  if arguments.size != expected {
+    fail Trap { fault: :wrong_count(expected, arguments.size), site: @sites[0] }
+  }
+
+  machine.execute(@code.ops, arguments) catch stopped {
+    fail Trap { fault: stopped.fault, site: @sites[@code.source_of(stopped.at)] }
+  }
+}

@@ -42,6 +42,19 @@ pub type Instruction =
   | renew(Age)  // Puts a value at the front again, so that it lasts longer.
   | compute(Operator, Age, Age)
 
+pub fn Instruction.begins_block(self) -> Bool { self is :function(_, _) }
+
+// Whether control never goes on to the next instruction.
+pub fn Instruction.ends_block(self) -> Bool { self is :ret(_) }
+
+// Control instructions take no time, so no result finishes during one.
+pub fn Instruction.takes_a_cycle(self) -> Bool {
+  match self {
+    :function(_, _) | :ret(_) => false
+    :wait | :constant(_) | :renew(_) | :compute(_, _, _) => true
+  }
+}
+
 const function_opcode = 0x01
 const ret_opcode = 0x06
 const wait_opcode = 0x10
@@ -54,7 +67,13 @@ pub data Site { offset: Size, instruction: Instruction }
 // Why some bytes aren't a program. The offset is that of the instruction at fault.
 pub data Invalid { offset: Size, flaw: Flaw }
 
-pub type Flaw = truncated | unknown_opcode(u8) | number_too_large | too_many_values(u8)
+pub type Flaw =
+  | truncated
+  | unknown_opcode(u8)
+  | number_too_large
+  | too_many_values(u8)
+  | no_function
+  | falls_through
 
 Invalid is Shown {
   fn text(self) -> Text {
@@ -63,6 +82,8 @@ Invalid is Shown {
       :unknown_opcode(opcode) => "there's no opcode 0x{opcode.hex(2)}"
       :number_too_large => "a number has too many bits"
       :too_many_values(count) => "{count} values don't fit on a belt of {belt_size}"
+      :no_function => "a program has to begin with a function"
+      :falls_through => "a block has to end by leaving it"
     }
 
     "byte {@offset}: {reason}"

@@ -24,6 +24,8 @@ pub type Timeline {
   pub readonly in_flight: List<InFlight> = [],
 }
 
+pub fn Timeline.new() -> Timeline { Timeline {} }
+
 // Starts a fresh belt of `count` values, in which each position has the slot of the same number.
 pub fn Timeline.begin(edit self, count: Count, source: Size) {
   claim @joined.size == count and @in_flight.is_empty()

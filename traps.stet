@@ -1,0 +1,25 @@
+// What a run reports when it can't go on.
+
+import ./instructions { Age, Count, Site }
+
+pub type Fault =
+  | empty_position(Age)
+  | wrong_count(Count, Size)  // How many values were expected, and how many were given.
+  | division_by_zero
+
+pub data Trap { fault: Fault, site: Site }
+
+Fault is Shown {
+  fn text(self) -> Text {
+    match self {
+      :empty_position(age) => "b{age} is empty"
+      :wrong_count(expected, given) =>
+        "expected {Int(expected).with_noun("value")}, but got {given}"
+      :division_by_zero => "division by zero"
+    }
+  }
+}
+
+Trap is Shown {
+  fn text(self) -> Text { "{@site}: {@fault}" }
+}
