@@ -18,8 +18,10 @@ pub type Fault = traps.Fault
 pub type Flaw = instructions.Flaw
 pub type Instruction = instructions.Instruction
 pub type Invalid = instructions.Invalid
+pub type Limits = machine.Limits
 pub type Operator = instructions.Operator
 pub type Site = instructions.Site
+pub type Target = instructions.Target
 pub type Trap = traps.Trap
 
 // Returns the bytes of some instructions.
@@ -29,8 +31,9 @@ pub fn encode(program: [Instruction]) -> List<u8> { instructions.encode(program)
 pub fn decode(bytes: [u8]) -> List<Site> fails Invalid { instructions.decode(bytes) }
 
 // Loads a program and runs it once.
-pub fn run(bytes: [u8], arguments: [Int]) -> List<Int> fails Invalid | Trap {
-  load(bytes).run(arguments)
+pub fn run(bytes: [u8], arguments: [Int], limits: Limits = Limits {}) -> List<Int>
+    fails Invalid | Trap {
+  load(bytes).run(arguments, limits)
 }
 
 // A program that's ready to be run any number of times.
@@ -46,13 +49,13 @@ pub fn load(bytes: [u8]) -> Program fails Invalid {
 }
 
 // Calls the first function, with the first argument at b0, and returns its results.
-pub fn Program.run(self, arguments: [Int]) -> List<Int> fails Trap {
-  expected = @functions[0].parameters
+pub fn Program.run(self, arguments: [Int], limits: Limits = Limits {}) -> List<Int> fails Trap {
+  expected = @functions[0].entry.count
   if arguments.size != expected {
     fail Trap { fault: :wrong_count(expected, arguments.size), site: @sites[0] }
   }
 
-  machine.execute(@code.ops, arguments) catch stopped {
+  machine.execute(@code.ops, arguments, limits) catch stopped {
     fail Trap { fault: stopped.fault, site: @sites[@code.source_of(stopped.at)] }
   }
 }

@@ -1,8 +1,8 @@
 // The instruction set, and its encoding as bytes.
 //
 // An instruction is an opcode byte and then its operands, in the order that its case lists them.
-// An age or a count is one byte, a list is its length in one byte and then its ages, and a constant
-// is a signed LEB128 number.
+// An age or a count is one byte, a list is its length in one byte and then its ages, a constant is
+// a signed LEB128 number, and a target is an unsigned one.
 
 import cursor { Cursor }
 import leb128
@@ -18,6 +18,9 @@ pub type Age = u8
 // A number of values that fits on the belt.
 pub type Count = u8 where it <= belt_size
 pub type Ages = List<Age> where it.size <= belt_size
+
+// The number of a label, counting from 0 in each function.
+pub type Target = u32
 
 // An operator with `cycles` of 1 has its result on the belt for the next instruction.
 pub table Operator | opcode: u8 | cycles: u8 | results: Count {
@@ -36,26 +39,32 @@ pub table Operator | opcode: u8 | cycles: u8 | results: Count {
 
 pub type Instruction =
   | function(Count, Count)  // Begins a function with this many parameters and results.
+  | label(Count)            // Begins a block that takes this many values.
+  | jump(Target, Ages)
+  | jump_if(Age, Target, Ages)  // Jumps unless the value at Age is 0.
   | ret(Ages)
   | wait
   | constant(Int)
   | renew(Age)  // Puts a value at the front again, so that it lasts longer.
   | compute(Operator, Age, Age)
 
-pub fn Instruction.begins_block(self) -> Bool { self is :function(_, _) }
+pub fn Instruction.begins_block(self) -> Bool { self is :function(_, _) | :label(_) }
 
 // Whether control never goes on to the next instruction.
-pub fn Instruction.ends_block(self) -> Bool { self is :ret(_) }
+pub fn Instruction.ends_block(self) -> Bool { self is :jump(_, _) | :ret(_) }
 
 // Control instructions take no time, so no result finishes during one.
 pub fn Instruction.takes_a_cycle(self) -> Bool {
   match self {
-    :function(_, _) | :ret(_) => false
+    :function(_, _) | :label(_) | :jump(_, _) | :jump_if(_, _, _) | :ret(_) => false
     :wait | :constant(_) | :renew(_) | :compute(_, _, _) => true
   }
 }
 
 const function_opcode = 0x01
+const label_opcode = 0x02
+const jump_opcode = 0x03
+const jump_if_opcode = 0x04
 const ret_opcode = 0x06
 const wait_opcode = 0x10
 const constant_opcode = 0x11
@@ -74,6 +83,7 @@ pub type Flaw =
   | too_many_values(u8)
   | no_function
   | falls_through
+  | unknown_label(Target)
 
 Invalid is Shown {
   fn text(self) -> Text {
@@ -83,7 +93,8 @@ Invalid is Shown {
       :number_too_large => "a number has too many bits"
       :too_many_values(count) => "{count} values don't fit on a belt of {belt_size}"
       :no_function => "a program has to begin with a function"
-      :falls_through => "a block has to end by leaving it"
+      :falls_through => "a block has to end with a jump or a ret"
+      :unknown_label(label) => "this function has no label {label}"
     }
 
     "byte {@offset}: {reason}"
@@ -94,6 +105,9 @@ Instruction is Shown {
   fn text(self) -> Text {
     match self {
       :function(parameters, results) => "function {parameters} -> {results}"
+      :label(count) => "label takes {count}"
+      :jump(label, ages) => "jump L{label} {list_text(ages)}"
+      :jump_if(condition, label, ages) => "jump_if b{condition} L{label} {list_text(ages)}"
       :ret(ages) => "ret {list_text(ages)}"
       :wait => "wait"
       :constant(value) => "constant {value}"
@@ -114,6 +128,17 @@ pub fn encode(instructions: [Instruction]) -> List<u8> {
   for instruction in instructions {
     match instruction {
       :function(parameters, results) => bytes.extend([function_opcode, parameters, results])
+      :label(count) => bytes.extend([label_opcode, count])
+      :jump(label, ages) => {
+        bytes.push(jump_opcode)
+        leb128.put(edit bytes, label)
+        put_ages(edit bytes, ages)
+      }
+      :jump_if(condition, label, ages) => {
+        bytes.extend([jump_if_opcode, condition])
+        leb128.put(edit bytes, label)
+        put_ages(edit bytes, ages)
+      }
       :ret(ages) => {
         bytes.push(ret_opcode)
         put_ages(edit bytes, ages)
@@ -160,6 +185,11 @@ fn read_instruction(edit input: Cursor) -> Instruction {
   opcode = input.u8()
   match opcode {
     instructions.function_opcode => :function(read_count(edit input), read_count(edit input))
+    instructions.label_opcode => :label(read_count(edit input))
+    instructions.jump_opcode => :jump(read_target(edit input), read_ages(edit input))
+    instructions.jump_if_opcode => {
+      :jump_if(input.u8(), read_target(edit input), read_ages(edit input))
+    }
     instructions.ret_opcode => :ret(read_ages(edit input))
     instructions.wait_opcode => :wait
     instructions.constant_opcode => :constant(input.signed_varint())
@@ -170,6 +200,10 @@ fn read_instruction(edit input: Cursor) -> Instruction {
       :compute(operator, input.u8(), input.u8())
     }
   }
+}
+
+fn read_target(edit input: Cursor) -> Target {
+  Target.of(input.varint()) else fail Flaw.number_too_large
 }
 
 fn read_count(edit input: Cursor) -> Count {

@@ -2,8 +2,8 @@
 //
 // An instruction that's bound to trap becomes a trap op, so it does no harm until it's reached.
 
-import ./instructions { Age, Ages, Count, Instruction, Operator, Site, belt_size }
-import ./machine { Listed, Op }
+import ./instructions { Age, Ages, Count, Instruction, Operator, Site, Target, belt_size }
+import ./machine { Branch, Listed, Op }
 import ./outline { Function }
 import ./timeline { Slot, Timeline }
 import ./traps { Fault }
@@ -23,6 +23,11 @@ pub fn translate(sites: [Site], functions: [Function]) -> Code {
     translator.add(site.instruction, index) catch fault { translator.ops.push(:trap(fault)) }
   }
 
+  // Until now, a target has been the index of an instruction, since its op might not be there yet.
+  for edit op in translator.ops {
+    if edit op is :jump(branch) | :jump_if(_, branch) { branch.target = first_ops[branch.target] }
+  }
+
   Code { ops: take translator.ops, first_ops }
 }
 
@@ -36,12 +41,26 @@ type Translator {
 fn Translator.add(edit self, instruction: Instruction, index: Size) fails Fault {
   match instruction {
     :function(parameters, _) => {
-      @current = @functions.partition_point(function => function.start < index)
+      @current = @functions.partition_point(function => function.entry.start < index)
       @timeline.begin(parameters, index)
+    }
+    :label(count) => @timeline.begin(count, index)
+    :jump(label, ages) => @ops.push(:jump(@branch(label, @list(ages))))
+    :jump_if(age, label, ages) => {
+      condition = @slot(age)
+      carried = @list(ages)
+
+      // A branch that isn't taken carries nothing, so its count can't be wrong.
+      branch = @branch(label, carried) catch fault {
+        @ops.push(:trap_if(condition, fault))
+        return
+      }
+
+      @ops.push(:jump_if(condition, branch))
     }
     :ret(ages) => {
       listed = @list(ages)
-      check_count(@functions[@current].results, ages)
+      check_count(@functions[@current].results, listed)
       @ops.push(:ret(listed))
     }
     :wait => {}
@@ -76,6 +95,12 @@ fn Translator.compute(edit self, operator: Operator, left: Slot, right: Slot, in
   @ops.push(op)
 }
 
+fn Translator.branch(self, label: Target, carried: Listed) -> Branch fails Fault {
+  entry = @functions[@current].labels[label]
+  check_count(entry.count, carried)
+  Branch { target: entry.start, carried }
+}
+
 fn Translator.slot(self, age: Age) -> Slot fails Fault {
   @timeline.get(age)?.slot else fail :empty_position(age)
 }
@@ -86,6 +111,6 @@ fn Translator.list(self, ages: Ages) -> Listed fails Fault {
   Listed { count: u8(ages.size), slots }
 }
 
-fn check_count(expected: Count, ages: Ages) fails Fault {
-  if ages.size != expected { fail :wrong_count(expected, ages.size) }
+fn check_count(expected: Count, listed: Listed) fails Fault {
+  if listed.count != expected { fail :wrong_count(expected, listed.count) }
 }

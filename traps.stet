@@ -6,6 +6,7 @@ pub type Fault =
   | empty_position(Age)
   | wrong_count(Count, Size)  // How many values were expected, and how many were given.
   | division_by_zero
+  | too_many_jumps
 
 pub data Trap { fault: Fault, site: Site }
 
@@ -16,6 +17,7 @@ Fault is Shown {
       :wrong_count(expected, given) =>
         "expected {Int(expected).with_noun("value")}, but got {given}"
       :division_by_zero => "division by zero"
+      :too_many_jumps => "the run has reached its max_jumps"
     }
   }
 }

@@ -1,11 +1,15 @@
-import belt { Fault, Instruction, Trap }
+import belt { Instruction, Limits, Trap }
 
-pub fn results(program: [Instruction], arguments: [Int] = []) -> List<Int> {
-  belt.run(belt.encode(program), arguments)
+pub fn results(
+  program: [Instruction],
+  arguments: [Int] = [],
+  limits: Limits = Limits {},
+) -> List<Int> {
+  belt.run(belt.encode(program), arguments, limits)
 }
 
 // Returns the trap that a program ends in.
-pub fn trap(program: [Instruction], arguments: [Int] = []) -> Trap {
-  values = belt.load(belt.encode(program)).run(arguments) catch Trap(found) { return found }
+pub fn trap(program: [Instruction], arguments: [Int] = [], limits: Limits = Limits {}) -> Trap {
+  values = belt.load(belt.encode(program)).run(arguments, limits) catch Trap(found) { return found }
   panic("the program returned {values}")
 }
