@@ -19,7 +19,7 @@ pub type Age = u8
 pub type Count = u8 where it <= belt_size
 pub type Ages = List<Age> where it.size <= belt_size
 
-// The number of a label, counting from 0 in each function.
+// The number of a function, or of a label in its function. Both are counted from 0.
 pub type Target = u32
 
 // An operator with `cycles` of 1 has its result on the belt for the next instruction.
@@ -42,6 +42,7 @@ pub type Instruction =
   | label(Count)            // Begins a block that takes this many values.
   | jump(Target, Ages)
   | jump_if(Age, Target, Ages)  // Jumps unless the value at Age is 0.
+  | call(Target, Ages)
   | ret(Ages)
   | wait
   | constant(Int)
@@ -56,7 +57,7 @@ pub fn Instruction.ends_block(self) -> Bool { self is :jump(_, _) | :ret(_) }
 // Control instructions take no time, so no result finishes during one.
 pub fn Instruction.takes_a_cycle(self) -> Bool {
   match self {
-    :function(_, _) | :label(_) | :jump(_, _) | :jump_if(_, _, _) | :ret(_) => false
+    :function(_, _) | :label(_) | :jump(_, _) | :jump_if(_, _, _) | :call(_, _) | :ret(_) => false
     :wait | :constant(_) | :renew(_) | :compute(_, _, _) => true
   }
 }
@@ -65,6 +66,7 @@ const function_opcode = 0x01
 const label_opcode = 0x02
 const jump_opcode = 0x03
 const jump_if_opcode = 0x04
+const call_opcode = 0x05
 const ret_opcode = 0x06
 const wait_opcode = 0x10
 const constant_opcode = 0x11
@@ -84,6 +86,7 @@ pub type Flaw =
   | no_function
   | falls_through
   | unknown_label(Target)
+  | unknown_function(Target)
 
 Invalid is Shown {
   fn text(self) -> Text {
@@ -95,6 +98,7 @@ Invalid is Shown {
       :no_function => "a program has to begin with a function"
       :falls_through => "a block has to end with a jump or a ret"
       :unknown_label(label) => "this function has no label {label}"
+      :unknown_function(function) => "there's no function {function}"
     }
 
     "byte {@offset}: {reason}"
@@ -108,6 +112,7 @@ Instruction is Shown {
       :label(count) => "label takes {count}"
       :jump(label, ages) => "jump L{label} {list_text(ages)}"
       :jump_if(condition, label, ages) => "jump_if b{condition} L{label} {list_text(ages)}"
+      :call(function, ages) => "call F{function} {list_text(ages)}"
       :ret(ages) => "ret {list_text(ages)}"
       :wait => "wait"
       :constant(value) => "constant {value}"
@@ -137,6 +142,11 @@ pub fn encode(instructions: [Instruction]) -> List<u8> {
       :jump_if(condition, label, ages) => {
         bytes.extend([jump_if_opcode, condition])
         leb128.put(edit bytes, label)
+        put_ages(edit bytes, ages)
+      }
+      :call(function, ages) => {
+        bytes.push(call_opcode)
+        leb128.put(edit bytes, function)
         put_ages(edit bytes, ages)
       }
       :ret(ages) => {
@@ -190,6 +200,7 @@ fn read_instruction(edit input: Cursor) -> Instruction {
     instructions.jump_if_opcode => {
       :jump_if(input.u8(), read_target(edit input), read_ages(edit input))
     }
+    instructions.call_opcode => :call(read_target(edit input), read_ages(edit input))
     instructions.ret_opcode => :ret(read_ages(edit input))
     instructions.wait_opcode => :wait
     instructions.constant_opcode => :constant(input.signed_varint())

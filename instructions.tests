@@ -35,7 +35,8 @@ test "a refusal says what's wrong, and where" {
   expect "{Invalid { offset: 4, flaw: :unknown_opcode(0xf) }}" == "byte 4: there's no opcode 0x0f"
 }
 
-test "branches, worked by hand" {
+test "branches and calls, worked by hand" {
+  expect encode([:call(7, [2, 0])]) == [5, 7, 2, 2, 0]
   expect encode([:label(2), :jump_if(3, 1, [4]), :jump(128, [])])
     == [2, 2, 4, 3, 1, 1, 4, 3, 0x80, 1, 0]
   expect decode([3, 0x80, 0x80, 0x80, 0x80, 0x10, 0]) fails Invalid {

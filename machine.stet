@@ -4,10 +4,12 @@ import ./instructions { Count, belt_size }
 import ./timeline { Slot, slot_count }
 import ./traps { Fault }
 
+type Position = u8 where it < belt_size
+
 // The slots of the values that an instruction lists. Those after `count` are padding.
 pub data Listed { count: Count, slots: [Slot; belt_size] }
 
-// A taken branch. The target is an op's index.
+// A jump or a call. The target is an op's index.
 pub data Branch { target: Size, carried: Listed }
 
 // The slots that an op writes come before those that it reads.
@@ -27,56 +29,108 @@ pub type Op =
   | less(Slot, Slot, Slot)
   | jump(Branch)
   | jump_if(Slot, Branch)
+  | call(Branch)
+  | receive(Slot, Position)  // Takes one of the results of the call before it.
   | ret(Listed)
   | trap(Fault)
   | trap_if(Slot, Fault)
 
 // What a run may use before it traps.
 pub data Limits {
-  // How many branches it may take, so that a program that loops forever can be stopped.
+  // How many branches and calls it may take, so that a program that loops forever can be stopped.
   max_jumps: Size? = none,
+
+  // How many calls may be waiting for a return, so that endless recursion can't fill the memory.
+  max_depth: Size = 100_000,
 }
 
 // A run that trapped at the op with index `at`.
 pub data Stopped { fault: Fault, at: Size }
 
+type Slots = [Int; slot_count]
+
+// One call's own state. While it waits for another, `at` is its call op.
+type Frame { slots: Slots = [0; slot_count], at: Size = 0 }
+
 // Runs from the first op, with the arguments in the first slots.
 pub fn execute(ops: [Op], arguments: [Int], limits: Limits) -> List<Int> fails Stopped {
   require arguments.size <= belt_size
 
-  var frame = [0; slot_count]
-  frame[..arguments.size].copy_from(arguments)
+  // A frame is kept when its call returns. The next call at that depth can't see what it left,
+  // because a slot is only read after a value has been given to it.
+  var frames: List<Frame> = [Frame {}], depth: Size = 0
+  var jumps_left: Int = limits.max_jumps else Int.max_value()
+  var passed = [0; belt_size]
+  frames[0].slots[..arguments.size].copy_from(arguments)
 
-  var at: Size = 0, jumps_left: Int = limits.max_jumps else Int.max_value()
+  loop {
+    edit frame = frames[depth]
+    match run_within_call(ops, edit frame, passed, edit jumps_left) {
+      :call(branch) => {
+        spend_jump(edit jumps_left, frame.at)
+        if depth >= limits.max_depth { fail Stopped { fault: :too_deep, at: frame.at } }
+        gather(frame.slots, branch.carried, edit passed)
+        depth += 1
+        if depth == frames.size { frames.push(Frame {}) }
+        edit callee = frames[depth]
+        callee.slots[..belt_size].copy_from(passed)
+        callee.at = branch.target
+      }
+      :ret(listed) => {
+        gather(frame.slots, listed, edit passed)
+        if depth == 0 { return copy passed[..listed.count] }
+        depth -= 1
+        frames[depth].at += 1
+      }
+    }
+  }
+}
+
+type Exit = call(Branch) | ret(Listed)
+
+// Runs ops until one calls or returns. `returned` has the results of the last call to return.
+inline fn run_within_call(
+  ops: [Op],
+  edit frame: Frame,
+  returned: [Int; belt_size],
+  edit jumps_left: Int,
+) -> Exit fails Stopped {
+  edit slots = frame.slots
+  var at = frame.at
   loop {
     match ops[at] {
-      :constant(to, value) => frame[to] = value
-      :move(to, from) => frame[to] = frame[from]
-      :add(to, left, right) => frame[to] = frame[left] +% frame[right]
-      :sub(to, left, right) => frame[to] = frame[left] -% frame[right]
-      :mul(to, left, right) => frame[to] = frame[left] *% frame[right]
+      :constant(to, value) => slots[to] = value
+      :move(to, from) => slots[to] = slots[from]
+      :add(to, left, right) => slots[to] = slots[left] +% slots[right]
+      :sub(to, left, right) => slots[to] = slots[left] -% slots[right]
+      :mul(to, left, right) => slots[to] = slots[left] *% slots[right]
       :div(quotient, remainder, left, right) => {
-        if frame[right] == 0 { fail Stopped { fault: :division_by_zero, at } }
-        (frame[quotient], frame[remainder]) = divide(frame[left], frame[right])
+        if slots[right] == 0 { fail Stopped { fault: :division_by_zero, at } }
+        (slots[quotient], slots[remainder]) = divide(slots[left], slots[right])
       }
-      :bit_and(to, left, right) => frame[to] = frame[left] & frame[right]
-      :bit_or(to, left, right) => frame[to] = frame[left] | frame[right]
-      :bit_xor(to, left, right) => frame[to] = frame[left] ^ frame[right]
-      :shift_left(to, left, right) => frame[to] = frame[left] <<% (frame[right] & 63)
-      :shift_right(to, left, right) => frame[to] = frame[left] >> (frame[right] & 63)
-      :equal(to, left, right) => frame[to] = Int(frame[left] == frame[right])
-      :less(to, left, right) => frame[to] = Int(frame[left] < frame[right])
+      :bit_and(to, left, right) => slots[to] = slots[left] & slots[right]
+      :bit_or(to, left, right) => slots[to] = slots[left] | slots[right]
+      :bit_xor(to, left, right) => slots[to] = slots[left] ^ slots[right]
+      :shift_left(to, left, right) => slots[to] = slots[left] <<% (slots[right] & 63)
+      :shift_right(to, left, right) => slots[to] = slots[left] >> (slots[right] & 63)
+      :equal(to, left, right) => slots[to] = Int(slots[left] == slots[right])
+      :less(to, left, right) => slots[to] = Int(slots[left] < slots[right])
       :jump(branch) => {
-        at = take_branch(edit frame, branch, at, edit jumps_left)
+        at = take_branch(edit slots, branch, at, edit jumps_left)
         continue
       }
-      :jump_if(condition, branch) => if frame[condition] != 0 {
-        at = take_branch(edit frame, branch, at, edit jumps_left)
+      :jump_if(condition, branch) => if slots[condition] != 0 {
+        at = take_branch(edit slots, branch, at, edit jumps_left)
         continue
       }
-      :ret(listed) => return listed.slots[..listed.count].map(slot => frame[slot])
+      :call(branch) => {
+        frame.at = at
+        return :call(branch)
+      }
+      :receive(to, position) => slots[to] = returned[position]
+      :ret(listed) => return :ret(listed)
       :trap(fault) => fail Stopped { fault, at }
-      :trap_if(condition, fault) => if frame[condition] != 0 { fail Stopped { fault, at } }
+      :trap_if(condition, fault) => if slots[condition] != 0 { fail Stopped { fault, at } }
     }
 
     at += 1
@@ -84,24 +138,23 @@ pub fn execute(ops: [Op], arguments: [Int], limits: Limits) -> List<Int> fails S
 }
 
 // Returns the index of the op to run next.
-inline fn take_branch(
-  edit frame: [Int; slot_count],
-  branch: Branch,
-  at: Size,
-  edit jumps_left: Int,
-) -> Size {
-  if jumps_left <= 0 { fail Stopped { fault: :too_many_jumps, at } }
-  jumps_left -= 1
-  carry(edit frame, branch.carried)
+inline fn take_branch(edit slots: Slots, branch: Branch, at: Size, edit jumps_left: Int) -> Size {
+  spend_jump(edit jumps_left, at)
+
+  // All are read before any is written, since a branch may swap them.
+  var values = [0; belt_size]
+  gather(slots, branch.carried, edit values)
+  for position in 0..branch.carried.count { slots[position] = values[position] }
   branch.target
 }
 
-// Copies the listed values to the first slots, where a block expects them. All are read before any
-// is written, since a branch may swap them.
-inline fn carry(edit frame: [Int; slot_count], listed: Listed) {
-  var values = [0; belt_size]
-  for position in 0..listed.count { values[position] = frame[listed.slots[position]] }
-  for position in 0..listed.count { frame[position] = values[position] }
+inline fn spend_jump(edit jumps_left: Int, at: Size) {
+  if jumps_left <= 0 { fail Stopped { fault: :too_many_jumps, at } }
+  jumps_left -= 1
+}
+
+inline fn gather(slots: Slots, listed: Listed, edit values: [Int; belt_size]) {
+  for position in 0..listed.count { values[position] = slots[listed.slots[position]] }
 }
 
 // Returns the quotient and the remainder. Like the other operators it wraps, which only happens

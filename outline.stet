@@ -34,6 +34,9 @@ fn check_control(sites: [Site], functions: [Function]) fails Invalid {
       :jump(label, _) | :jump_if(_, label, _) if label >= functions[current].labels.size => {
         fail Invalid { offset: site.offset, flaw: :unknown_label(label) }
       }
+      :call(function, _) if function >= functions.size => {
+        fail Invalid { offset: site.offset, flaw: :unknown_function(function) }
+      }
       else => {}
     }
 

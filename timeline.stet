@@ -58,6 +58,17 @@ pub fn Timeline.start(edit self, cycles: u8, source: Size) -> Slot {
   slot
 }
 
+// Puts a value straight on the belt, as a call's result is, and returns its slot.
+pub fn Timeline.receive(edit self, source: Size) -> Slot {
+  claim not (old self).is_using(result)
+  claim @joined == old @joined + [Value { slot: result, source }]
+  claim @in_flight == old @in_flight
+
+  slot = @free_slot()
+  @joined.push(Value { slot, source })
+  slot
+}
+
 // Ends a cycle. The results that finish in it join the belt in the order that they were started.
 pub fn Timeline.end_cycle(edit self) {
   claim @joined

@@ -2,9 +2,9 @@
 //
 // An instruction that's bound to trap becomes a trap op, so it does no harm until it's reached.
 
-import ./instructions { Age, Ages, Count, Instruction, Operator, Site, Target, belt_size }
+import ./instructions { Age, Ages, Count, Instruction, Operator, Site, belt_size }
 import ./machine { Branch, Listed, Op }
-import ./outline { Function }
+import ./outline { Entry, Function }
 import ./timeline { Slot, Timeline }
 import ./traps { Fault }
 
@@ -25,7 +25,9 @@ pub fn translate(sites: [Site], functions: [Function]) -> Code {
 
   // Until now, a target has been the index of an instruction, since its op might not be there yet.
   for edit op in translator.ops {
-    if edit op is :jump(branch) | :jump_if(_, branch) { branch.target = first_ops[branch.target] }
+    if edit op is :jump(branch) | :jump_if(_, branch) | :call(branch) {
+      branch.target = first_ops[branch.target]
+    }
   }
 
   Code { ops: take translator.ops, first_ops }
@@ -45,18 +47,28 @@ fn Translator.add(edit self, instruction: Instruction, index: Size) fails Fault 
       @timeline.begin(parameters, index)
     }
     :label(count) => @timeline.begin(count, index)
-    :jump(label, ages) => @ops.push(:jump(@branch(label, @list(ages))))
+    :jump(label, ages) =>
+      @ops.push(:jump(branch_to(@functions[@current].labels[label], @list(ages))))
     :jump_if(age, label, ages) => {
       condition = @slot(age)
       carried = @list(ages)
 
       // A branch that isn't taken carries nothing, so its count can't be wrong.
-      branch = @branch(label, carried) catch fault {
+      branch = branch_to(@functions[@current].labels[label], carried) catch fault {
         @ops.push(:trap_if(condition, fault))
         return
       }
 
       @ops.push(:jump_if(condition, branch))
+    }
+    :call(function, ages) => {
+      callee = @functions[function]
+      @ops.push(:call(branch_to(callee.entry, @list(ages))))
+
+      // The last result joins first, so that the first ends up in front.
+      for position in reverse 0..callee.results {
+        @ops.push(:receive(@timeline.receive(index), u8(position)))
+      }
     }
     :ret(ages) => {
       listed = @list(ages)
@@ -95,12 +107,6 @@ fn Translator.compute(edit self, operator: Operator, left: Slot, right: Slot, in
   @ops.push(op)
 }
 
-fn Translator.branch(self, label: Target, carried: Listed) -> Branch fails Fault {
-  entry = @functions[@current].labels[label]
-  check_count(entry.count, carried)
-  Branch { target: entry.start, carried }
-}
-
 fn Translator.slot(self, age: Age) -> Slot fails Fault {
   @timeline.get(age)?.slot else fail :empty_position(age)
 }
@@ -109,6 +115,11 @@ fn Translator.list(self, ages: Ages) -> Listed fails Fault {
   var slots: [Slot; belt_size] = [0; belt_size]
   for position, age in ages { slots[position] = @slot(age) }
   Listed { count: u8(ages.size), slots }
+}
+
+fn branch_to(entry: Entry, carried: Listed) -> Branch fails Fault {
+  check_count(entry.count, carried)
+  Branch { target: entry.start, carried }
 }
 
 fn check_count(expected: Count, listed: Listed) fails Fault {

@@ -7,6 +7,7 @@ pub type Fault =
   | wrong_count(Count, Size)  // How many values were expected, and how many were given.
   | division_by_zero
   | too_many_jumps
+  | too_deep
 
 pub data Trap { fault: Fault, site: Site }
 
@@ -18,6 +19,7 @@ Fault is Shown {
         "expected {Int(expected).with_noun("value")}, but got {given}"
       :division_by_zero => "division by zero"
       :too_many_jumps => "the run has reached its max_jumps"
+      :too_deep => "the calls have reached their max_depth"
     }
   }
 }
