@@ -13,6 +13,7 @@ pub const size = instructions.belt_size
 
 pub type Age = instructions.Age
 pub type Ages = instructions.Ages
+pub type Cell = instructions.Cell
 pub type Count = instructions.Count
 pub type Fault = traps.Fault
 pub type Flaw = instructions.Flaw

@@ -1,8 +1,8 @@
 // The instruction set, and its encoding as bytes.
 //
 // An instruction is an opcode byte and then its operands, in the order that its case lists them.
-// An age or a count is one byte, a list is its length in one byte and then its ages, a constant is
-// a signed LEB128 number, and a target is an unsigned one.
+// An age, a count or a cell is one byte, a list is its length in one byte and then its ages, a
+// constant is a signed LEB128 number, and a target is an unsigned one.
 
 import cursor { Cursor }
 import leb128
@@ -18,6 +18,9 @@ pub type Age = u8
 // A number of values that fits on the belt.
 pub type Count = u8 where it <= belt_size
 pub type Ages = List<Age> where it.size <= belt_size
+
+// A place in a call's scratchpad.
+pub type Cell = u8
 
 // The number of a function, or of a label in its function. Both are counted from 0.
 pub type Target = u32
@@ -46,7 +49,9 @@ pub type Instruction =
   | ret(Ages)
   | wait
   | constant(Int)
-  | renew(Age)  // Puts a value at the front again, so that it lasts longer.
+  | renew(Age)        // Puts a value at the front again, so that it lasts longer.
+  | spill(Cell, Age)  // Saves a value in the scratchpad.
+  | fill(Cell)        // Puts a saved value on the belt.
   | compute(Operator, Age, Age)
 
 pub fn Instruction.begins_block(self) -> Bool { self is :function(_, _) | :label(_) }
@@ -58,7 +63,7 @@ pub fn Instruction.ends_block(self) -> Bool { self is :jump(_, _) | :ret(_) }
 pub fn Instruction.takes_a_cycle(self) -> Bool {
   match self {
     :function(_, _) | :label(_) | :jump(_, _) | :jump_if(_, _, _) | :call(_, _) | :ret(_) => false
-    :wait | :constant(_) | :renew(_) | :compute(_, _, _) => true
+    :wait | :constant(_) | :renew(_) | :spill(_, _) | :fill(_) | :compute(_, _, _) => true
   }
 }
 
@@ -71,6 +76,8 @@ const ret_opcode = 0x06
 const wait_opcode = 0x10
 const constant_opcode = 0x11
 const renew_opcode = 0x12
+const spill_opcode = 0x13
+const fill_opcode = 0x14
 
 // An instruction, and the offset of its first byte.
 pub data Site { offset: Size, instruction: Instruction }
@@ -117,6 +124,8 @@ Instruction is Shown {
       :wait => "wait"
       :constant(value) => "constant {value}"
       :renew(age) => "renew b{age}"
+      :spill(cell, age) => "spill s{cell} b{age}"
+      :fill(cell) => "fill s{cell}"
       :compute(operator, left, right) => "{operator.name} b{left} b{right}"
     }
   }
@@ -159,6 +168,8 @@ pub fn encode(instructions: [Instruction]) -> List<u8> {
         leb128.put_signed(edit bytes, value)
       }
       :renew(age) => bytes.extend([renew_opcode, age])
+      :spill(cell, age) => bytes.extend([spill_opcode, cell, age])
+      :fill(cell) => bytes.extend([fill_opcode, cell])
       :compute(operator, left, right) => bytes.extend([operator.opcode, left, right])
     }
   }
@@ -205,6 +216,8 @@ fn read_instruction(edit input: Cursor) -> Instruction {
     instructions.wait_opcode => :wait
     instructions.constant_opcode => :constant(input.signed_varint())
     instructions.renew_opcode => :renew(input.u8())
+    instructions.spill_opcode => :spill(input.u8(), input.u8())
+    instructions.fill_opcode => :fill(input.u8())
     else => {
       operator = Operator.all.first_where(each => each.opcode == opcode)
         else fail Flaw.unknown_opcode(opcode)

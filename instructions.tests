@@ -44,3 +44,7 @@ test "branches and calls, worked by hand" {
     flaw: :number_too_large,
   }
 }
+
+test "the scratchpad's instructions, worked by hand" {
+  expect encode([:spill(200, 3), :fill(200)]) == [0x13, 200, 3, 0x14, 200]
+}

@@ -1,6 +1,6 @@
 // Runs translated code, in which every age has already been turned into a slot.
 
-import ./instructions { Count, belt_size }
+import ./instructions { Cell, Count, belt_size }
 import ./timeline { Slot, slot_count }
 import ./traps { Fault }
 
@@ -16,6 +16,8 @@ pub data Branch { target: Size, carried: Listed }
 pub type Op =
   | constant(Slot, Int)
   | move(Slot, Slot)
+  | spill(Cell, Slot)
+  | fill(Slot, Cell)
   | add(Slot, Slot, Slot)
   | sub(Slot, Slot, Slot)
   | mul(Slot, Slot, Slot)
@@ -50,7 +52,7 @@ pub data Stopped { fault: Fault, at: Size }
 type Slots = [Int; slot_count]
 
 // One call's own state. While it waits for another, `at` is its call op.
-type Frame { slots: Slots = [0; slot_count], at: Size = 0 }
+type Frame { slots: Slots = [0; slot_count], at: Size = 0, first_cell: Size = 0 }
 
 // Runs from the first op, with the arguments in the first slots.
 pub fn execute(ops: [Op], arguments: [Int], limits: Limits) -> List<Int> fails Stopped {
@@ -61,11 +63,15 @@ pub fn execute(ops: [Op], arguments: [Int], limits: Limits) -> List<Int> fails S
   var frames: List<Frame> = [Frame {}], depth: Size = 0
   var jumps_left: Int = limits.max_jumps else Int.max_value()
   var passed = [0; belt_size]
+
+  // The calls' scratchpads, end to end. Each reaches as far as the highest cell that it has used.
+  var cells = List<Int?>()
+
   frames[0].slots[..arguments.size].copy_from(arguments)
 
   loop {
     edit frame = frames[depth]
-    match run_within_call(ops, edit frame, passed, edit jumps_left) {
+    match run_within_call(ops, edit frame, edit cells, passed, edit jumps_left) {
       :call(branch) => {
         spend_jump(edit jumps_left, frame.at)
         if depth >= limits.max_depth { fail Stopped { fault: :too_deep, at: frame.at } }
@@ -75,10 +81,12 @@ pub fn execute(ops: [Op], arguments: [Int], limits: Limits) -> List<Int> fails S
         edit callee = frames[depth]
         callee.slots[..belt_size].copy_from(passed)
         callee.at = branch.target
+        callee.first_cell = cells.size
       }
       :ret(listed) => {
         gather(frame.slots, listed, edit passed)
         if depth == 0 { return copy passed[..listed.count] }
+        cells.truncate(frame.first_cell)
         depth -= 1
         frames[depth].at += 1
       }
@@ -92,6 +100,7 @@ type Exit = call(Branch) | ret(Listed)
 inline fn run_within_call(
   ops: [Op],
   edit frame: Frame,
+  edit cells: List<Int?>,
   returned: [Int; belt_size],
   edit jumps_left: Int,
 ) -> Exit fails Stopped {
@@ -101,6 +110,16 @@ inline fn run_within_call(
     match ops[at] {
       :constant(to, value) => slots[to] = value
       :move(to, from) => slots[to] = slots[from]
+      :spill(cell, from) => {
+        index = frame.first_cell + cell
+        if index >= cells.size { cells.grow_to(index + 1, none) }
+        cells[index] = slots[from]
+      }
+      :fill(to, cell) => {
+        some(some(value)) = cells.get(frame.first_cell + cell)
+          else fail Stopped { fault: :empty_cell(cell), at }
+        slots[to] = value
+      }
       :add(to, left, right) => slots[to] = slots[left] +% slots[right]
       :sub(to, left, right) => slots[to] = slots[left] -% slots[right]
       :mul(to, left, right) => slots[to] = slots[left] *% slots[right]

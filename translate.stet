@@ -81,6 +81,8 @@ fn Translator.add(edit self, instruction: Instruction, index: Size) fails Fault 
       from = @slot(age)
       @ops.push(:move(@timeline.start(1, index), from))
     }
+    :spill(cell, age) => @ops.push(:spill(cell, @slot(age)))
+    :fill(cell) => @ops.push(:fill(@timeline.start(1, index), cell))
     :compute(operator, left, right) => @compute(operator, @slot(left), @slot(right), index)
   }
 
