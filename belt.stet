@@ -3,6 +3,7 @@
 
 pub module
 
+import ./history
 import ./instructions
 import ./machine
 import ./outline
@@ -15,15 +16,20 @@ pub type Age = instructions.Age
 pub type Ages = instructions.Ages
 pub type Cell = instructions.Cell
 pub type Count = instructions.Count
+pub type Dropped = traps.Dropped
 pub type Fault = traps.Fault
 pub type Flaw = instructions.Flaw
+pub type Held = traps.Held
+pub type History = traps.History
 pub type Instruction = instructions.Instruction
 pub type Invalid = instructions.Invalid
+pub type LeftBehind = traps.LeftBehind
 pub type Limits = machine.Limits
 pub type Operator = instructions.Operator
 pub type Site = instructions.Site
 pub type Target = instructions.Target
 pub type Trap = traps.Trap
+pub type Unfinished = traps.Unfinished
 
 // Returns the bytes of some instructions.
 pub fn encode(program: [Instruction]) -> List<u8> { instructions.encode(program) }
@@ -53,10 +59,15 @@ pub fn load(bytes: [u8]) -> Program fails Invalid {
 pub fn Program.run(self, arguments: [Int], limits: Limits = Limits {}) -> List<Int> fails Trap {
   expected = @functions[0].entry.count
   if arguments.size != expected {
-    fail Trap { fault: :wrong_count(expected, arguments.size), site: @sites[0] }
+    site = @sites[0]
+    fail Trap {
+      fault: :wrong_count(expected, arguments.size),
+      site,
+      history: History { began: site },
+    }
   }
 
   machine.execute(@code.ops, arguments, limits) catch stopped {
-    fail Trap { fault: stopped.fault, site: @sites[@code.source_of(stopped.at)] }
+    fail history.explain(stopped, @sites, @functions, @code)
   }
 }

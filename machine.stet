@@ -46,35 +46,64 @@ pub data Limits {
   max_depth: Size = 100_000,
 }
 
-// A run that trapped at the op with index `at`.
-pub data Stopped { fault: Fault, at: Size }
-
 type Slots = [Int; slot_count]
 
+// A run that trapped, with the state of its innermost call. Each Size is an op's index.
+pub data Stopped {
+  fault: Fault,
+  at: Size,
+  slots: Slots,
+  last_branch: Size,  // This means nothing if the call hasn't taken a branch.
+  calls: List<Size>,  // The calls that are waiting, outermost first.
+}
+
+data Faulted { fault: Fault, at: Size }
+
 // One call's own state. While it waits for another, `at` is its call op.
-type Frame { slots: Slots = [0; slot_count], at: Size = 0, first_cell: Size = 0 }
+type Frame {
+  slots: Slots = [0; slot_count],
+  at: Size = 0,
+  last_branch: Size = 0,
+  first_cell: Size = 0,
+}
 
 // Runs from the first op, with the arguments in the first slots.
 pub fn execute(ops: [Op], arguments: [Int], limits: Limits) -> List<Int> fails Stopped {
   require arguments.size <= belt_size
 
-  // A frame is kept when its call returns. The next call at that depth can't see what it left,
-  // because a slot is only read after a value has been given to it.
   var frames: List<Frame> = [Frame {}], depth: Size = 0
+  frames[0].slots[..arguments.size].copy_from(arguments)
+  run_calls(ops, limits, edit frames, edit depth) catch faulted {
+    fail Stopped {
+      fault: faulted.fault,
+      at: faulted.at,
+      slots: frames[depth].slots,
+      last_branch: frames[depth].last_branch,
+      calls: frames[..depth].map(frame => frame.at),
+    }
+  }
+}
+
+// A frame is kept when its call returns. The next call at that depth can't see what it left,
+// because a slot is only read after a value has been given to it.
+inline fn run_calls(
+  ops: [Op],
+  limits: Limits,
+  edit frames: List<Frame>,
+  edit depth: Size,
+) -> List<Int> fails Faulted {
   var jumps_left: Int = limits.max_jumps else Int.max_value()
   var passed = [0; belt_size]
 
   // The calls' scratchpads, end to end. Each reaches as far as the highest cell that it has used.
   var cells = List<Int?>()
 
-  frames[0].slots[..arguments.size].copy_from(arguments)
-
   loop {
     edit frame = frames[depth]
     match run_within_call(ops, edit frame, edit cells, passed, edit jumps_left) {
       :call(branch) => {
         spend_jump(edit jumps_left, frame.at)
-        if depth >= limits.max_depth { fail Stopped { fault: :too_deep, at: frame.at } }
+        if depth >= limits.max_depth { fail Faulted { fault: :too_deep, at: frame.at } }
         gather(frame.slots, branch.carried, edit passed)
         depth += 1
         if depth == frames.size { frames.push(Frame {}) }
@@ -103,53 +132,55 @@ inline fn run_within_call(
   edit cells: List<Int?>,
   returned: [Int; belt_size],
   edit jumps_left: Int,
-) -> Exit fails Stopped {
-  edit slots = frame.slots
+) -> Exit fails Faulted {
   var at = frame.at
   loop {
     match ops[at] {
-      :constant(to, value) => slots[to] = value
-      :move(to, from) => slots[to] = slots[from]
+      :constant(to, value) => frame.slots[to] = value
+      :move(to, from) => frame.slots[to] = frame.slots[from]
       :spill(cell, from) => {
         index = frame.first_cell + cell
         if index >= cells.size { cells.grow_to(index + 1, none) }
-        cells[index] = slots[from]
+        cells[index] = frame.slots[from]
       }
       :fill(to, cell) => {
         some(some(value)) = cells.get(frame.first_cell + cell)
-          else fail Stopped { fault: :empty_cell(cell), at }
-        slots[to] = value
+          else fail Faulted { fault: :empty_cell(cell), at }
+        frame.slots[to] = value
       }
-      :add(to, left, right) => slots[to] = slots[left] +% slots[right]
-      :sub(to, left, right) => slots[to] = slots[left] -% slots[right]
-      :mul(to, left, right) => slots[to] = slots[left] *% slots[right]
+      :add(to, left, right) => frame.slots[to] = frame.slots[left] +% frame.slots[right]
+      :sub(to, left, right) => frame.slots[to] = frame.slots[left] -% frame.slots[right]
+      :mul(to, left, right) => frame.slots[to] = frame.slots[left] *% frame.slots[right]
       :div(quotient, remainder, left, right) => {
-        if slots[right] == 0 { fail Stopped { fault: :division_by_zero, at } }
-        (slots[quotient], slots[remainder]) = divide(slots[left], slots[right])
+        if frame.slots[right] == 0 { fail Faulted { fault: :division_by_zero, at } }
+        (frame.slots[quotient], frame.slots[remainder]) =
+          divide(frame.slots[left], frame.slots[right])
       }
-      :bit_and(to, left, right) => slots[to] = slots[left] & slots[right]
-      :bit_or(to, left, right) => slots[to] = slots[left] | slots[right]
-      :bit_xor(to, left, right) => slots[to] = slots[left] ^ slots[right]
-      :shift_left(to, left, right) => slots[to] = slots[left] <<% (slots[right] & 63)
-      :shift_right(to, left, right) => slots[to] = slots[left] >> (slots[right] & 63)
-      :equal(to, left, right) => slots[to] = Int(slots[left] == slots[right])
-      :less(to, left, right) => slots[to] = Int(slots[left] < slots[right])
+      :bit_and(to, left, right) => frame.slots[to] = frame.slots[left] & frame.slots[right]
+      :bit_or(to, left, right) => frame.slots[to] = frame.slots[left] | frame.slots[right]
+      :bit_xor(to, left, right) => frame.slots[to] = frame.slots[left] ^ frame.slots[right]
+      :shift_left(to, left, right) =>
+        frame.slots[to] = frame.slots[left] <<% (frame.slots[right] & 63)
+      :shift_right(to, left, right) =>
+        frame.slots[to] = frame.slots[left] >> (frame.slots[right] & 63)
+      :equal(to, left, right) => frame.slots[to] = Int(frame.slots[left] == frame.slots[right])
+      :less(to, left, right) => frame.slots[to] = Int(frame.slots[left] < frame.slots[right])
       :jump(branch) => {
-        at = take_branch(edit slots, branch, at, edit jumps_left)
+        at = take_branch(edit frame, branch, at, edit jumps_left)
         continue
       }
-      :jump_if(condition, branch) => if slots[condition] != 0 {
-        at = take_branch(edit slots, branch, at, edit jumps_left)
+      :jump_if(condition, branch) => if frame.slots[condition] != 0 {
+        at = take_branch(edit frame, branch, at, edit jumps_left)
         continue
       }
       :call(branch) => {
         frame.at = at
         return :call(branch)
       }
-      :receive(to, position) => slots[to] = returned[position]
+      :receive(to, position) => frame.slots[to] = returned[position]
       :ret(listed) => return :ret(listed)
-      :trap(fault) => fail Stopped { fault, at }
-      :trap_if(condition, fault) => if slots[condition] != 0 { fail Stopped { fault, at } }
+      :trap(fault) => fail Faulted { fault, at }
+      :trap_if(condition, fault) => if frame.slots[condition] != 0 { fail Faulted { fault, at } }
     }
 
     at += 1
@@ -157,18 +188,19 @@ inline fn run_within_call(
 }
 
 // Returns the index of the op to run next.
-inline fn take_branch(edit slots: Slots, branch: Branch, at: Size, edit jumps_left: Int) -> Size {
+inline fn take_branch(edit frame: Frame, branch: Branch, at: Size, edit jumps_left: Int) -> Size {
   spend_jump(edit jumps_left, at)
 
   // All are read before any is written, since a branch may swap them.
   var values = [0; belt_size]
-  gather(slots, branch.carried, edit values)
-  for position in 0..branch.carried.count { slots[position] = values[position] }
+  gather(frame.slots, branch.carried, edit values)
+  for position in 0..branch.carried.count { frame.slots[position] = values[position] }
+  frame.last_branch = at
   branch.target
 }
 
 inline fn spend_jump(edit jumps_left: Int, at: Size) {
-  if jumps_left <= 0 { fail Stopped { fault: :too_many_jumps, at } }
+  if jumps_left <= 0 { fail Faulted { fault: :too_many_jumps, at } }
   jumps_left -= 1
 }
 

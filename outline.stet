@@ -26,6 +26,12 @@ pub fn find_functions(sites: [Site]) -> List<Function> fails Invalid {
   functions
 }
 
+// Returns the index of the function or label that begins an instruction's block.
+pub fn block_start(sites: [Site], index: Size) -> Size {
+  sites[..index + 1].find_last_where(site => site.instruction.begins_block())
+    else panic("a program begins with a function")
+}
+
 fn check_control(sites: [Site], functions: [Function]) fails Invalid {
   var current = -1
   for index, site in sites {

@@ -33,6 +33,23 @@ pub fn translate(sites: [Site], functions: [Function]) -> Code {
   Code { ops: take translator.ops, first_ops }
 }
 
+// Returns the belt as it is when an instruction is reached. There has to be a way to reach it.
+pub fn timeline_before(index: Size, sites: [Site], functions: [Function]) -> Timeline {
+  var translator = Translator { functions, current: function_at(index, functions) }
+  for earlier in outline.block_start(sites, index)..index {
+    translator.add(sites[earlier].instruction, earlier) catch _ {
+      panic("nothing after a trap is reached")
+    }
+  }
+
+  take translator.timeline
+}
+
+// Returns the number of the function that an instruction is in.
+fn function_at(index: Size, functions: [Function]) -> Size {
+  functions.partition_point(function => function.entry.start <= index) - 1
+}
+
 type Translator {
   functions: [Function],
   current: Size = 0,  // The number of the function that's being translated.
@@ -43,7 +60,7 @@ type Translator {
 fn Translator.add(edit self, instruction: Instruction, index: Size) fails Fault {
   match instruction {
     :function(parameters, _) => {
-      @current = @functions.partition_point(function => function.entry.start < index)
+      @current = function_at(index, @functions)
       @timeline.begin(parameters, index)
     }
     :label(count) => @timeline.begin(count, index)

@@ -1,0 +1,69 @@
+import belt { Instruction, Limits }
+import ./helpers { trap }
+
+test "a history shows what a branch left behind, and what hasn't finished" {
+  program: List<Instruction> = [
+    :function(1, 0),
+    :call(1, [0]),
+    :ret([]),
+    :function(1, 0),
+    :constant(7),
+    :jump_if(0, 0, [1]),
+    :ret([]),
+    :label(1),
+    :compute(:mul, 0, 0),
+    :constant(2),
+    :compute(:add, 0, 2),
+    :ret([]),
+  ]
+
+  expect "{trap(program, [6])}" == """
+    `add b0 b2` at byte 28: b2 is empty
+      a result of `mul b0 b0` at byte 23 needs 1 more cycle
+      b0 = 2, from `constant 2` at byte 26
+      b1 = 6, from `label takes 1` at byte 21
+      the belt began at `label takes 1` at byte 21, reached by `jump_if b0 L0 [b1]` at byte 14
+      that branch left behind its b0, from `constant 7` at byte 12
+      inside `call F1 [b0]` at byte 3
+    """
+}
+
+test "a history says what pushed a value off the belt" {
+  constants = List.filled_by(20, n => Instruction.constant(n))
+  found = trap([:function(0, 1)] + constants + [:ret([18])])
+  expect found.history.belt.map(held => held.value) == List.filled_by(16, age => 19 - age)
+  expect found.history.dropped.size == 4
+  expect "{found}".lines()[1]
+    == "  its value came from `constant 1` at byte 5, and was pushed off by `constant 17` at byte 37"
+}
+
+test "a history reaches as far back as an operand can" {
+  constants = List.filled_by(300, n => Instruction.constant(n))
+  dropped = trap([:function(0, 1)] + constants + [:ret([255])]).history.dropped
+  expect dropped.size == 240 and dropped[239].source.instruction == :constant(44)
+}
+
+test "a history names the branch that was taken, and not one that a callee took" {
+  program: List<Instruction> = [
+    :function(1, 0),
+    :jump_if(0, 0, []),
+    :jump(0, []),
+    :label(0),
+    :call(1, []),
+    :ret([0]),
+    :function(0, 0),
+    :jump(0, []),
+    :label(0),
+    :ret([]),
+  ]
+
+  expect trap(program, [1]).history.entered_by?.offset == 3
+  expect trap(program, [0]).history.entered_by?.offset == 7
+}
+
+test "deep recursion is listed in full, and printed in short" {
+  found = trap([:function(0, 0), :call(0, []), :ret([])], [], Limits { max_depth: 100 })
+  expect found.history.callers.size == 100
+  lines = "{found}".lines().map(line => copy line)
+  expect lines.size == 11 and lines[10] == "  inside 92 more calls"
+}
