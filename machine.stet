@@ -4,8 +4,6 @@ import ./instructions { Cell, Count, belt_size }
 import ./timeline { Slot, slot_count }
 import ./traps { Fault }
 
-type Position = u8 where it < belt_size
-
 // The slots of the values that an instruction lists. Those after `count` are padding.
 pub data Listed { count: Count, slots: [Slot; belt_size] }
 
@@ -32,7 +30,7 @@ pub type Op =
   | jump(Branch)
   | jump_if(Slot, Branch)
   | call(Branch)
-  | receive(Slot, Position)  // Takes one of the results of the call before it.
+  | receive(Listed)  // Follows each call, and tells its ret where to put the results.
   | ret(Listed)
   | trap(Fault)
   | trap_if(Slot, Fault)
@@ -93,44 +91,58 @@ inline fn run_calls(
   edit depth: Size,
 ) -> List<Int> fails Faulted {
   var jumps_left: Int = limits.max_jumps else Int.max_value()
-  var passed = [0; belt_size]
 
   // The calls' scratchpads, end to end. Each reaches as far as the highest cell that it has used.
   var cells = List<Int?>()
 
   loop {
     edit frame = frames[depth]
-    match run_within_call(ops, edit frame, edit cells, passed, edit jumps_left) {
+    match run_within_call(ops, edit frame, edit cells, edit jumps_left) {
       :call(branch) => {
         spend_jump(edit jumps_left, frame.at)
         if depth >= limits.max_depth { fail Faulted { fault: :too_deep, at: frame.at } }
-        gather(frame.slots, branch.carried, edit passed)
+        if depth + 1 == frames.size { frames.push(Frame {}) }
+        enter(frames[depth], branch, cells.size, edit frames[depth + 1])
         depth += 1
-        if depth == frames.size { frames.push(Frame {}) }
-        edit callee = frames[depth]
-        callee.slots[..belt_size].copy_from(passed)
-        callee.at = branch.target
-        callee.first_cell = cells.size
       }
       :ret(listed) => {
-        gather(frame.slots, listed, edit passed)
-        if depth == 0 { return copy passed[..listed.count] }
+        if depth == 0 {
+          return listed.slots[..listed.count].map(slot => frame.slots[slot])
+        }
+
         cells.truncate(frame.first_cell)
+        resume(ops, frames[depth], listed, edit frames[depth - 1])
         depth -= 1
-        frames[depth].at += 1
       }
     }
   }
 }
 
+inline fn enter(caller: Frame, call: Branch, first_cell: Size, edit callee: Frame) {
+  for position in 0..call.carried.count {
+    callee.slots[position] = caller.slots[call.carried.slots[position]]
+  }
+
+  callee.at = call.target
+  callee.first_cell = first_cell
+}
+
+inline fn resume(ops: [Op], callee: Frame, results: Listed, edit caller: Frame) {
+  :receive(to) = ops[caller.at + 1] else panic("a receive follows each call")
+  for position in 0..results.count {
+    caller.slots[to.slots[position]] = callee.slots[results.slots[position]]
+  }
+
+  caller.at += 2
+}
+
 type Exit = call(Branch) | ret(Listed)
 
-// Runs ops until one calls or returns. `returned` has the results of the last call to return.
+// Runs ops until one calls or returns.
 inline fn run_within_call(
   ops: [Op],
   edit frame: Frame,
   edit cells: List<Int?>,
-  returned: [Int; belt_size],
   edit jumps_left: Int,
 ) -> Exit fails Faulted {
   var at = frame.at
@@ -177,7 +189,7 @@ inline fn run_within_call(
         frame.at = at
         return :call(branch)
       }
-      :receive(to, position) => frame.slots[to] = returned[position]
+      :receive(_) => panic("a ret steps over its receive")
       :ret(listed) => return :ret(listed)
       :trap(fault) => fail Faulted { fault, at }
       :trap_if(condition, fault) => if frame.slots[condition] != 0 { fail Faulted { fault, at } }
@@ -190,22 +202,30 @@ inline fn run_within_call(
 // Returns the index of the op to run next.
 inline fn take_branch(edit frame: Frame, branch: Branch, at: Size, edit jumps_left: Int) -> Size {
   spend_jump(edit jumps_left, at)
+  if branch.carried.count <= 4 {
+    carry(edit frame.slots, branch.carried, 4)
+  } else if branch.carried.count <= 8 {
+    carry(edit frame.slots, branch.carried, 8)
+  } else {
+    carry(edit frame.slots, branch.carried, belt_size)
+  }
 
-  // All are read before any is written, since a branch may swap them.
-  var values = [0; belt_size]
-  gather(frame.slots, branch.carried, edit values)
-  for position in 0..branch.carried.count { frame.slots[position] = values[position] }
   frame.last_branch = at
   branch.target
+}
+
+// Copies the listed values to the first slots, where a block expects them. All are read before any
+// is written, since a branch may swap them. A constant `width` keeps them in registers, and the
+// padding that it copies is harmless, because nothing else on the old belt survives a branch.
+inline fn carry(edit slots: Slots, listed: Listed, width: Count) {
+  var values = [0; belt_size]
+  for position in 0..width { values[position] = slots[listed.slots[position]] }
+  for position in 0..width { slots[position] = values[position] }
 }
 
 inline fn spend_jump(edit jumps_left: Int, at: Size) {
   if jumps_left <= 0 { fail Faulted { fault: :too_many_jumps, at } }
   jumps_left -= 1
-}
-
-inline fn gather(slots: Slots, listed: Listed, edit values: [Int; belt_size]) {
-  for position in 0..listed.count { values[position] = slots[listed.slots[position]] }
 }
 
 // Returns the quotient and the remainder. Like the other operators it wraps, which only happens

@@ -83,9 +83,9 @@ fn Translator.add(edit self, instruction: Instruction, index: Size) fails Fault 
       @ops.push(:call(branch_to(callee.entry, @list(ages))))
 
       // The last result joins first, so that the first ends up in front.
-      for position in reverse 0..callee.results {
-        @ops.push(:receive(@timeline.receive(index), u8(position)))
-      }
+      var slots: [Slot; belt_size] = [0; belt_size]
+      for position in reverse 0..callee.results { slots[position] = @timeline.receive(index) }
+      @ops.push(:receive(Listed { count: callee.results, slots }))
     }
     :ret(ages) => {
       listed = @list(ages)
