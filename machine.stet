@@ -10,6 +10,9 @@ pub data Listed { count: Count, slots: [Slot; belt_size] }
 // A jump or a call. The target is an op's index.
 pub data Branch { target: Size, carried: Listed }
 
+// A constant that goes in `slot`, and is the right operand of the operator after it.
+pub data WithConstant { slot: Slot, value: Int, to: Slot, left: Slot }
+
 // The slots that an op writes come before those that it reads.
 pub type Op =
   | constant(Slot, Int)
@@ -34,6 +37,15 @@ pub type Op =
   | ret(Listed)
   | trap(Fault)
   | trap_if(Slot, Fault)
+  // Each of the rest stands for two ops, and is made by fuse.stet.
+  | constant_add(WithConstant)
+  | constant_sub(WithConstant)
+  | constant_mul(WithConstant)
+  | constant_and(WithConstant)
+  | constant_shift_left(WithConstant)
+  | constant_shift_right(WithConstant)
+  | jump_if_equal(Slot, Slot, Slot, Branch)
+  | jump_if_less(Slot, Slot, Slot, Branch)
 
 // What a run may use before it traps.
 pub data Limits {
@@ -193,10 +205,48 @@ inline fn run_within_call(
       :ret(listed) => return :ret(listed)
       :trap(fault) => fail Faulted { fault, at }
       :trap_if(condition, fault) => if frame.slots[condition] != 0 { fail Faulted { fault, at } }
+      :constant_add(pair) => run_pair(edit frame.slots, pair, edit at, (a, b) => a +% b)
+      :constant_sub(pair) => run_pair(edit frame.slots, pair, edit at, (a, b) => a -% b)
+      :constant_mul(pair) => run_pair(edit frame.slots, pair, edit at, (a, b) => a *% b)
+      :constant_and(pair) => run_pair(edit frame.slots, pair, edit at, (a, b) => a & b)
+      :constant_shift_left(pair) =>
+        run_pair(edit frame.slots, pair, edit at, (a, b) => a <<% (b & 63))
+      :constant_shift_right(pair) =>
+        run_pair(edit frame.slots, pair, edit at, (a, b) => a >> (b & 63))
+      :jump_if_equal(to, left, right, branch) => {
+        is_taken = frame.slots[left] == frame.slots[right]
+        frame.slots[to] = Int(is_taken)
+        at += 1
+        if is_taken {
+          at = take_branch(edit frame, branch, at, edit jumps_left)
+          continue
+        }
+      }
+      :jump_if_less(to, left, right, branch) => {
+        is_taken = frame.slots[left] < frame.slots[right]
+        frame.slots[to] = Int(is_taken)
+        at += 1
+        if is_taken {
+          at = take_branch(edit frame, branch, at, edit jumps_left)
+          continue
+        }
+      }
     }
 
     at += 1
   }
+}
+
+// Runs a constant and the operator after it, and leaves `at` on the operator.
+inline fn run_pair(
+  edit slots: Slots,
+  pair: WithConstant,
+  edit at: Size,
+  apply: fn(Int, Int) -> Int,
+) {
+  slots[pair.slot] = pair.value
+  slots[pair.to] = apply(slots[pair.left], pair.value)
+  at += 1
 }
 
 // Returns the index of the op to run next.

@@ -2,6 +2,7 @@
 //
 // An instruction that's bound to trap becomes a trap op, so it does no harm until it's reached.
 
+import ./fuse
 import ./instructions { Age, Ages, Count, Instruction, Operator, Site, belt_size }
 import ./machine { Branch, Listed, Op }
 import ./outline { Entry, Function }
@@ -30,6 +31,7 @@ pub fn translate(sites: [Site], functions: [Function]) -> Code {
     }
   }
 
+  fuse.fuse(edit translator.ops)
   Code { ops: take translator.ops, first_ops }
 }
 
