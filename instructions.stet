@@ -184,8 +184,12 @@ fn put_ages(edit bytes: List<u8>, ages: Ages) {
 
 // Reads each instruction, without checking that together they make a program.
 pub fn decode(bytes: [u8]) -> List<Site> fails Invalid {
+  claim terminates
+
   var sites = List<Site>(), input = cursor.new(bytes)
   while not input.is_at_end() {
+    decreases input.remaining()
+
     offset = input.position()
     instruction = read_instruction(edit input) catch problem {
       flaw: Flaw = match problem {
@@ -203,6 +207,8 @@ pub fn decode(bytes: [u8]) -> List<Site> fails Invalid {
 }
 
 fn read_instruction(edit input: Cursor) -> Instruction {
+  claim if succeeds { input.remaining() < old input.remaining() }
+
   opcode = input.u8()
   match opcode {
     instructions.function_opcode => :function(read_count(edit input), read_count(edit input))

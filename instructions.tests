@@ -48,3 +48,21 @@ test "branches and calls, worked by hand" {
 test "the scratchpad's instructions, worked by hand" {
   expect encode([:spill(200, 3), :fill(200)]) == [0x13, 200, 3, 0x14, 200]
 }
+
+test "each instruction and each refusal has its own text" {
+  program: List<Instruction> = [:function(2, 1), :renew(3), :spill(4, 5), :fill(4), :ret([])]
+  expect program.map(instruction => "{instruction}")
+    == ["function 2 -> 1", "renew b3", "spill s4 b5", "fill s4", "ret []"]
+
+  (flaw, reason) = each(
+    (Flaw.truncated, "the instruction is cut short"),
+    (Flaw.number_too_large, "a number has too many bits"),
+    (Flaw.too_many_values(17), "17 values don't fit on a belt of 16"),
+    (Flaw.no_function, "a program has to begin with a function"),
+    (Flaw.falls_through, "a block has to end with a jump or a ret"),
+    (Flaw.unknown_label(2), "this function has no label 2"),
+    (Flaw.unknown_function(2), "there's no function 2"),
+  )
+
+  expect "{Invalid { offset: 4, flaw }}" == "byte 4: {reason}"
+}

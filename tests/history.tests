@@ -67,3 +67,14 @@ test "deep recursion is listed in full, and printed in short" {
   lines = "{found}".lines().map(line => copy line)
   expect lines.size == 11 and lines[10] == "  inside 92 more calls"
 }
+
+test "a wrong count and an empty cell say what was wrong" {
+  expect "{trap([:function(1, 0), :jump(0, [0, 0]), :label(1), :ret([])], [5])}" == """
+    `jump L0 [b0 b0]` at byte 3: expected 1 value, but got 2
+      b0 = 5, from `function 1 -> 0` at byte 0
+      the belt began with the run, at `function 1 -> 0` at byte 0
+    """
+
+  expect "{trap([:function(0, 0), :fill(9), :ret([])]).fault}"
+    == "this call has saved nothing in s9"
+}
