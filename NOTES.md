@@ -16,3 +16,10 @@ SPEC.md is a short brief, so these were decided here.
 4. After a branch, the belt holds exactly the values that I listed, in that order. Carrying the wrong number traps.
 5. Referring to an empty position traps, and never gives me a stale or made-up value. The trap's history is what really happened.
 6. No bytes, however damaged, crash the program that imports this package.
+
+## Other rules
+- An instruction with several faults reports the first of: an empty position (in operand order), a wrong count, `max_jumps`, `max_depth`.
+- Dividing the lowest number by -1 wraps to itself, with a remainder of 0. A remainder has the dividend's sign.
+- Instructions after a `jump` or a `ret`, before the next label, are accepted and never run.
+- Running a program with the wrong number of arguments traps at its first instruction, with an empty history.
+- A trap's text lists the 8 innermost calls and counts the rest. Its `history.callers` has them all.
