@@ -90,11 +90,7 @@ fn Timeline.free_slot(self) -> Slot {
 
   var is_used = [false; slot_count]
   oldest = max(0, @joined.size - belt_size)
-  for at in oldest..@joined.size {
-    invariant every done in oldest..at { is_used[@joined[done].slot] }
-
-    is_used[@joined[at].slot] = true
-  }
+  for at in oldest..@joined.size { is_used[@joined[at].slot] = true }
 
   for at, each in @in_flight {
     invariant every done in oldest..@joined.size { is_used[@joined[done].slot] }
