@@ -75,11 +75,11 @@ Values are signed 64-bit numbers, and arithmetic wraps.
 - **Invalid bytes** are refused before anything runs. A program has to begin with a function, end each block with `jump` or `ret`, name only labels and functions that exist, and have no count or list above 16.
 
 ## How it runs
-No stored value is ever shifted. Which result is at each age is known before a program runs, so `load` gives each result a slot, where it stays until it drops off, and turns ages into slots. A run keeps no log, as a history is worked out after the trap. bench/main.stet measures about a billion instructions a second, and loads a million in a tenth of a second.
+No stored value is ever shifted. Which result is at each age is known before a program runs, so `load` gives each result a slot, where it stays until it drops off, and turns ages into slots. Branches, calls and returns copy just the values that they list. A run keeps no log, as a history is worked out after the trap. bench/main.stet measures about a billion instructions a second, and loads a million in a tenth of a second.
 
 ## What's proved, and what's tested
 Proved:
 - No bytes can make `decode` crash or loop forever.
-- In the record of the belt that `load` keeps (timeline.stet), position n is the nth newest value, and is empty exactly when n is 16 or more, or fewer values have joined. Results that finish together join in the order that they started, a call's result changes nothing else, and a new result never gets the slot of a value that's on the belt or in flight.
+- In the record of the belt that `load` keeps (timeline.stet), position n is the nth newest value, and is empty exactly when n is 16 or more, or fewer values have joined. Results that finish together join in the order that they started, a call's result joins at the front and leaves the other values and what's in flight alone, and a new result never gets the slot of a value that's on the belt or in flight.
 
 Everything else is only tested: that instructions are translated by that record, running them, branches, calls, the scratchpad, histories, and that loading and running never crash. The tests have worked examples for each rule, and compare results and whole traps with a plain machine that really shifts its belt (tests/model.tests), on thousands of generated and damaged programs. test/large.stet runs programs with a million instructions, labels and functions. Indexes into the package's own tables are checked at run time, and so is there being a free slot.
