@@ -86,6 +86,22 @@ test "the wrong number of arguments or results traps" {
   expect trap([:function(1, 2), :ret([0])], [1]).fault == :wrong_count(2, 1)
 }
 
+test "a run with too few or too many arguments traps, and makes none up" {
+  (parameters, given) = (u8(each(0..=16)), each(0..=17))
+  program: List<Instruction> = [:function(parameters, 0), :ret([])]
+  if given == parameters {
+    expect results(program, List.filled(given, 7)) == []
+    return
+  }
+
+  site = belt.Site { offset: 0, instruction: program[0] }
+  expect trap(program, List.filled(given, 7)) == belt.Trap {
+    fault: :wrong_count(parameters, given),
+    site,
+    history: belt.History { began: site },
+  }
+}
+
 test "a program begins with a function, and can't run off its end" {
   expect results([]) fails Invalid { offset: 0, flaw: :no_function }
   expect results([:ret([])]) fails Invalid { offset: 0, flaw: :no_function }

@@ -121,6 +121,11 @@ test "generated programs agree with the model" (seed: Int) {
   _ = compare(bytes, arguments)
 }
 
+test "generated programs agree with the model on any number of arguments" (seed: Int) {
+  (bytes, _) = generate(seed)
+  for count in 0..=17 { _ = compare(bytes, List.filled_by(count, age => 100 + age)) }
+}
+
 test "two thousand programs agree with the model, and end in every way" {
   set_time_limit(120s)
   var endings = Map<Text, Int>()
@@ -144,9 +149,8 @@ test "a damaged program is refused, or else agrees with the model" (seed: Int) {
   (bytes, arguments) = generate(seed)
   var rng = random.new(seed)
   for _ in 0..8 {
-    // The first function's header is left alone, so that the arguments still fit it.
     var damaged = copy bytes
-    damaged[rng.between(3, bytes.size - 1)] = u8(rng.below(if rng.chance(0.8) { 48 } else { 256 }))
+    damaged[rng.below(bytes.size)] = u8(rng.below(if rng.chance(0.8) { 48 } else { 256 }))
     _ = compare(damaged, arguments) catch Invalid(invalid) {
       expect invalid.offset < damaged.size
       continue

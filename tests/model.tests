@@ -18,6 +18,12 @@ data Call {
 data Model { sites: [Site], limits: Limits, jumps: Int = 0 }
 
 pub fn run(sites: [Site], arguments: [Int], limits: Limits) -> List<Int> fails Trap {
+  first = sites[0]
+  if first.instruction is :function(count, _) and count != arguments.size {
+    fault = Fault.wrong_count(count, arguments.size)
+    fail Trap { fault, site: first, history: History { began: first } }
+  }
+
   var model = Model { sites, limits }
   model.call(0, arguments, [])
 }
