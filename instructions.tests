@@ -66,3 +66,54 @@ test "each instruction and each refusal has its own text" {
 
   expect "{Invalid { offset: 4, flaw }}" == "byte 4: {reason}"
 }
+
+// README.md's table, written out by hand, since other people's compilers rely on these bytes.
+const published: List<(List<u8>, Instruction)> = [
+  ([0x01, 2, 3], :function(2, 3)),
+  ([0x02, 2], :label(2)),
+  ([0x03, 7, 2, 4, 5], :jump(7, [4, 5])),
+  ([0x04, 6, 7, 2, 4, 5], :jump_if(6, 7, [4, 5])),
+  ([0x05, 7, 2, 4, 5], :call(7, [4, 5])),
+  ([0x06, 2, 4, 5], :ret([4, 5])),
+  ([0x10], :wait),
+  ([0x11, 9], :constant(9)),
+  ([0x12, 4], :renew(4)),
+  ([0x13, 200, 4], :spill(200, 4)),
+  ([0x14, 200], :fill(200)),
+  ([0x20, 4, 5], :compute(:add, 4, 5)),
+  ([0x21, 4, 5], :compute(:sub, 4, 5)),
+  ([0x22, 4, 5], :compute(:mul, 4, 5)),
+  ([0x23, 4, 5], :compute(:div, 4, 5)),
+  ([0x24, 4, 5], :compute(:bit_and, 4, 5)),
+  ([0x25, 4, 5], :compute(:bit_or, 4, 5)),
+  ([0x26, 4, 5], :compute(:bit_xor, 4, 5)),
+  ([0x27, 4, 5], :compute(:shift_left, 4, 5)),
+  ([0x28, 4, 5], :compute(:shift_right, 4, 5)),
+  ([0x29, 4, 5], :compute(:equal, 4, 5)),
+  ([0x2a, 4, 5], :compute(:less, 4, 5)),
+]
+
+test "every instruction has the bytes that the README gives it" {
+  for (bytes, instruction) in published {
+    expect encode([instruction]) == bytes
+    expect decode(bytes) == [Site { offset: 0, instruction }]
+  }
+}
+
+test "every other opcode is refused" {
+  for opcode in u8(0)..=255 {
+    if published.any(((bytes, _)) => bytes[0] == opcode) { continue }
+    expect decode([opcode, 0, 0, 0]) fails Invalid { offset: 0, flaw: :unknown_opcode(opcode) }
+  }
+}
+
+test "the largest numbers, worked by hand" {
+  (bytes, instruction) = each<(List<u8>, Instruction)>(
+    ([0x11] + List.filled(9, u8(0xff)) + [0x00], :constant(Int.max_value())),
+    ([0x11] + List.filled(9, u8(0x80)) + [0x7f], :constant(Int.min_value())),
+    ([0x05, 0xff, 0xff, 0xff, 0xff, 0x0f, 0], :call(u32.max_value(), [])),
+  )
+
+  expect encode([instruction]) == bytes
+  expect decode(bytes) == [Site { offset: 0, instruction }]
+}
