@@ -12,6 +12,7 @@ data Signature { parameters: Count, results: Count }
 data Writer {
   rng: Rng,
   mistake_chance: F64,
+  cells: [u8; 2] = [0, 1],  // With only two, a fill often names a cell that was saved.
   program: List<Instruction> = [],
   filled: Int = 0,  // At least this many positions have a value.
 }
@@ -35,6 +36,8 @@ fn Writer.age(edit self) -> u8 {
   u8(@rng.below(min(@filled, if @rng.chance(0.5) { 2 } else { 16 })))
 }
 
+fn Writer.cell(edit self) -> u8 { @cells[@rng.below(2)] }
+
 fn Writer.ages(edit self, count: Count) -> Ages {
   List.filled_by(if @slips() { @count() } else { count }, _ => @age())
 }
@@ -50,8 +53,8 @@ fn Writer.block(edit self, results: Count, labels: [Count], functions: [Signatur
     match @rng.below(16) {
       0 => @add(:wait, 0)
       1 => @add(:renew(@age()), 1)
-      2 => @add(:spill(u8(@rng.below(2)), @age()), 0)
-      3 => if @rng.chance(0.2) { @add(:fill(u8(@rng.below(2))), 1) }
+      2 => @add(:spill(@cell(), @age()), 0)
+      3 => if @rng.chance(0.2) { @add(:fill(@cell()), 1) }
       4 => {
         callee = @rng.below(functions.size)
         if callee > 0 or @slips() {
@@ -83,6 +86,10 @@ fn generate(seed: Int) -> (List<u8>, List<Int>) {
     rng: random.new(seed),
     mistake_chance: if seed & 1 == 0 { 0.0 } else { 0.02 },
   }
+
+  // Cells that differ in just one bit are the likeliest to be mixed up.
+  cell = u8(writer.rng.below(256))
+  writer.cells = [cell, cell ^ (u8(1) << writer.rng.below(8))]
 
   functions =
     List.filled_by(3, _ => Signature { parameters: writer.count(), results: writer.count() })

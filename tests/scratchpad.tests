@@ -21,6 +21,35 @@ test "reading a cell that wasn't saved traps" {
     == :empty_cell(cell)
 }
 
+test "all 256 cells are separate, in a caller and in its callee" {
+  var program = List<Instruction>()
+  for function in 0..2 {
+    program.push(:function(0, 0))
+    for cell in u8(0)..=255 {
+      program.extend([:constant(1000 * function + cell), :spill(cell, 0)])
+    }
+
+    if function == 0 { program.push(:call(1, [])) }
+
+    // A cell with the wrong value leads to the label, which traps.
+    for cell in u8(0)..=255 {
+      program.extend([:fill(cell), :constant(1000 * function + cell), :compute(:sub, 0, 1)])
+      program.push(:jump_if(0, 0, []))
+    }
+
+    program.extend([:ret([]), :label(0), :ret([0])])
+  }
+
+  expect results(program) == []
+}
+
+test "saving every other cell leaves this one empty" {
+  empty = u8(each(0..256))
+  spills = List.filled_by(256, cell => Instruction.spill(u8(cell), 0))
+  program = [Instruction.function(1, 0)] + spills[..empty] + spills[Int(empty) + 1..]
+  expect trap(program + [:fill(empty), :ret([])], [1]).fault == :empty_cell(empty)
+}
+
 test "saving from an empty position traps" {
   expect trap([:function(0, 0), :spill(0, 0), :ret([])]).fault == :empty_position(0)
 }
