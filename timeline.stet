@@ -5,6 +5,9 @@
 // Each result is given a slot in its call's frame, where it stays until it drops off the belt.
 
 import ./instructions { Age, Count, belt_size }
+import ./proofs/record { Record }
+
+must not panic
 
 // The slowest operator takes four cycles and has two results, so eight can be in flight at once.
 pub const slot_count = belt_size + 8
@@ -26,10 +29,13 @@ pub type Timeline {
 
 pub fn Timeline.new() -> Timeline { Timeline {} }
 
+pub spec fn Timeline.record(self) -> Record { Record { joined: @joined, in_flight: @in_flight } }
+
 // Starts a fresh belt of `count` values, in which each position has the slot of the same number.
 pub fn Timeline.begin(edit self, count: Count, source: Size) {
   claim @joined.size == count and @in_flight.is_empty()
   claim every age in 0..count { @get(u8(age))?.slot == u8(age) }
+  claim @record() == Record.fresh(count, source)
 
   @joined.clear()
   @in_flight.clear()
@@ -48,6 +54,9 @@ pub fn Timeline.get(self, age: Age) -> Value? {
 // Starts a result that will join the belt after some cycles, and returns its slot.
 pub fn Timeline.start(edit self, cycles: u8, source: Size) -> Slot {
   require cycles > 0
+  proved require @in_flight.size < 8
+  claim @record() == (old self).record().start(cycles, source)
+  claim result == (old self).record().free_slot()
   claim not (old self).is_using(result)
   claim @joined == old @joined
   claim @in_flight
@@ -60,6 +69,9 @@ pub fn Timeline.start(edit self, cycles: u8, source: Size) -> Slot {
 
 // Puts a value straight on the belt, as a call's result is, and returns its slot.
 pub fn Timeline.receive(edit self, source: Size) -> Slot {
+  proved require @in_flight.size < 8
+  claim @record() == (old self).record().receive(source)
+  claim result == (old self).record().free_slot()
   claim not (old self).is_using(result)
   claim @joined == old @joined + [Value { slot: result, source }]
   claim @in_flight == old @in_flight
@@ -71,6 +83,7 @@ pub fn Timeline.receive(edit self, source: Size) -> Slot {
 
 // Ends a cycle. The results that finish in it join the belt in the order that they were started.
 pub fn Timeline.end_cycle(edit self) {
+  claim @record() == (old self).record().end_cycle()
   claim @joined
     == old @joined + (old @in_flight).filter(each => each.cycles_left <= 1).map(each => each.value)
   claim @in_flight == (old @in_flight)
@@ -86,20 +99,32 @@ pub fn Timeline.end_cycle(edit self) {
 }
 
 fn Timeline.free_slot(self) -> Slot {
+  proved require @in_flight.size < 8
   claim not @is_using(result)
+  claim result == @record().free_slot()
 
   var is_used = [false; slot_count]
   oldest = max(0, @joined.size - belt_size)
-  for at in oldest..@joined.size { is_used[@joined[at].slot] = true }
+  for at in oldest..@joined.size {
+    invariant every slot in 0..slot_count {
+      is_used[slot] == any done in oldest..at { @joined[done].slot == slot }
+    }
+
+    is_used[@joined[at].slot] = true
+  }
 
   for at, each in @in_flight {
     invariant every done in oldest..@joined.size { is_used[@joined[done].slot] }
     invariant every done in @in_flight[..at] { is_used[done.value.slot] }
+    invariant every slot in 0..slot_count {
+      if is_used[slot] { @record().is_using(slot) }
+    }
 
     is_used[each.value.slot] = true
   }
 
-  u8(is_used.find(false) else panic("at most eight results are in flight"))
+  prove not is_used[@record().free_slot()]
+  u8(is_used.find(false) else never)
 }
 
 // Whether a slot holds a value that's on the belt, or on its way there.

@@ -6,6 +6,7 @@ import ./fuse
 import ./instructions { Age, Ages, Count, Instruction, Operator, Site, belt_size }
 import ./machine { Branch, Listed, Op }
 import ./outline { Entry, Function }
+import ./proofs/record
 import ./timeline { Slot, Timeline }
 import ./traps { Fault }
 
@@ -20,6 +21,8 @@ pub fn Code.source_of(self, op: Size) -> Size {
 pub fn translate(sites: [Site], functions: [Function]) -> Code {
   var translator = Translator { functions }, first_ops = List<Size>()
   for index, site in sites {
+    invariant translator.timeline.record().has_room()
+
     first_ops.push(translator.ops.size)
     translator.add(site.instruction, index) catch fault { translator.ops.push(:trap(fault)) }
   }
@@ -39,6 +42,8 @@ pub fn translate(sites: [Site], functions: [Function]) -> Code {
 pub fn timeline_before(index: Size, sites: [Site], functions: [Function]) -> Timeline {
   var translator = Translator { functions, current: function_at(index, functions) }
   for earlier in outline.block_start(sites, index)..index {
+    invariant translator.timeline.record().has_room()
+
     translator.add(sites[earlier].instruction, earlier) catch _ {
       panic("nothing after a trap is reached")
     }
@@ -60,6 +65,9 @@ type Translator {
 }
 
 fn Translator.add(edit self, instruction: Instruction, index: Size) fails Fault {
+  proved require @timeline.record().has_room()
+  claim @timeline.record().has_room()
+
   match instruction {
     :function(parameters, _) => {
       @current = function_at(index, @functions)
@@ -105,10 +113,16 @@ fn Translator.add(edit self, instruction: Instruction, index: Size) fails Fault 
     :compute(operator, left, right) => @compute(operator, @slot(left), @slot(right), index)
   }
 
-  if instruction.takes_a_cycle() { @timeline.end_cycle() }
+  if instruction.takes_a_cycle() {
+    proof record.ending_a_cycle_makes_room(@timeline.record())
+    @timeline.end_cycle()
+  }
 }
 
 fn Translator.compute(edit self, operator: Operator, left: Slot, right: Slot, index: Size) {
+  proved require @timeline.record().has_room()
+  claim @timeline.record().is_within(8, 6, 4, 2)
+
   to = @timeline.start(operator.cycles, index)
   op: Op = match operator {
     :add => :add(to, left, right)
