@@ -1,0 +1,92 @@
+// The rules in NOTES.md, proved of the reference machine. They check that it means what it should.
+
+import ./instructions { Age, Ages }
+import ./reference { Belt, Machine, Result, Run }
+
+// 1. A result that joins is at position 0, and each other value is one older, and is unchanged.
+pub proof fn a_result_joins_the_front(belt: Belt, result: Result) {
+  spec after = belt.receive([result])
+  claim after.get(0) == result and after.size() == min(belt.size() + 1, 16)
+  claim every age in 0..belt.size() { after.get(age + 1) == belt.get(age) }
+}
+
+// 1. Nothing that has joined a belt is ever changed or removed while its block runs.
+pub proof fn values_are_never_overwritten(run: Run, before: Machine, after: Machine) {
+  require run.next(:running(before)) == :running(after)
+  require run.sites.get(before.call.at)?.instruction
+    is some(:wait | :constant(_) | :renew(_) | :spill(_, _) | :fill(_) | :compute(_, _, _))
+  claim before.call.belt.joined.is_prefix_of(after.call.belt.joined)
+  claim after.callers == before.callers
+}
+
+// 2. When every result in flight finishes, the last to start is in front.
+pub proof fn results_join_in_the_order_that_they_started(belt: Belt) {
+  require every each in belt.in_flight { each.cycles_left == 1 }
+  claim belt.end_cycle().joined == belt.joined + belt.in_flight.map(each => each.result)
+}
+
+// 3. A callee starts with just its arguments and an empty scratchpad, and its caller waits as it
+//    is.
+pub proof fn a_call_is_fresh(run: Run, before: Machine, after: Machine, function: u32, ages: Ages) {
+  require run.next(:running(before)) == :running(after)
+  require run.sites.get(before.call.at)?.instruction == :call(function, ages)
+  claim after.callers == before.callers + [before.call]
+  claim has_only(after.call.belt, before.call.belt, ages)
+  claim every cell in after.call.cells { cell is none }
+}
+
+// 3. No instruction changes a call that's still waiting afterward.
+pub proof fn a_waiting_call_is_untouched(run: Run, before: Machine, after: Machine) {
+  require run.next(:running(before)) == :running(after)
+  claim every depth in 0..min(before.callers.size, after.callers.size) {
+    after.callers[depth] == before.callers[depth]
+  }
+}
+
+// 3. A return puts its values in front of the caller's, and changes nothing else that it has.
+pub proof fn a_return_only_adds_its_values(run: Run, before: Machine, after: Machine, ages: Ages) {
+  require run.next(:running(before)) == :running(after)
+  require run.sites.get(before.call.at)?.instruction == :ret(ages)
+  claim before.callers.last() is some(caller)
+    and after.call.cells == caller.cells
+    and after.call.belt.in_flight == caller.belt.in_flight
+    and after.call.belt.joined.size == caller.belt.joined.size + ages.size
+    and caller.belt.joined.is_prefix_of(after.call.belt.joined)
+    and starts_with(after.call.belt, before.call.belt, ages)
+}
+
+// 4. After a branch, the belt has exactly the listed values, which are as many as its label takes.
+pub proof fn a_branch_carries_its_list(run: Run, before: Machine, after: Machine, ages: Ages) {
+  require run.next(:running(before)) == :running(after)
+  require match run.sites.get(before.call.at)?.instruction {
+    some(:jump(_, listed)) => listed == ages
+    some(:jump_if(condition, _, listed)) => listed == ages
+      and condition < before.call.belt.size()
+      and before.call.belt.get(condition).value != 0
+    else => false
+  }
+
+  claim has_only(after.call.belt, before.call.belt, ages)
+  claim run.sites.get(after.call.began)?.instruction == :label(u8(ages.size))
+  claim after.call.cells == before.call.cells and after.callers == before.callers
+}
+
+// 5. An instruction that refers to an empty position traps, and no other traps for that reason.
+pub proof fn an_empty_position_traps(run: Run, machine: Machine) {
+  require machine.call.at < run.sites.size
+  claim (run.next(:running(machine)) is :trapped(:empty_position(_), _))
+    == any age in reference.operands(run.sites[machine.call.at].instruction) {
+      age >= 16 or age >= machine.call.belt.joined.size
+    }
+}
+
+// Whether a belt's newest values are those that were at some positions of another.
+spec fn starts_with(belt: Belt, from: Belt, ages: [Age]) -> Bool {
+  ages.size <= belt.size() and every position, age in ages {
+    age < from.size() and belt.get(position).value == from.get(age).value
+  }
+}
+
+spec fn has_only(belt: Belt, from: Belt, ages: [Age]) -> Bool {
+  starts_with(belt, from, ages) and belt.joined.size == ages.size and belt.in_flight.is_empty()
+}
