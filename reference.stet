@@ -249,6 +249,27 @@ pub spec fn Run.ret(self, machine: Machine, ages: Ages) -> State fails Fault {
   )
 }
 
+// Whether some instructions begin with a function, name only labels and functions that exist, and
+// end each block with a jump or a ret.
+pub spec fn is_program(sites: [Site]) -> Bool {
+  is_function(sites, 0) and every index in 0..sites.size { stays_inside(sites, index) }
+}
+
+pub spec fn stays_inside(sites: [Site], index: Int) -> Bool {
+  require 0 <= index < sites.size
+
+  next = index + 1
+  has_next = next < sites.size and not is_function(sites, next) and not is_label(sites, next)
+  label_count = label_starts(sites, function_of(sites, index)).size
+  match sites[index].instruction {
+    :jump(label, _) => label < label_count
+    :ret(_) => true
+    :jump_if(_, label, _) => label < label_count and has_next
+    :call(function, _) => function < function_starts(sites).size and has_next
+    else => has_next
+  }
+}
+
 // The number of the function that an instruction is in.
 pub spec fn function_of(sites: [Site], index: Int) -> Int {
   range_list(0, index + 1).count(at => is_function(sites, at)) - 1
