@@ -6,6 +6,7 @@
 import ./instructions { Site, belt_size }
 import ./machine { Stopped }
 import ./outline { Function }
+import ./proofs/layout { is_outlined_program }
 import ./translate { Code, timeline_before }
 import ./traps { Dropped, Held, History, LeftBehind, Trap, Unfinished }
 
@@ -13,6 +14,8 @@ import ./traps { Dropped, Held, History, LeftBehind, Trap, Unfinished }
 const age_count = 256
 
 pub fn explain(stopped: Stopped, sites: [Site], functions: [Function], code: Code) -> Trap {
+  proved require is_outlined_program(sites, functions)
+
   index = code.source_of(stopped.at)
   timeline = timeline_before(index, sites, functions)
   callers = stopped.calls.reversed().map(call => sites[code.source_of(call)])
@@ -45,6 +48,8 @@ pub fn explain(stopped: Stopped, sites: [Site], functions: [Function], code: Cod
 }
 
 fn left_behind(branch: Size, sites: [Site], functions: [Function]) -> List<LeftBehind> {
+  proved require is_outlined_program(sites, functions)
+
   carried = match sites[branch].instruction {
     :jump(_, ages) | :jump_if(_, _, ages) => ages
     else => panic("only a branch leads to a label")

@@ -6,7 +6,11 @@ import ./fuse
 import ./instructions { Age, Ages, Count, Instruction, Operator, Site, belt_size }
 import ./machine { Branch, Listed, Op }
 import ./outline { Entry, Function }
-import ./proofs/record
+import ./proofs/layout { is_outlined_program }
+import ./proofs/translation {
+  certain_fault, is_made_from, lists, record_after, record_before, translates,
+}
+import ./reference { function_of, is_function, is_label }
 import ./timeline { Slot, Timeline }
 import ./traps { Fault }
 
@@ -19,12 +23,15 @@ pub fn Code.source_of(self, op: Size) -> Size {
 }
 
 pub fn translate(sites: [Site], functions: [Function]) -> Code {
-  var translator = Translator { functions }, first_ops = List<Size>()
-  for index, site in sites {
-    invariant translator.timeline.record().has_room()
+  proved require is_outlined_program(sites, functions)
+
+  var translator = Translator { sites, functions }, first_ops = List<Size>()
+  for index in 0..sites.size {
+    invariant translator.sites == sites and translator.functions == functions
+    invariant index == 0 or translator.has_added(index - 1)
 
     first_ops.push(translator.ops.size)
-    translator.add(site.instruction, index) catch fault { translator.ops.push(:trap(fault)) }
+    translator.add(index)
   }
 
   // Until now, a target has been the index of an instruction, since its op might not be there yet.
@@ -38,39 +45,92 @@ pub fn translate(sites: [Site], functions: [Function]) -> Code {
   Code { ops: take translator.ops, first_ops }
 }
 
-// Returns the belt as it is when an instruction is reached. There has to be a way to reach it.
+// Returns the belt as it is when an instruction is reached.
 pub fn timeline_before(index: Size, sites: [Site], functions: [Function]) -> Timeline {
-  var translator = Translator { functions, current: function_at(index, functions) }
-  for earlier in outline.block_start(sites, index)..index {
-    invariant translator.timeline.record().has_room()
+  require index < sites.size
+  proved require is_outlined_program(sites, functions)
+  claim is_function(sites, index)
+    or is_label(sites, index)
+    or result.record() == record_before(sites, index)
 
-    translator.add(sites[earlier].instruction, earlier) catch _ {
-      panic("nothing after a trap is reached")
+  start = outline.block_start(sites, index)
+  var translator = Translator { sites, functions, current: function_at(start, sites, functions) }
+  for earlier in start..index {
+    invariant translator.sites == sites and translator.functions == functions
+    invariant if earlier == start {
+      translator.current == function_of(sites, start)
+    } else {
+      translator.has_added(earlier - 1)
     }
+
+    translator.add(earlier)
   }
 
   take translator.timeline
 }
 
 // Returns the number of the function that an instruction is in.
-fn function_at(index: Size, functions: [Function]) -> Size {
-  functions.partition_point(function => function.entry.start <= index) - 1
+fn function_at(index: Size, sites: [Site], functions: [Function]) -> Size {
+  proved require is_outlined_program(sites, functions) and index < sites.size
+  claim result == function_of(sites, index)
+
+  number = functions.partition_point(function => function.entry.start <= index) - 1
+  proof layout.is_in_function(sites, functions, index, number)
+  number
 }
 
 type Translator {
+  sites: [Site],
   functions: [Function],
   current: Size = 0,  // The number of the function that's being translated.
   timeline: Timeline = Timeline(),
   ops: List<Op> = [],
 }
 
-fn Translator.add(edit self, instruction: Instruction, index: Size) fails Fault {
-  proved require @timeline.record().has_room()
-  claim @timeline.record().has_room()
+spec fn Translator.has_added(self, index: Int) -> Bool {
+  @current == function_of(@sites, index) and @timeline.record() == record_before(@sites, index + 1)
+}
 
+fn Translator.add(edit self, index: Size) {
+  proved require is_outlined_program(@sites, @functions) and index < @sites.size
+  proved require is_function(@sites, index)
+    or (is_label(@sites, index) and @current == function_of(@sites, index))
+    or @has_added(index - 1)
+  claim @sites == old @sites and @functions == old @functions and @has_added(index)
+  claim (old @ops).is_prefix_of(@ops) and translates(@sites, index, @ops[old @ops.size..])
+
+  proof {
+    layout.next_function_number(@sites, index)
+    translation.always_has_room(@sites, index)
+    translation.next_record(@sites, index)
+  }
+
+  @try_to_add(index) catch fault { @ops.push(:trap(fault)) }
+}
+
+fn Translator.try_to_add(edit self, index: Size) fails Fault {
+  spec before = (old @timeline).record()
+  proved require is_outlined_program(@sites, @functions) and index < @sites.size
+  proved require is_function(@sites, index) or @current == function_of(@sites, index)
+  proved require is_function(@sites, index) or is_label(@sites, index) or before.has_room()
+  claim @sites == old @sites and @functions == old @functions
+  claim @current == function_of(@sites, index)
+  claim @timeline.record() == record_after(@sites, index, before)
+  claim if fails fault {
+    certain_fault(@sites, index, before) == fault and @ops == old @ops
+  }
+
+  claim if succeeds {
+    certain_fault(@sites, index, before) is none
+      and (old @ops).is_prefix_of(@ops)
+      and is_made_from(@sites, index, before, @ops[old @ops.size..])
+  }
+
+  proof layout.outline_has_target(@sites, @functions, index)
+  instruction = @sites[index].instruction
   match instruction {
     :function(parameters, _) => {
-      @current = function_at(index, @functions)
+      @current = function_at(index, @sites, @functions)
       @timeline.begin(parameters, index)
     }
     :label(count) => @timeline.begin(count, index)
@@ -92,10 +152,7 @@ fn Translator.add(edit self, instruction: Instruction, index: Size) fails Fault 
       callee = @functions[function]
       @ops.push(:call(branch_to(callee.entry, @list(ages))))
 
-      // The last result joins first, so that the first ends up in front.
-      var slots: [Slot; belt_size] = [0; belt_size]
-      for position in reverse 0..callee.results { slots[position] = @timeline.receive(index) }
-      @ops.push(:receive(Listed { count: callee.results, slots }))
+      @ops.push(:receive(receive(edit @timeline, callee.results, index)))
     }
     :ret(ages) => {
       listed = @list(ages)
@@ -113,15 +170,35 @@ fn Translator.add(edit self, instruction: Instruction, index: Size) fails Fault 
     :compute(operator, left, right) => @compute(operator, @slot(left), @slot(right), index)
   }
 
-  if instruction.takes_a_cycle() {
-    proof record.ending_a_cycle_makes_room(@timeline.record())
-    @timeline.end_cycle()
+  if instruction.takes_a_cycle() { @timeline.end_cycle() }
+}
+
+// Puts a call's results on the belt, and returns their slots.
+fn receive(edit timeline: Timeline, count: Count, index: Size) -> Listed {
+  spec before = (old timeline).record()
+  proved require before.has_room()
+  claim timeline.record() == translation.received(before, count, index) and result.count == count
+  claim every age in 0..count { result.slots[age] == timeline.record().slot(age) }
+
+  // The last result joins first, so that the first ends up in front.
+  var slots: [Slot; belt_size] = [0; belt_size]
+  for position in reverse 0..count {
+    invariant timeline.record() == translation.received(before, count - position, index)
+    invariant every done in position..count {
+      slots[done] == timeline.record().slot(done - position)
+    }
+
+    slots[position] = timeline.receive(index)
   }
+
+  Listed { count, slots }
 }
 
 fn Translator.compute(edit self, operator: Operator, left: Slot, right: Slot, index: Size) {
-  proved require @timeline.record().has_room()
-  claim @timeline.record().is_within(8, 6, 4, 2)
+  spec before = (old @timeline).record()
+  proved require before.has_room()
+  claim @timeline.record() == translation.started(before, operator, index)
+  claim @ops == old @ops + [translation.op_for(operator, before, left, right, index)]
 
   to = @timeline.start(operator.cycles, index)
   op: Op = match operator {
@@ -147,6 +224,11 @@ fn Translator.slot(self, age: Age) -> Slot fails Fault {
 }
 
 fn Translator.list(self, ages: Ages) -> Listed fails Fault {
+  spec record = @timeline.record()
+  spec empty = ages.first_where(age => age >= record.size())
+  claim if succeeds { empty is none and lists(result, record, ages) }
+  claim if fails fault { empty is some(age) and fault == :empty_position(age) }
+
   var slots: [Slot; belt_size] = [0; belt_size]
   for position, age in ages { slots[position] = @slot(age) }
   Listed { count: u8(ages.size), slots }

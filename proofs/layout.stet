@@ -1,8 +1,10 @@
 // What an outline says about its instructions, and facts about numbering functions and labels.
 
-import ../instructions { Site }
+import ../instructions { Count, Site }
 import ../outline { Function }
-import ../reference { function_of, function_starts, is_function, is_label, label_starts }
+import ../reference {
+  function_of, function_starts, is_function, is_label, is_program, label_starts, stays_inside,
+}
 
 // Whether these are the functions and labels of the instructions before `end`, in order.
 pub spec fn is_outline(functions: [Function], sites: [Site], end: Int) -> Bool {
@@ -44,5 +46,83 @@ pub proof fn no_earlier_labels(sites: [Site], end: Int, number: Int) {
 
   prove every at in 0..end { function_of(sites, at) < number } by {
     function_numbers_rise(sites, at, end - 1)
+  }
+}
+
+// The label or function that an instruction goes to. For a ret, it's the function that it leaves.
+pub spec fn target_of(sites: [Site], index: Int) -> Int {
+  opaque
+
+  function = function_of(sites, index)
+  target = match sites.get(index)?.instruction {
+    some(:jump(label, _) | :jump_if(_, label, _)) => label_starts(sites, function).get(label)
+    some(:call(callee, _)) => function_starts(sites).get(callee)
+    else => function_starts(sites).get(function)
+  }
+
+  target else 0
+}
+
+// How many values the label or function at an index takes.
+pub spec fn count_at(sites: [Site], index: Int) -> Count {
+  if sites.get(index)?.instruction is some(:label(count) | :function(count, _)) { count } else { 0 }
+}
+
+pub spec fn results_at(sites: [Site], index: Int) -> Count {
+  if sites.get(index)?.instruction is some(:function(_, count)) { count } else { 0 }
+}
+
+pub spec fn is_outlined_program(sites: [Site], functions: [Function]) -> Bool {
+  opaque
+
+  is_program(sites) and is_outline(functions, sites, sites.size)
+}
+
+// The outline has the target of each instruction.
+pub proof fn outline_has_target(sites: [Site], functions: [Function], index: Int) {
+  require is_outlined_program(sites, functions), 0 <= index < sites.size
+
+  spec number = function_of(sites, index)
+  spec target = target_of(sites, index)
+  claim 0 <= number < functions.size and 0 <= target < sites.size
+  claim match sites[index].instruction {
+    :jump(label, _) | :jump_if(_, label, _) => label < functions[number].labels.size
+      and functions[number].labels[label].start == target
+      and functions[number].labels[label].count == count_at(sites, target)
+    :call(callee, _) => callee < functions.size
+      and functions[callee].entry.start == target
+      and functions[callee].entry.count == count_at(sites, target)
+      and functions[callee].results == results_at(sites, target)
+    else => functions[number].results == results_at(sites, target)
+  }
+
+  unfold is_outlined_program(sites, functions)
+  unfold target_of(sites, index)
+  next_function_number(sites, 0)
+  function_numbers_rise(sites, 0, index)
+  function_numbers_rise(sites, index, sites.size - 1)
+  prove stays_inside(sites, index)
+}
+
+// An instruction is in the last function that starts at or before it.
+pub proof fn is_in_function(sites: [Site], functions: [Function], index: Int, number: Int) {
+  require is_outlined_program(sites, functions), 0 <= index < sites.size
+  require -1 <= number < functions.size
+  require number == -1 or functions[number].entry.start <= index
+  require number + 1 == functions.size or index < functions[number + 1].entry.start
+  claim number >= 0 and number == function_of(sites, index)
+
+  unfold is_outlined_program(sites, functions)
+  next_function_number(sites, 0)
+  function_numbers_rise(sites, 0, index)
+  function_numbers_rise(sites, index, sites.size - 1)
+  if number >= 0 {
+    function_numbers_rise(sites, functions[number].entry.start, index)
+  }
+
+  if number + 1 < functions.size {
+    next = functions[number + 1].entry.start
+    next_function_number(sites, next)
+    function_numbers_rise(sites, index, next - 1)
   }
 }

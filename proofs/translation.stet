@@ -1,0 +1,158 @@
+// What the translator makes of each instruction.
+
+import ../instructions { Age, Count, Operator, Site }
+import ../machine { Branch, Listed, Op }
+import ../reference { first_empty }
+import ../timeline { Slot }
+import ../traps { Fault }
+import ./layout { count_at, results_at, target_of }
+import ./record as records { Record }
+
+// The record of the belt when an instruction is reached.
+pub spec fn record_before(sites: [Site], index: Int) -> Record {
+  opaque
+
+  if not (0 < index <= sites.size) { return Record {} }
+  previous = Size.of(index - 1) else return Record {}
+  record_after(sites, previous, record_before(sites, index - 1))
+}
+
+pub spec fn record_after(sites: [Site], index: Size, record: Record) -> Record {
+  require index < sites.size
+
+  if certain_fault(sites, index, record) is not none { return record }
+  match sites[index].instruction {
+    :function(count, _) | :label(count) => Record.fresh(count, index)
+    :jump(_, _) | :jump_if(_, _, _) | :ret(_) => record
+    :call(_, _) => received(record, results_at(sites, target_of(sites, index)), index)
+    :wait | :spill(_, _) => record.end_cycle()
+    :constant(_) | :renew(_) | :fill(_) => record.start(1, index).end_cycle()
+    :compute(operator, _, _) => started(record, operator, index).end_cycle()
+  }
+}
+
+pub spec fn received(record: Record, count: Int, source: Size) -> Record {
+  claim result.in_flight == record.in_flight
+  claim result.joined.size == record.joined.size + max(count, 0)
+
+  if count <= 0 { record } else { received(record, count - 1, source).receive(source) }
+}
+
+pub spec fn started(record: Record, operator: Operator, source: Size) -> Record {
+  match operator {
+    :div => record.start(4, source).start(4, source)
+    :mul => record.start(3, source)
+    else => record.start(1, source)
+  }
+}
+
+// The fault that an instruction has whatever the values are.
+pub spec fn certain_fault(sites: [Site], index: Int, record: Record) -> Fault? {
+  require 0 <= index < sites.size
+
+  if first_empty(sites[index].instruction, record.size()) is some(age) {
+    return :empty_position(age)
+  }
+
+  target = target_of(sites, index)
+  match sites[index].instruction {
+    :jump(_, ages) | :call(_, ages) if ages.size != count_at(sites, target) => {
+      :wrong_count(count_at(sites, target), ages.size)
+    }
+    :ret(ages) if ages.size != results_at(sites, target) => {
+      :wrong_count(results_at(sites, target), ages.size)
+    }
+    else => none
+  }
+}
+
+// Whether these are an instruction's ops, while their targets are still indexes of instructions.
+pub spec fn translates(sites: [Site], index: Size, ops: [Op]) -> Bool {
+  opaque
+
+  if index >= sites.size { return false }
+  record = record_before(sites, index)
+  if certain_fault(sites, index, record) is some(fault) { return ops == [:trap(fault)] }
+  is_made_from(sites, index, record, ops)
+}
+
+pub spec fn is_made_from(sites: [Site], index: Size, record: Record, ops: [Op]) -> Bool {
+  require index < sites.size
+
+  target = target_of(sites, index)
+  match sites[index].instruction {
+    :function(_, _) | :label(_) | :wait => ops.is_empty()
+    :jump(_, ages) => ops is [:jump(branch)] and goes_to(branch, target, record, ages)
+    :jump_if(age, _, ages) => if ages.size == count_at(sites, target) {
+      ops is [:jump_if(condition, branch)]
+        and condition == record.slot(age)
+        and goes_to(branch, target, record, ages)
+    } else {
+      ops == [:trap_if(record.slot(age), :wrong_count(count_at(sites, target), ages.size))]
+    }
+    :call(_, ages) => ops is [:call(branch), :receive(to)]
+      and goes_to(branch, target, record, ages)
+      and to.count == results_at(sites, target)
+      and every age in 0..to.count { to.slots[age] == received(record, to.count, index).slot(age) }
+    :ret(ages) => ops is [:ret(listed)] and lists(listed, record, ages)
+    :constant(value) => ops == [:constant(record.free_slot(), value)]
+    :renew(age) => ops == [:move(record.free_slot(), record.slot(age))]
+    :spill(cell, age) => ops == [:spill(cell, record.slot(age))]
+    :fill(cell) => ops == [:fill(record.free_slot(), cell)]
+    :compute(operator, left, right) => {
+      ops == [op_for(operator, record, record.slot(left), record.slot(right), index)]
+    }
+  }
+}
+
+pub spec fn op_for(operator: Operator, record: Record, left: Slot, right: Slot, index: Size) -> Op {
+  to = record.free_slot()
+  match operator {
+    :add => :add(to, left, right)
+    :sub => :sub(to, left, right)
+    :mul => :mul(to, left, right)
+    :div => :div(record.start(4, index).free_slot(), to, left, right)
+    :bit_and => :bit_and(to, left, right)
+    :bit_or => :bit_or(to, left, right)
+    :bit_xor => :bit_xor(to, left, right)
+    :shift_left => :shift_left(to, left, right)
+    :shift_right => :shift_right(to, left, right)
+    :equal => :equal(to, left, right)
+    :less => :less(to, left, right)
+  }
+}
+
+pub spec fn goes_to(branch: Branch, target: Int, record: Record, ages: [Age]) -> Bool {
+  branch.target == target and lists(branch.carried, record, ages)
+}
+
+pub spec fn lists(listed: Listed, record: Record, ages: [Age]) -> Bool {
+  listed.count == ages.size
+    and every position, age in ages { listed.slots[position] == record.slot(age) }
+}
+
+pub proof fn next_record(sites: [Site], index: Size) {
+  require index < sites.size
+  claim record_before(sites, index + 1) == record_after(sites, index, record_before(sites, index))
+
+  unfold record_before(sites, index + 1)
+}
+
+pub proof fn always_has_room(sites: [Site], index: Size) {
+  require index <= sites.size
+  claim record_before(sites, index).has_room()
+
+  if index == 0 {
+    unfold record_before(sites, index)
+    return
+  }
+
+  previous = Size(index - 1)
+  before = record_before(sites, previous)
+  always_has_room(sites, previous)
+  next_record(sites, previous)
+  records.ending_a_cycle_makes_room(before)
+  records.ending_a_cycle_makes_room(before.start(1, previous))
+  records.ending_a_cycle_makes_room(before.start(3, previous))
+  records.ending_a_cycle_makes_room(before.start(4, previous).start(4, previous))
+}
