@@ -46,7 +46,7 @@ pub fn run(bytes: [u8], arguments: [Int], limits: Limits = Limits {}) -> List<In
 
 // A program that's ready to be run any number of times.
 pub type Program { sites: List<Site>, functions: List<outline.Function>, code: translate.Code }
-  claim layout.is_outlined_program(@sites, @functions)
+  claim layout.is_outlined_program(@sites, @functions) and @code.is_translation_of(@sites)
 
 // Refuses bytes that aren't a program. Bad references and wrong counts are left to trap when
 // they're reached.

@@ -4,15 +4,24 @@
 // writes every slot that the pair would, since later ops and a trap's history may read them.
 
 import ./machine { Op, WithConstant }
+import ./proofs/fusion { first_half, second_half, stands_for }
 import ./timeline { Slot }
 
 pub fn fuse(edit ops: [Op]) {
+  proved require every op in ops { second_half(op) is none }
+  claim ops.size == old ops.size and every at, op in ops { stands_for(op, old ops, at) }
+
   for at in 1..ops.size {
+    invariant every done, op in ops { stands_for(op, old ops, done) }
+    invariant every later in at - 1..ops.size { ops[later] == (old ops)[later] }
+
     if fused(ops[at - 1], ops[at]) is some(op) { ops[at - 1] = op }
   }
 }
 
 fn fused(first: Op, second: Op) -> Op? {
+  claim if result is some(op) { first_half(op) == first and second_half(op) == second }
+
   match (first, second) {
     (:constant(slot, value), _) => with_constant(slot, value, second)
     (:equal(to, left, right), :jump_if(condition, branch)) if condition == to => {

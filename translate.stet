@@ -6,16 +6,29 @@ import ./fuse
 import ./instructions { Age, Ages, Count, Instruction, Operator, Site, belt_size }
 import ./machine { Branch, Listed, Op }
 import ./outline { Entry, Function }
+import ./proofs/fusion { stands_for }
 import ./proofs/layout { is_outlined_program }
 import ./proofs/translation {
-  certain_fault, is_made_from, lists, record_after, record_before, translates,
+  certain_fault, is_made_from, is_translation, is_unlinked, linked, lists, record_after,
+  record_before, translates,
 }
 import ./reference { function_of, is_function, is_label }
 import ./timeline { Slot, Timeline }
 import ./traps { Fault }
 
 // `first_ops` has, for each instruction, the index of the first op at or after it.
-pub data Code { ops: List<Op>, first_ops: List<Size> }
+pub data Code { ops: List<Op>, first_ops: List<Size>, unlinked: ProofOnly<List<Op>> }
+
+pub spec fn Code.is_translation_of(self, sites: [Site]) -> Bool {
+  opaque
+
+  @first_ops.size == sites.size
+    and @ops.size == @unlinked.size
+    and is_translation(sites, @unlinked, @first_ops + [@ops.size])
+    and every at, op in @ops {
+      stands_for(op, @unlinked.map(each => linked(each, @first_ops)), at)
+    }
+}
 
 // Returns the index of the instruction that an op came from.
 pub fn Code.source_of(self, op: Size) -> Size {
@@ -24,25 +37,39 @@ pub fn Code.source_of(self, op: Size) -> Size {
 
 pub fn translate(sites: [Site], functions: [Function]) -> Code {
   proved require is_outlined_program(sites, functions)
+  claim never panics
+  claim result.is_translation_of(sites)
 
   var translator = Translator { sites, functions }, first_ops = List<Size>()
   for index in 0..sites.size {
     invariant translator.sites == sites and translator.functions == functions
     invariant index == 0 or translator.has_added(index - 1)
+    invariant first_ops.size == index
+    invariant is_translation(sites, translator.ops, first_ops + [translator.ops.size])
+    invariant every op in translator.ops { is_unlinked(op, sites.size) }
 
+    spec ops_before = translator.ops
     first_ops.push(translator.ops.size)
     translator.add(index)
+    proof translation.one_more(sites, ops_before, first_ops[..index], translator.ops)
   }
 
-  // Until now, a target has been the index of an instruction, since its op might not be there yet.
-  for edit op in translator.ops {
+  spec unlinked = translator.ops
+  link(edit translator.ops, first_ops)
+  fuse.fuse(edit translator.ops)
+  Code { ops: take translator.ops, first_ops, unlinked: proof_only(unlinked) }
+}
+
+// Until now, a target has been the index of an instruction, since its op might not be there yet.
+fn link(edit ops: [Op], first_ops: [Size]) {
+  proved require every op in ops { is_unlinked(op, first_ops.size) }
+  claim ops == (old ops).map(op => linked(op, first_ops))
+
+  for edit op in ops {
     if edit op is :jump(branch) | :jump_if(_, branch) | :call(branch) {
       branch.target = first_ops[branch.target]
     }
   }
-
-  fuse.fuse(edit translator.ops)
-  Code { ops: take translator.ops, first_ops }
 }
 
 // Returns the belt as it is when an instruction is reached.
@@ -98,11 +125,13 @@ fn Translator.add(edit self, index: Size) {
     or @has_added(index - 1)
   claim @sites == old @sites and @functions == old @functions and @has_added(index)
   claim (old @ops).is_prefix_of(@ops) and translates(@sites, index, @ops[old @ops.size..])
+  claim every op in @ops[old @ops.size..] { is_unlinked(op, @sites.size) }
 
   proof {
     layout.next_function_number(@sites, index)
     translation.always_has_room(@sites, index)
     translation.next_record(@sites, index)
+    layout.outline_has_target(@sites, @functions, index)
   }
 
   @try_to_add(index) catch fault { @ops.push(:trap(fault)) }

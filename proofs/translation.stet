@@ -5,6 +5,7 @@ import ../machine { Branch, Listed, Op }
 import ../reference { first_empty }
 import ../timeline { Slot }
 import ../traps { Fault }
+import ./fusion { second_half }
 import ./layout { count_at, results_at, target_of }
 import ./record as records { Record }
 
@@ -155,4 +156,52 @@ pub proof fn always_has_room(sites: [Site], index: Size) {
   records.ending_a_cycle_makes_room(before.start(1, previous))
   records.ending_a_cycle_makes_room(before.start(3, previous))
   records.ending_a_cycle_makes_room(before.start(4, previous).start(4, previous))
+}
+
+// Whether `ops` is the translation of each instruction in turn. An instruction's ops go from its
+// own bound to the next one.
+pub spec fn is_translation(sites: [Site], ops: [Op], bounds: [Int]) -> Bool {
+  bounds.size > 0
+    and bounds[0] == 0
+    and (every later in 0..bounds.size {
+      every earlier in 0..=later { 0 <= bounds[earlier] <= bounds[later] <= ops.size }
+    })
+    and every index in 0..bounds.size - 1 {
+      index < sites.size and translates(sites, index, ops[bounds[index]..bounds[index + 1]])
+    }
+}
+
+pub proof fn one_more(sites: [Site], ops: [Op], bounds: [Int], longer: [Op]) {
+  require is_translation(sites, ops, bounds + [ops.size]), ops.is_prefix_of(longer)
+  require bounds.size < sites.size, translates(sites, bounds.size, longer[ops.size..])
+  claim is_translation(sites, longer, bounds + [ops.size] + [longer.size])
+
+  all = bounds + [ops.size]
+  prove every index in 0..bounds.size {
+    longer[all[index]..all[index + 1]] == ops[all[index]..all[index + 1]]
+  }
+}
+
+// Whether an op isn't fused yet, and any target that it has is the index of an instruction.
+pub spec fn is_unlinked(op: Op, instruction_count: Int) -> Bool {
+  second_half(op) is none
+    and if op is :jump(branch) | :jump_if(_, branch) | :call(branch) {
+      branch.target < instruction_count
+    } else {
+      true
+    }
+}
+
+// An op with its target turned into the index of an op.
+pub spec fn linked(op: Op, first_ops: [Size]) -> Op {
+  match op {
+    :jump(branch) => :jump(linked_branch(branch, first_ops))
+    :jump_if(condition, branch) => :jump_if(condition, linked_branch(branch, first_ops))
+    :call(branch) => :call(linked_branch(branch, first_ops))
+    else => op
+  }
+}
+
+pub spec fn linked_branch(branch: Branch, first_ops: [Size]) -> Branch {
+  Branch { ..branch, target: first_ops.get(branch.target) else 0 }
 }
