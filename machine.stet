@@ -1,6 +1,7 @@
 // Runs translated code, in which every age has already been turned into a slot.
 
 import ./instructions { Cell, Count, belt_size }
+import ./proofs/effects { begins_with, core_of, last_half }
 import ./timeline { Slot, slot_count }
 import ./traps { Fault }
 
@@ -56,7 +57,7 @@ pub data Limits {
   max_depth: Size = 100_000,
 }
 
-type Slots = [Int; slot_count]
+pub type Slots = [Int; slot_count]
 
 // A run that trapped, with the state of its innermost call. Each Size is an op's index.
 pub data Stopped {
@@ -70,7 +71,7 @@ pub data Stopped {
 data Faulted { fault: Fault, at: Size }
 
 // One call's own state. While it waits for another, `at` is its call op.
-type Frame {
+pub data Frame {
   slots: Slots = [0; slot_count],
   at: Size = 0,
   last_branch: Size = 0,
@@ -131,6 +132,9 @@ inline fn run_calls(
 }
 
 inline fn enter(caller: Frame, call: Branch, first_cell: Size, edit callee: Frame) {
+  claim begins_with(callee.slots, caller.slots, call.carried)
+  claim callee.at == call.target and callee.first_cell == first_cell
+
   for position in 0..call.carried.count {
     callee.slots[position] = caller.slots[call.carried.slots[position]]
   }
@@ -159,82 +163,110 @@ inline fn run_within_call(
 ) -> Exit fails Faulted {
   var at = frame.at
   loop {
-    match ops[at] {
-      :constant(to, value) => frame.slots[to] = value
-      :move(to, from) => frame.slots[to] = frame.slots[from]
-      :spill(cell, from) => {
-        index = frame.first_cell + cell
-        if index >= cells.size { cells.grow_to(index + 1, none) }
-        cells[index] = frame.slots[from]
-      }
-      :fill(to, cell) => {
-        some(some(value)) = cells.get(frame.first_cell + cell)
-          else fail Faulted { fault: :empty_cell(cell), at }
-        frame.slots[to] = value
-      }
-      :add(to, left, right) => frame.slots[to] = frame.slots[left] +% frame.slots[right]
-      :sub(to, left, right) => frame.slots[to] = frame.slots[left] -% frame.slots[right]
-      :mul(to, left, right) => frame.slots[to] = frame.slots[left] *% frame.slots[right]
-      :div(quotient, remainder, left, right) => {
-        if frame.slots[right] == 0 { fail Faulted { fault: :division_by_zero, at } }
-        (frame.slots[quotient], frame.slots[remainder]) =
-          divide(frame.slots[left], frame.slots[right])
-      }
-      :bit_and(to, left, right) => frame.slots[to] = frame.slots[left] & frame.slots[right]
-      :bit_or(to, left, right) => frame.slots[to] = frame.slots[left] | frame.slots[right]
-      :bit_xor(to, left, right) => frame.slots[to] = frame.slots[left] ^ frame.slots[right]
-      :shift_left(to, left, right) =>
-        frame.slots[to] = frame.slots[left] <<% (frame.slots[right] & 63)
-      :shift_right(to, left, right) =>
-        frame.slots[to] = frame.slots[left] >> (frame.slots[right] & 63)
-      :equal(to, left, right) => frame.slots[to] = Int(frame.slots[left] == frame.slots[right])
-      :less(to, left, right) => frame.slots[to] = Int(frame.slots[left] < frame.slots[right])
-      :jump(branch) => {
+    if run_op(ops[at], edit frame, edit at, edit cells, edit jumps_left) is some(exit) {
+      frame.at = at
+      return exit
+    }
+  }
+}
+
+// Runs one op and moves `at` to the next, unless it's a call or a ret.
+inline fn run_op(
+  op: Op,
+  edit frame: Frame,
+  edit at: Size,
+  edit cells: List<Int?>,
+  edit jumps_left: Int,
+) -> Exit? fails Faulted {
+  spec before = core_of(old frame, old at, old cells, old jumps_left)
+  spec midway = before.midway(op)
+  claim if succeeds and before.first_cell <= before.cells.size {
+    after = core_of(frame, at, cells, jumps_left)
+    match result {
+      none => midway.leads_to(last_half(op), after)
+      some(:call(branch)) => op == :call(branch) and after == before
+      some(:ret(listed)) => op == :ret(listed) and after == before
+    }
+  }
+
+  claim if fails faulted {
+    midway.fault_of(last_half(op)) == faulted.fault
+      and core_of(frame, faulted.at, cells, jumps_left) == midway
+  }
+
+  match op {
+    :constant(to, value) => frame.slots[to] = value
+    :move(to, from) => frame.slots[to] = frame.slots[from]
+    :spill(cell, from) => {
+      index = frame.first_cell + cell
+      if index >= cells.size { cells.grow_to(index + 1, none) }
+      cells[index] = frame.slots[from]
+    }
+    :fill(to, cell) => {
+      some(some(value)) = cells.get(frame.first_cell + cell)
+        else fail Faulted { fault: :empty_cell(cell), at }
+      frame.slots[to] = value
+    }
+    :add(to, left, right) => frame.slots[to] = frame.slots[left] +% frame.slots[right]
+    :sub(to, left, right) => frame.slots[to] = frame.slots[left] -% frame.slots[right]
+    :mul(to, left, right) => frame.slots[to] = frame.slots[left] *% frame.slots[right]
+    :div(quotient, remainder, left, right) => {
+      if frame.slots[right] == 0 { fail Faulted { fault: :division_by_zero, at } }
+      (frame.slots[quotient], frame.slots[remainder]) =
+        divide(frame.slots[left], frame.slots[right])
+    }
+    :bit_and(to, left, right) => frame.slots[to] = frame.slots[left] & frame.slots[right]
+    :bit_or(to, left, right) => frame.slots[to] = frame.slots[left] | frame.slots[right]
+    :bit_xor(to, left, right) => frame.slots[to] = frame.slots[left] ^ frame.slots[right]
+    :shift_left(to, left, right) =>
+      frame.slots[to] = frame.slots[left] <<% (frame.slots[right] & 63)
+    :shift_right(to, left, right) =>
+      frame.slots[to] = frame.slots[left] >> (frame.slots[right] & 63)
+    :equal(to, left, right) => frame.slots[to] = Int(frame.slots[left] == frame.slots[right])
+    :less(to, left, right) => frame.slots[to] = Int(frame.slots[left] < frame.slots[right])
+    :jump(branch) => {
+      at = take_branch(edit frame, branch, at, edit jumps_left)
+      return none
+    }
+    :jump_if(condition, branch) => if frame.slots[condition] != 0 {
+      at = take_branch(edit frame, branch, at, edit jumps_left)
+      return none
+    }
+    :call(branch) => return :call(branch)
+    :receive(_) => panic("a ret steps over its receive")
+    :ret(listed) => return :ret(listed)
+    :trap(fault) => fail Faulted { fault, at }
+    :trap_if(condition, fault) => if frame.slots[condition] != 0 { fail Faulted { fault, at } }
+    :constant_add(pair) => run_pair(edit frame.slots, pair, edit at, (a, b) => a +% b)
+    :constant_sub(pair) => run_pair(edit frame.slots, pair, edit at, (a, b) => a -% b)
+    :constant_mul(pair) => run_pair(edit frame.slots, pair, edit at, (a, b) => a *% b)
+    :constant_and(pair) => run_pair(edit frame.slots, pair, edit at, (a, b) => a & b)
+    :constant_shift_left(pair) =>
+      run_pair(edit frame.slots, pair, edit at, (a, b) => a <<% (b & 63))
+    :constant_shift_right(pair) =>
+      run_pair(edit frame.slots, pair, edit at, (a, b) => a >> (b & 63))
+    :jump_if_equal(to, left, right, branch) => {
+      is_taken = frame.slots[left] == frame.slots[right]
+      frame.slots[to] = Int(is_taken)
+      at += 1
+      if is_taken {
         at = take_branch(edit frame, branch, at, edit jumps_left)
-        continue
-      }
-      :jump_if(condition, branch) => if frame.slots[condition] != 0 {
-        at = take_branch(edit frame, branch, at, edit jumps_left)
-        continue
-      }
-      :call(branch) => {
-        frame.at = at
-        return :call(branch)
-      }
-      :receive(_) => panic("a ret steps over its receive")
-      :ret(listed) => return :ret(listed)
-      :trap(fault) => fail Faulted { fault, at }
-      :trap_if(condition, fault) => if frame.slots[condition] != 0 { fail Faulted { fault, at } }
-      :constant_add(pair) => run_pair(edit frame.slots, pair, edit at, (a, b) => a +% b)
-      :constant_sub(pair) => run_pair(edit frame.slots, pair, edit at, (a, b) => a -% b)
-      :constant_mul(pair) => run_pair(edit frame.slots, pair, edit at, (a, b) => a *% b)
-      :constant_and(pair) => run_pair(edit frame.slots, pair, edit at, (a, b) => a & b)
-      :constant_shift_left(pair) =>
-        run_pair(edit frame.slots, pair, edit at, (a, b) => a <<% (b & 63))
-      :constant_shift_right(pair) =>
-        run_pair(edit frame.slots, pair, edit at, (a, b) => a >> (b & 63))
-      :jump_if_equal(to, left, right, branch) => {
-        is_taken = frame.slots[left] == frame.slots[right]
-        frame.slots[to] = Int(is_taken)
-        at += 1
-        if is_taken {
-          at = take_branch(edit frame, branch, at, edit jumps_left)
-          continue
-        }
-      }
-      :jump_if_less(to, left, right, branch) => {
-        is_taken = frame.slots[left] < frame.slots[right]
-        frame.slots[to] = Int(is_taken)
-        at += 1
-        if is_taken {
-          at = take_branch(edit frame, branch, at, edit jumps_left)
-          continue
-        }
+        return none
       }
     }
-
-    at += 1
+    :jump_if_less(to, left, right, branch) => {
+      is_taken = frame.slots[left] < frame.slots[right]
+      frame.slots[to] = Int(is_taken)
+      at += 1
+      if is_taken {
+        at = take_branch(edit frame, branch, at, edit jumps_left)
+        return none
+      }
+    }
   }
+
+  at += 1
+  none
 }
 
 // Runs a constant and the operator after it, and leaves `at` on the operator.
@@ -268,6 +300,8 @@ inline fn take_branch(edit frame: Frame, branch: Branch, at: Size, edit jumps_le
 // is written, since a branch may swap them. A constant `width` keeps them in registers, and the
 // padding that it copies is harmless, because nothing else on the old belt survives a branch.
 inline fn carry(edit slots: Slots, listed: Listed, width: Count) {
+  claim every position in 0..width { slots[position] == (old slots)[listed.slots[position]] }
+
   var values = [0; belt_size]
   for position in 0..width { values[position] = slots[listed.slots[position]] }
   for position in 0..width { slots[position] = values[position] }
