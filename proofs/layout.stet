@@ -126,3 +126,36 @@ pub proof fn is_in_function(sites: [Site], functions: [Function], index: Int, nu
     function_numbers_rise(sites, index, next - 1)
   }
 }
+
+// Where an instruction of a program may lead.
+pub proof fn control_stays_inside(sites: [Site], functions: [Function], index: Int) {
+  require is_outlined_program(sites, functions), 0 <= index < sites.size
+
+  spec number = function_of(sites, index)
+  spec target = target_of(sites, index)
+  claim is_function(sites, 0) and function_of(sites, 0) == 0
+  claim sites[index].instruction is :jump(_, _) | :ret(_)
+    or (index + 1 < sites.size
+      and not begins_block(sites, index + 1)
+      and function_of(sites, index + 1) == number)
+  claim match sites[index].instruction {
+    :jump(label, _) | :jump_if(_, label, _) => label_starts(sites, number).get(label) == target
+      and is_label(sites, target)
+      and function_of(sites, target) == number
+    :call(callee, _) => function_starts(sites).get(callee) == target
+      and is_function(sites, target)
+      and function_of(sites, target) == callee
+    else => function_starts(sites).get(number) == target and is_function(sites, target)
+  }
+
+  unfold is_outlined_program(sites, functions)
+  unfold target_of(sites, index)
+  outline_has_target(sites, functions, index)
+  next_function_number(sites, 0)
+  next_function_number(sites, index + 1)
+  prove stays_inside(sites, index)
+}
+
+pub spec fn begins_block(sites: [Site], index: Int) -> Bool {
+  is_function(sites, index) or is_label(sites, index)
+}
