@@ -57,7 +57,7 @@ pub data Limits {
   max_depth: Size = 100_000,
 }
 
-pub type Slots = [Int; slot_count]
+type Slots = [Int; slot_count]
 
 // A run that trapped, with the state of its innermost call. Each Size is an op's index.
 pub data Stopped {

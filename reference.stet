@@ -111,11 +111,7 @@ pub spec fn Run.step(self, machine: Machine) -> State fails Fault {
     :wait => machine.advance(belt.end_cycle())
     :constant(value) => machine.give(Result { value, source: call.at })
     :renew(age) => machine.give(Result { ..belt.get(age), source: call.at })
-    :spill(cell, age) => {
-      var saved = machine
-      saved.call.cells[cell] = belt.get(age).value
-      saved.advance(belt.end_cycle())
-    }
+    :spill(cell, age) => machine.save(cell, belt.get(age).value).advance(belt.end_cycle())
     :fill(cell) => {
       value = call.cells[cell] else fail :empty_cell(cell)
       machine.give(Result { value, source: call.at })
@@ -151,6 +147,12 @@ pub spec fn first_empty(instruction: Instruction, size: Int) -> Age? {
 pub spec fn Machine.advance(self, belt: Belt) -> State {
   at = Size.of(@call.at + 1) else return :stuck
   :running(Machine { ..self, call: Call { ..@call, at, belt } })
+}
+
+pub spec fn Machine.save(self, cell: Cell, value: Word) -> Machine {
+  var saved = self
+  saved.call.cells[cell] = value
+  saved
 }
 
 pub spec fn Machine.give(self, result: Result) -> State {

@@ -19,6 +19,9 @@ import ./traps { Fault }
 // `first_ops` has, for each instruction, the index of the first op at or after it.
 pub data Code { ops: List<Op>, first_ops: List<Size>, unlinked: ProofOnly<List<Op>> }
 
+// The index of an instruction's first op, which is where the previous instruction's ops end.
+pub spec fn Code.bound(self, index: Int) -> Int { @first_ops.get(index) else @ops.size }
+
 pub spec fn Code.is_translation_of(self, sites: [Site]) -> Bool {
   opaque
 

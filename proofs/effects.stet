@@ -1,15 +1,18 @@
 // What each op does to the real slots and cells.
 
 import ../instructions { Operator }
-import ../machine { Branch, Frame, Listed, Op, Slots }
+import ../machine { Branch, Frame, Listed, Op }
 import ../reference { Word, arithmetic }
-import ../timeline { Slot }
+import ../timeline { Slot, slot_count }
 import ../traps { Fault }
 import ./fusion { first_half, second_half }
 
+// A frame's slots. In a spec type, a plain Int would have no limit.
+pub type Words = [Word; slot_count]
+
 // All that an op can read or change. `cells` ends with the scratchpad of its own call.
 pub spec data Core {
-  slots: Slots,
+  slots: Words,
   at: Int,
   last_branch: Int,
   first_cell: Int,
@@ -76,7 +79,7 @@ pub spec fn Core.branches(self, branch: Branch, after: Core) -> Bool {
 }
 
 // Whether the first slots have the listed values of `from`.
-pub spec fn begins_with(slots: Slots, from: Slots, listed: Listed) -> Bool {
+pub spec fn begins_with(slots: Words, from: Words, listed: Listed) -> Bool {
   every position in 0..listed.count { slots[position] == from[listed.slots[position]] }
 }
 
@@ -105,11 +108,11 @@ pub spec fn Core.write(self, op: Op) -> Core {
   Core { ..self, slots, at: @at + 1 }
 }
 
-pub spec fn Core.compute(self, operator: Operator, to: Slot, left: Slot, right: Slot) -> Slots {
+pub spec fn Core.compute(self, operator: Operator, to: Slot, left: Slot, right: Slot) -> Words {
   put(@slots, to, arithmetic(operator, @slots[left], @slots[right]))
 }
 
-pub spec fn put(slots: Slots, slot: Slot, value: Word) -> Slots {
+pub spec fn put(slots: Words, slot: Slot, value: Word) -> Words {
   var changed = slots
   changed[slot] = value
   changed

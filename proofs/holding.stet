@@ -1,15 +1,15 @@
 // When a frame's slots hold a belt, and why they go on holding it as results come and go.
 
 import ../instructions { Age, Count }
-import ../machine { Listed, Slots }
+import ../machine { Listed }
 import ../reference { Belt, Pending, Result, Word }
 import ../timeline { InFlight, Value }
-import ./effects { begins_with, put }
+import ./effects { Words, put }
 import ./record { Record }
 import ./translation { lists, received }
 
 // Whether each value that's on a belt, or on its way there, is in the slot that a record names.
-pub spec fn holds(slots: Slots, record: Record, belt: Belt) -> Bool {
+pub spec fn holds(slots: Words, record: Record, belt: Belt) -> Bool {
   opaque
 
   has_sources(record, belt)
@@ -24,22 +24,22 @@ pub spec fn has_sources(record: Record, belt: Belt) -> Bool {
     and every at in 0..belt.joined.size { belt.joined[at].source == record.joined[at].source }
 }
 
-pub spec fn result_in(slots: Slots, value: Value) -> Result {
+pub spec fn result_in(slots: Words, value: Value) -> Result {
   Result { value: slots[value.slot], source: value.source }
 }
 
-pub spec fn pending(slots: Slots, each: InFlight) -> Pending {
+pub spec fn pending(slots: Words, each: InFlight) -> Pending {
   Pending { result: result_in(slots, each.value), cycles_left: each.cycles_left }
 }
 
-pub proof fn reading(slots: Slots, record: Record, belt: Belt) {
+pub proof fn reading(slots: Words, record: Record, belt: Belt) {
   require holds(slots, record, belt)
   claim has_sources(record, belt) and belt.size() == record.size()
   claim every age in 0..belt.size() { belt.get(age).value == slots[record.slot(age)] }
 }
 
 // Writing a new result disturbs no other.
-pub proof fn starting(slots: Slots, record: Record, belt: Belt, result: Result, cycles: u8) {
+pub proof fn starting(slots: Words, record: Record, belt: Belt, result: Result, cycles: u8) {
   require holds(slots, record, belt), record.in_flight.size < 8
   claim holds(
     put(slots, record.free_slot(), result.value),
@@ -48,7 +48,7 @@ pub proof fn starting(slots: Slots, record: Record, belt: Belt, result: Result, 
   )
 }
 
-pub proof fn ending_a_cycle(slots: Slots, record: Record, belt: Belt) {
+pub proof fn ending_a_cycle(slots: Words, record: Record, belt: Belt) {
   require holds(slots, record, belt)
   claim holds(slots, record.end_cycle(), belt.end_cycle())
 
@@ -56,25 +56,25 @@ pub proof fn ending_a_cycle(slots: Slots, record: Record, belt: Belt) {
   the_same_go_on(slots, record.in_flight)
 }
 
-proof fn the_same_finish(slots: Slots, in_flight: [InFlight]) {
+proof fn the_same_finish(slots: Words, in_flight: [InFlight]) {
   claim Belt { in_flight: in_flight.map(each => pending(slots, each)) }.end_cycle().joined
     == Record { in_flight }.end_cycle().joined.map(value => result_in(slots, value))
 }
 
-proof fn the_same_go_on(slots: Slots, in_flight: [InFlight]) {
+proof fn the_same_go_on(slots: Words, in_flight: [InFlight]) {
   claim Belt { in_flight: in_flight.map(each => pending(slots, each)) }.end_cycle().in_flight
     == Record { in_flight }.end_cycle().in_flight.map(each => pending(slots, each))
 }
 
 // A block begins with its values in the first slots.
-pub proof fn beginning(slots: Slots, values: [Result], count: Count, source: Size) {
+pub proof fn beginning(slots: Words, values: [Result], count: Count, source: Size) {
   require values.size == count
   require every age, each in values { each == Result { value: slots[age], source } }
   claim holds(slots, Record.fresh(count, source), Belt {}.receive(values))
 }
 
 // Whether `after` has a call's results in the slots of `to`, and is otherwise `before`.
-pub spec fn has_received(after: Slots, before: Slots, to: Listed, values: [Word]) -> Bool {
+pub spec fn has_received(after: Words, before: Words, to: Listed, values: [Word]) -> Bool {
   to.count == values.size
     and (every age in 0..to.count { after[to.slots[age]] == values[age] })
     and every slot in 0..after.size {
@@ -98,8 +98,8 @@ pub proof fn results_are_apart(record: Record, count: Int, source: Size) {
 }
 
 pub proof fn receiving(
-  before: Slots,
-  after: Slots,
+  before: Words,
+  after: Words,
   record: Record,
   belt: Belt,
   to: Listed,
