@@ -240,14 +240,18 @@ pub spec fn Run.call(self, machine: Machine, function: Int, ages: Ages) -> State
 pub spec fn Run.ret(self, machine: Machine, ages: Ages) -> State fails Fault {
   require every age in ages { age < machine.call.belt.joined.size }
 
-  belt = machine.call.belt
   start = function_starts(@sites).get(function_of(@sites, machine.call.at)) else return :stuck
   some(:function(_, count)) = @sites.get(start)?.instruction else return :stuck
   if ages.size != count { fail :wrong_count(count, ages.size) }
+  machine.ret(ages)
+}
 
-  caller = machine.callers.last() else return :returned(ages.map(age => belt.get(age).value))
-  Machine { ..machine, call: caller, callers: machine.callers[..machine.callers.size - 1] }.advance(
-    caller.belt.receive(belt.pick(ages, caller.at))
+pub spec fn Machine.ret(self, ages: Ages) -> State {
+  require every age in ages { age < @call.belt.joined.size }
+
+  caller = @callers.last() else return :returned(ages.map(age => @call.belt.get(age).value))
+  Machine { ..self, call: caller, callers: @callers[..@callers.size - 1] }.advance(
+    caller.belt.receive(@call.belt.pick(ages, caller.at))
   )
 }
 

@@ -82,6 +82,12 @@ pub spec fn has_received(after: Words, before: Words, to: Listed, values: [Word]
     }
 }
 
+pub spec fn are_apart(listed: Listed) -> Bool {
+  every later in 0..listed.count {
+    every earlier in 0..later { listed.slots[earlier] != listed.slots[later] }
+  }
+}
+
 // Each of a call's results has a slot of its own, even among the values that stay on the belt.
 pub proof fn results_are_apart(record: Record, count: Int, source: Size) {
   require record.in_flight.size < 8, 0 <= count <= 16
