@@ -76,6 +76,12 @@ pub spec fn Run.after(self, count: Int) -> State {
   if count <= 0 { @start() } else { @next(@after(count - 1)) }
 }
 
+pub spec fn Run.reaches(self, state: State) -> Bool {
+  opaque
+
+  any steps: Steps { steps.count >= 0 and @after(steps.count) == state }
+}
+
 pub spec fn Run.start(self) -> State {
   some(:function(parameters, _)) = @sites.first()?.instruction else return :stuck
   jumps_left = @limits.max_jumps else Int.max_value()
@@ -297,4 +303,26 @@ pub spec fn is_function(sites: [Site], index: Int) -> Bool {
 
 pub spec fn is_label(sites: [Site], index: Int) -> Bool {
   0 <= index < sites.size and sites[index].instruction is :label(_)
+}
+
+pub proof fn reaches_its_start(run: Run) {
+  claim run.reaches(run.start())
+
+  is_reached(run, Steps { count: 0 })
+}
+
+pub proof fn reaches_the_next(run: Run, state: State) {
+  require run.reaches(state)
+  claim run.reaches(run.next(state))
+
+  prove every steps: Steps {
+    if steps.count >= 0 and run.after(steps.count) == state { run.reaches(run.next(state)) }
+  } by {
+    is_reached(run, Steps { count: steps.count + 1 })
+  }
+}
+
+proof fn is_reached(run: Run, steps: Steps) {
+  require steps.count >= 0
+  claim run.reaches(run.after(steps.count))
 }

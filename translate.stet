@@ -22,6 +22,10 @@ pub data Code { ops: List<Op>, first_ops: List<Size>, unlinked: ProofOnly<List<O
 // The index of an instruction's first op, which is where the previous instruction's ops end.
 pub spec fn Code.bound(self, index: Int) -> Int { @first_ops.get(index) else @ops.size }
 
+pub spec fn Code.has_op(self, index: Int, op: Int) -> Bool {
+  0 <= index < @first_ops.size and @bound(index) <= op < @bound(index + 1)
+}
+
 pub spec fn Code.is_translation_of(self, sites: [Site]) -> Bool {
   opaque
 

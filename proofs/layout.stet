@@ -159,3 +159,19 @@ pub proof fn control_stays_inside(sites: [Site], functions: [Function], index: I
 pub spec fn begins_block(sites: [Site], index: Int) -> Bool {
   is_function(sites, index) or is_label(sites, index)
 }
+
+pub proof fn first_function(sites: [Site], functions: [Function]) {
+  require is_outlined_program(sites, functions)
+  claim is_function(sites, 0)
+    and functions.size > 0
+    and functions[0].entry.count == count_at(sites, 0)
+
+  unfold is_outlined_program(sites, functions)
+  control_stays_inside(sites, functions, 0)
+  outline_has_target(sites, functions, 0)
+  start = functions[0].entry.start
+  if start > 0 {
+    next_function_number(sites, start)
+    function_numbers_rise(sites, 0, start - 1)
+  }
+}
