@@ -8,6 +8,8 @@ import ./instructions
 import ./machine
 import ./outline
 import ./proofs/layout
+import ./proofs/matching { Loaded }
+import ./reference { Run }
 import ./translate
 import ./traps
 
@@ -59,6 +61,11 @@ pub fn load(bytes: [u8]) -> Program fails Invalid {
 
 // Calls the first function, with the first argument at b0, and returns its results.
 pub fn Program.run(self, arguments: [Int], limits: Limits = Limits {}) -> List<Int> fails Trap {
+  spec run = Run { sites: @sites, arguments, limits }
+  claim terminates
+  claim if succeeds { run.reaches(:returned(result)) }
+
+  proof layout.first_function(@sites, @functions)
   expected = @functions[0].entry.count
   if arguments.size != expected {
     site = @sites[0]
@@ -69,7 +76,8 @@ pub fn Program.run(self, arguments: [Int], limits: Limits = Limits {}) -> List<I
     }
   }
 
-  machine.execute(@code.ops, arguments, limits) catch stopped {
+  spec loaded = Loaded { run, functions: @functions, code: @code }
+  machine.execute(@code.ops, arguments, limits, proof_only(loaded)) catch stopped {
     fail history.explain(stopped, @sites, @functions, @code)
   }
 }

@@ -1,7 +1,11 @@
 // Runs translated code, in which every age has already been turned into a slot.
 
 import ./instructions { Cell, Count, belt_size }
-import ./proofs/effects { begins_with, core_of, last_half }
+import ./proofs/between_calls { is_entered, is_resumed, values_of }
+import ./proofs/effects { core_of, last_half }
+import ./proofs/holding { are_apart }
+import ./proofs/in_step { has_trapped, is_in_step, traps_at }
+import ./proofs/matching { Loaded }
 import ./timeline { Slot, slot_count }
 import ./traps { Fault }
 
@@ -79,12 +83,24 @@ pub data Frame {
 }
 
 // Runs from the first op, with the arguments in the first slots.
-pub fn execute(ops: [Op], arguments: [Int], limits: Limits) -> List<Int> fails Stopped {
+pub fn execute(ops: [Op], arguments: [Int], limits: Limits, loaded: ProofOnly<Loaded>) -> List<Int>
+    fails Stopped {
   require arguments.size <= belt_size
+  proved require loaded.can_start() and loaded.code.ops == ops
+  proved require loaded.run.arguments == arguments and loaded.run.limits == limits
+  claim never panics
+  claim terminates
+  claim if succeeds { loaded.run.reaches(:returned(result)) }
+  claim if fails stopped {
+    has_trapped(
+      loaded, stopped.fault, stopped.at, stopped.slots, stopped.last_branch, stopped.calls,
+    )
+  }
 
   var frames: List<Frame> = [Frame {}], depth: Size = 0
   frames[0].slots[..arguments.size].copy_from(arguments)
-  run_calls(ops, limits, edit frames, edit depth) catch faulted {
+  proof in_step.first_op(loaded, core_of(frames[0], 0, [], limits.max_jumps else Int.max_value()))
+  run_calls(ops, limits, edit frames, edit depth, loaded) catch faulted {
     fail Stopped {
       fault: faulted.fault,
       at: faulted.at,
@@ -102,23 +118,57 @@ inline fn run_calls(
   limits: Limits,
   edit frames: List<Frame>,
   edit depth: Size,
+  loaded: ProofOnly<Loaded>,
 ) -> List<Int> fails Faulted {
+  proved require loaded.is_valid() and loaded.code.ops == ops and loaded.run.limits == limits
+  proved require depth == 0 and frames.size == 1
+  proved require is_in_step(
+    loaded,
+    [],
+    core_of(frames[0], frames[0].at, [], limits.max_jumps else Int.max_value()),
+  )
+  claim depth < frames.size
+  claim if succeeds { loaded.run.reaches(:returned(result)) }
+  claim if fails faulted {
+    traps_at(loaded, faulted.fault, frames[..depth], core_of(frames[depth], faulted.at, [], 0))
+  }
+
   var jumps_left: Int = limits.max_jumps else Int.max_value()
 
   // The calls' scratchpads, end to end. Each reaches as far as the highest cell that it has used.
   var cells = List<Int?>()
 
   loop {
+    invariant depth < frames.size and jumps_left >= 0
+    invariant is_in_step(
+      loaded,
+      frames[..depth],
+      core_of(frames[depth], frames[depth].at, cells, jumps_left),
+    )
+    decreases 2 * jumps_left + depth
+
+    spec waiting = frames[..depth]
     edit frame = frames[depth]
-    match run_within_call(ops, edit frame, edit cells, edit jumps_left) {
+    match run_within_call(
+      ops,
+      edit frame,
+      edit cells,
+      edit jumps_left,
+      loaded,
+      proof_only(waiting),
+    ) {
       :call(branch) => {
+        proof in_step.next_call(loaded, waiting, frame, cells, jumps_left, branch)
+        spec caller = frame
         spend_jump(edit jumps_left, frame.at)
         if depth >= limits.max_depth { fail Faulted { fault: :too_deep, at: frame.at } }
         if depth + 1 == frames.size { frames.push(Frame {}) }
         enter(frames[depth], branch, cells.size, edit frames[depth + 1])
         depth += 1
+        prove frames[..depth] == waiting + [caller]
       }
       :ret(listed) => {
+        proof in_step.next_ret(loaded, waiting, frame, cells, jumps_left, listed)
         if depth == 0 {
           return listed.slots[..listed.count].map(slot => frame.slots[slot])
         }
@@ -126,14 +176,14 @@ inline fn run_calls(
         cells.truncate(frame.first_cell)
         resume(ops, frames[depth], listed, edit frames[depth - 1])
         depth -= 1
+        prove frames[..depth] == waiting[..depth]
       }
     }
   }
 }
 
 inline fn enter(caller: Frame, call: Branch, first_cell: Size, edit callee: Frame) {
-  claim begins_with(callee.slots, caller.slots, call.carried)
-  claim callee.at == call.target and callee.first_cell == first_cell
+  claim is_entered(callee, caller, call, first_cell)
 
   for position in 0..call.carried.count {
     callee.slots[position] = caller.slots[call.carried.slots[position]]
@@ -144,8 +194,23 @@ inline fn enter(caller: Frame, call: Branch, first_cell: Size, edit callee: Fram
 }
 
 inline fn resume(ops: [Op], callee: Frame, results: Listed, edit caller: Frame) {
-  :receive(to) = ops[caller.at + 1] else panic("a receive follows each call")
+  proved require ops.get(caller.at + 1) is some(:receive(to))
+    and are_apart(to)
+    and to.count == results.count
+  claim ops[old caller.at + 1] is :receive(to)
+    and is_resumed(caller, old caller, to, values_of(results, callee))
+
+  :receive(to) = ops[caller.at + 1] else never
   for position in 0..results.count {
+    invariant every done in 0..position {
+      caller.slots[to.slots[done]] == callee.slots[results.slots[done]]
+    }
+
+    invariant every slot in 0..slot_count {
+      caller.slots[slot] == (old caller).slots[slot]
+        or any done in 0..position { to.slots[done] == slot }
+    }
+
     caller.slots[to.slots[position]] = callee.slots[results.slots[position]]
   }
 
@@ -154,15 +219,42 @@ inline fn resume(ops: [Op], callee: Frame, results: Listed, edit caller: Frame) 
 
 type Exit = call(Branch) | ret(Listed)
 
+spec fn Exit.op(self) -> Op {
+  match self {
+    :call(branch) => :call(branch)
+    :ret(listed) => :ret(listed)
+  }
+}
+
 // Runs ops until one calls or returns.
 inline fn run_within_call(
   ops: [Op],
   edit frame: Frame,
   edit cells: List<Int?>,
   edit jumps_left: Int,
+  loaded: ProofOnly<Loaded>,
+  waiting: ProofOnly<List<Frame>>,
 ) -> Exit fails Faulted {
+  proved require loaded.is_valid() and loaded.code.ops == ops and jumps_left >= 0
+  proved require is_in_step(loaded, waiting, core_of(frame, frame.at, cells, jumps_left))
+  claim if succeeds {
+    is_in_step(loaded, waiting, core_of(frame, frame.at, cells, jumps_left))
+      and ops.get(frame.at) == result.op()
+      and frame.first_cell <= cells.size
+      and 0 <= jumps_left <= old jumps_left
+  }
+
+  claim if fails faulted {
+    traps_at(loaded, faulted.fault, waiting, core_of(frame, faulted.at, [], 0))
+  }
+
   var at = frame.at
   loop {
+    invariant is_in_step(loaded, waiting, core_of(frame, at, cells, jumps_left))
+    invariant 0 <= jumps_left <= old jumps_left
+    decreases (jumps_left, max(0, ops.size - at))
+
+    proof in_step.next_op(loaded, waiting, core_of(frame, at, cells, jumps_left))
     if run_op(ops[at], edit frame, edit at, edit cells, edit jumps_left) is some(exit) {
       frame.at = at
       return exit
@@ -180,12 +272,12 @@ inline fn run_op(
 ) -> Exit? fails Faulted {
   spec before = core_of(old frame, old at, old cells, old jumps_left)
   spec midway = before.midway(op)
-  claim if succeeds and before.first_cell <= before.cells.size {
+  proved require op is not :receive(_) and frame.first_cell <= cells.size and at < 1 << 48
+  claim if succeeds {
     after = core_of(frame, at, cells, jumps_left)
     match result {
       none => midway.leads_to(last_half(op), after)
-      some(:call(branch)) => op == :call(branch) and after == before
-      some(:ret(listed)) => op == :ret(listed) and after == before
+      some(exit) => op == exit.op() and after == before
     }
   }
 
@@ -233,7 +325,7 @@ inline fn run_op(
       return none
     }
     :call(branch) => return :call(branch)
-    :receive(_) => panic("a ret steps over its receive")
+    :receive(_) => never  // A ret steps over it.
     :ret(listed) => return :ret(listed)
     :trap(fault) => fail Faulted { fault, at }
     :trap_if(condition, fault) => if frame.slots[condition] != 0 { fail Faulted { fault, at } }

@@ -63,7 +63,7 @@ pub spec fn traps_at(loaded: Loaded, fault: Fault, waiting: [Frame], core: Core)
 pub proof fn first_op(loaded: Loaded, core: Core) {
   spec run = loaded.run
 
-  require loaded.is_valid(), run.arguments.size == layout.count_at(run.sites, 0)
+  require loaded.can_start()
   require core.at == 0, core.first_cell == 0, core.cells.is_empty()
   require core.jumps_left == (run.limits.max_jumps else Int.max_value())
   require run.arguments.size <= 16, every age, value in run.arguments { core.slots[age] == value }
@@ -167,7 +167,6 @@ pub proof fn next_call(
   cells: [Word?],
   jumps_left: Int,
   call: Branch,
-  callee: Frame,
 ) {
   spec core = core_of(frame, frame.at, cells, jumps_left)
 
@@ -175,10 +174,12 @@ pub proof fn next_call(
     is_in_step(loaded, waiting, core),
     loaded.code.ops.get(frame.at) == :call(call)
 
-  claim call_follows(loaded, waiting, frame, cells, jumps_left, call, callee)
+  claim every callee: Frame {
+    call_follows(loaded, waiting, frame, cells, jumps_left, call, callee)
+  }
 
   matching.op_is_fused(loaded, frame.at)
-  prove every machine: Machine {
+  prove every machine: Machine, callee: Frame {
     if is_match(loaded, machine, waiting, core) {
       call_follows(loaded, waiting, frame, cells, jumps_left, call, callee)
     }
@@ -228,7 +229,6 @@ pub proof fn next_ret(
   cells: [Word?],
   jumps_left: Int,
   results: Listed,
-  resumed: Frame,
 ) {
   spec core = core_of(frame, frame.at, cells, jumps_left)
 
@@ -236,10 +236,12 @@ pub proof fn next_ret(
     is_in_step(loaded, waiting, core),
     loaded.code.ops.get(frame.at) == :ret(results)
 
-  claim ret_follows(loaded, waiting, frame, cells, jumps_left, results, resumed)
+  claim every resumed: Frame {
+    ret_follows(loaded, waiting, frame, cells, jumps_left, results, resumed)
+  }
 
   matching.op_is_fused(loaded, frame.at)
-  prove every machine: Machine {
+  prove every machine: Machine, resumed: Frame {
     if is_match(loaded, machine, waiting, core) {
       ret_follows(loaded, waiting, frame, cells, jumps_left, results, resumed)
     }

@@ -18,6 +18,10 @@ pub spec fn Loaded.is_valid(self) -> Bool {
   is_outlined_program(@run.sites, @functions) and @code.is_translation_of(@run.sites)
 }
 
+pub spec fn Loaded.can_start(self) -> Bool {
+  @is_valid() and @run.arguments.size == layout.count_at(@run.sites, 0)
+}
+
 // The op at an index, as it was before fusing.
 pub spec fn Loaded.plain(self, at: Int) -> Op {
   linked(@code.unlinked.get(at) else :trap(:too_deep), @code.first_ops)
