@@ -3,6 +3,8 @@
 
 pub module
 
+must not panic
+
 import ./history
 import ./instructions
 import ./machine
@@ -64,10 +66,12 @@ pub fn Program.run(self, arguments: [Int], limits: Limits = Limits {}) -> List<I
   spec run = Run { sites: @sites, arguments, limits }
   claim terminates
   claim if succeeds { run.reaches(:returned(result)) }
+  claim if fails trap { run.traps_with(trap) }
 
   proof layout.first_function(@sites, @functions)
   expected = @functions[0].entry.count
   if arguments.size != expected {
+    proof reference.reaches_its_start(run)
     site = @sites[0]
     fail Trap {
       fault: :wrong_count(expected, arguments.size),
@@ -78,6 +82,6 @@ pub fn Program.run(self, arguments: [Int], limits: Limits = Limits {}) -> List<I
 
   spec loaded = Loaded { run, functions: @functions, code: @code }
   machine.execute(@code.ops, arguments, limits, proof_only(loaded)) catch stopped {
-    fail history.explain(stopped, @sites, @functions, @code)
+    fail history.explain(stopped, @sites, @functions, @code, proof_only(loaded))
   }
 }

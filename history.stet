@@ -4,36 +4,93 @@
 // where each value came from, and the values themselves are still in their slots.
 
 import ./instructions { Site, belt_size }
-import ./machine { Stopped }
+import ./machine { Slots, Stopped }
 import ./outline { Function }
-import ./proofs/layout { is_outlined_program }
+import ./proofs/holding { has_sources, holds }
+import ./proofs/layout { begins_block, is_outlined_program }
+import ./proofs/matching { Loaded }
+import ./proofs/tracing { has_sources_below, has_stopped, is_shown }
+import ./proofs/translation { record_before }
+import ./reference { Belt, Machine, not_carried, reports, reports_belt, reports_left_behind }
+import ./timeline { Timeline }
 import ./translate { Code, timeline_before }
 import ./traps { Dropped, Held, History, LeftBehind, Trap, Unfinished }
 
 // How many positions an operand can name.
 const age_count = 256
 
-pub fn explain(stopped: Stopped, sites: [Site], functions: [Function], code: Code) -> Trap {
-  proved require is_outlined_program(sites, functions)
+pub fn explain(
+  stopped: Stopped,
+  sites: [Site],
+  functions: [Function],
+  code: Code,
+  loaded: ProofOnly<Loaded>,
+) -> Trap {
+  proved require loaded.run.sites == sites and loaded.functions == functions and loaded.code == code
+  proved require loaded.is_valid() and has_stopped(loaded, stopped)
+  claim loaded.run.traps_with(result)
+
+  proof {
+    tracing.has_one_source(loaded)
+    layout.first_function(sites, functions)
+  }
 
   index = code.source_of(stopped.at)
-  timeline = timeline_before(index, sites, functions)
+  start = outline.block_start(sites, index)
+  branch = code.source_of(stopped.last_branch)
+  proof tracing.is_traced(loaded, stopped, index, start, branch)
   callers = stopped.calls.reversed().map(call => sites[code.source_of(call)])
-  var history = History { began: sites[outline.block_start(sites, index)], callers }
+  var history = History { began: sites[start], callers }
 
   if history.began.instruction is :label(_) {
-    branch = code.source_of(stopped.last_branch)
     history.entered_by = sites[branch]
     history.left_behind = left_behind(branch, sites, functions)
   } else {
     history.entered_by = callers.first()
   }
 
+  proof tracing.sources_exist(sites, index)
+  add_belt(edit history, timeline_before(index, sites, functions), stopped.slots, sites)
+  trap = Trap { fault: stopped.fault, site: sites[index], history }
+  prove every machine: Machine {
+    if is_shown(loaded, machine, stopped) { reports(trap, machine, sites) }
+  }
+
+  trap
+}
+
+// Adds what's on the belt, what has dropped off it and what's in flight.
+fn add_belt(edit history: History, timeline: Timeline, slots: Slots, sites: [Site]) {
+  spec record = timeline.record()
+  proved require has_sources_below(record, sites.size)
+  proved require history.belt.is_empty() and history.dropped.is_empty()
+  claim history == History {
+    ..old history,
+    belt: history.belt,
+    dropped: history.dropped,
+    in_flight: history.in_flight,
+  }
+
+  claim every belt: Belt {
+    if holds(slots, record, belt) { reports_belt(history, belt, sites) }
+  }
+
   newest_first = timeline.joined.last_items(age_count).reversed()
   for age, value in newest_first {
+    invariant history.belt.size == min(age, 16) and history.dropped.size == max(age - 16, 0)
+    invariant every done, held in history.belt {
+      held
+        == Held { value: slots[newest_first[done].slot], source: sites[newest_first[done].source] }
+    }
+
+    invariant every done, lost in history.dropped {
+      lost.source == sites[newest_first[done + 16].source]
+        and lost.pushed_off_by == sites[newest_first[done].source]
+    }
+
     source = sites[value.source]
     if age < belt_size {
-      history.belt.push(Held { value: stopped.slots[value.slot], source })
+      history.belt.push(Held { value: slots[value.slot], source })
     } else {
       pushed_off_by = sites[newest_first[age - belt_size].source]
       history.dropped.push(Dropped { source, pushed_off_by })
@@ -43,21 +100,33 @@ pub fn explain(stopped: Stopped, sites: [Site], functions: [Function], code: Cod
   history.in_flight = timeline.in_flight.map(each => {
     Unfinished { source: sites[each.value.source], cycles_left: each.cycles_left }
   })
-
-  Trap { fault: stopped.fault, site: sites[index], history }
 }
 
 fn left_behind(branch: Size, sites: [Site], functions: [Function]) -> List<LeftBehind> {
-  proved require is_outlined_program(sites, functions)
+  spec record = record_before(sites, branch)
+  proved require is_outlined_program(sites, functions) and branch < sites.size
+  proved require sites[branch].instruction is :jump(_, _) | :jump_if(_, _, _)
+  claim every belt: Belt {
+    if has_sources(record, belt)
+        and sites[branch].instruction is :jump(_, ages) | :jump_if(_, _, ages) {
+      reports_left_behind(result, belt, ages, sites)
+    }
+  }
 
   carried = match sites[branch].instruction {
     :jump(_, ages) | :jump_if(_, _, ages) => ages
-    else => panic("only a branch leads to a label")
+    else => never
   }
 
+  proof tracing.sources_exist(sites, branch)
   timeline = timeline_before(branch, sites, functions)
   var found = List<LeftBehind>()
   for age in u8(0)..belt_size {
+    invariant found.map(each => Int(each.age)) == not_carried(min(age, record.size()), carried)
+    invariant every each in found {
+      timeline.get(each.age) is some(value) and each.source == sites[value.source]
+    }
+
     if timeline.get(age) is some(value) and not carried.has(age) {
       found.push(LeftBehind { age, source: sites[value.source] })
     }

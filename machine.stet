@@ -61,7 +61,7 @@ pub data Limits {
   max_depth: Size = 100_000,
 }
 
-type Slots = [Int; slot_count]
+pub type Slots = [Int; slot_count]
 
 // A run that trapped, with the state of its innermost call. Each Size is an op's index.
 pub data Stopped {

@@ -39,11 +39,11 @@ pub fn find_functions(sites: [Site]) -> List<Function> fails Invalid {
 
 // Returns the index of the function or label that begins an instruction's block.
 pub fn block_start(sites: [Site], index: Size) -> Size {
+  proved require index < sites.size and is_function(sites, 0)
   claim result <= index and (is_function(sites, result) or is_label(sites, result))
   claim every at in result + 1..=index { not is_function(sites, at) and not is_label(sites, at) }
 
-  sites[..index + 1].find_last_where(site => site.instruction.begins_block())
-    else panic("a program begins with a function")
+  sites[..index + 1].find_last_where(site => site.instruction.begins_block()) else never
 }
 
 fn check_control(sites: [Site], functions: [Function]) fails Invalid {

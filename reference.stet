@@ -3,7 +3,7 @@
 
 import ./instructions { Age, Ages, Cell, Count, Instruction, Operator, Site }
 import ./machine { Limits }
-import ./traps { Fault }
+import ./traps { Fault, History, LeftBehind, Trap }
 
 // A value, and the index of the instruction that it came from.
 pub data Result { value: Int, source: Size }
@@ -259,6 +259,63 @@ pub spec fn Machine.ret(self, ages: Ages) -> State {
   Machine { ..self, call: caller, callers: @callers[..@callers.size - 1] }.advance(
     caller.belt.receive(@call.belt.pick(ages, caller.at))
   )
+}
+
+// Whether a run ends in this trap, with a history of what really happened.
+pub spec fn Run.traps_with(self, trap: Trap) -> Bool {
+  any machine: Machine {
+    @reaches(:trapped(trap.fault, machine)) and reports(trap, machine, @sites)
+  }
+}
+
+pub spec fn reports(trap: Trap, machine: Machine, sites: [Site]) -> Bool {
+  (call, history) = (machine.call, trap.history)
+  sites.get(call.at) == trap.site
+    and sites.get(call.began) == history.began
+    and reports_belt(history, call.belt, sites)
+    and history.callers.size == machine.callers.size
+    and (every depth, caller in machine.callers {
+      sites.get(caller.at) == history.callers[machine.callers.size - 1 - depth]
+    })
+    and if is_label(sites, call.began) {
+      history.entered_by == sites.get(call.branch)
+        and history.entered_by?.instruction is some(:jump(_, ages) | :jump_if(_, _, ages))
+        and reports_left_behind(history.left_behind, call.belt_at_branch, ages, sites)
+    } else {
+      history.entered_by == history.callers.first() and history.left_behind.is_empty()
+    }
+}
+
+pub spec fn reports_belt(history: History, belt: Belt, sites: [Site]) -> Bool {
+  history.belt.size == belt.size()
+    and (every age, held in history.belt {
+      held.value == belt.get(age).value and sites.get(belt.get(age).source) == held.source
+    })
+    and history.dropped.size == min(belt.joined.size, 256) - belt.size()
+    and (every age, lost in history.dropped {
+      sites.get(belt.get(16 + age).source) == lost.source
+        and sites.get(belt.get(age).source) == lost.pushed_off_by
+    })
+    and history.in_flight.size == belt.in_flight.size
+    and every at, each in history.in_flight {
+      sites.get(belt.in_flight[at].result.source) == each.source
+        and belt.in_flight[at].cycles_left == each.cycles_left
+    }
+}
+
+pub spec fn reports_left_behind(
+  found: [LeftBehind],
+  belt: Belt,
+  carried: [Age],
+  sites: [Site],
+) -> Bool {
+  found.map(each => Int(each.age)) == not_carried(belt.size(), carried) and every each in found {
+    each.age < belt.size() and sites.get(belt.get(each.age).source) == each.source
+  }
+}
+
+pub spec fn not_carried(size: Int, carried: [Age]) -> [Int] {
+  range_list(0, size).filter(age => not any each in carried { each == age })
 }
 
 // Whether some instructions begin with a function, name only labels and functions that exist, and

@@ -39,6 +39,10 @@ pub spec fn Code.is_translation_of(self, sites: [Site]) -> Bool {
 
 // Returns the index of the instruction that an op came from.
 pub fn Code.source_of(self, op: Size) -> Size {
+  proved require @first_ops.first() == 0
+  claim result < @first_ops.size and @first_ops[result] <= op
+  claim result + 1 == @first_ops.size or op < @first_ops[result + 1]
+
   @first_ops.partition_point(first => first <= op) - 1
 }
 
@@ -81,12 +85,12 @@ fn link(edit ops: [Op], first_ops: [Size]) {
 
 // Returns the belt as it is when an instruction is reached.
 pub fn timeline_before(index: Size, sites: [Site], functions: [Function]) -> Timeline {
-  require index < sites.size
-  proved require is_outlined_program(sites, functions)
+  proved require is_outlined_program(sites, functions) and index < sites.size
   claim is_function(sites, index)
     or is_label(sites, index)
     or result.record() == record_before(sites, index)
 
+  proof layout.first_function(sites, functions)
   start = outline.block_start(sites, index)
   var translator = Translator { sites, functions, current: function_at(start, sites, functions) }
   for earlier in start..index {
