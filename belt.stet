@@ -45,6 +45,17 @@ pub fn decode(bytes: [u8]) -> List<Site> fails Invalid { instructions.decode(byt
 // Loads a program and runs it once.
 pub fn run(bytes: [u8], arguments: [Int], limits: Limits = Limits {}) -> List<Int>
     fails Invalid | Trap {
+  claim never panics
+  claim terminates
+  claim (fails Invalid) == not is_program(bytes)
+  claim if decode(bytes) returns sites {
+    if succeeds { Run { sites, arguments, limits }.reaches(:returned(result)) }
+  }
+
+  claim if decode(bytes) returns sites {
+    if fails Trap(trap) { Run { sites, arguments, limits }.traps_with(trap) }
+  }
+
   load(bytes).run(arguments, limits)
 }
 
@@ -55,15 +66,25 @@ pub type Program { sites: List<Site>, functions: List<outline.Function>, code: t
 // Refuses bytes that aren't a program. Bad references and wrong counts are left to trap when
 // they're reached.
 pub fn load(bytes: [u8]) -> Program fails Invalid {
+  claim never panics
+  claim terminates
+  claim succeeds == is_program(bytes)
+  claim if succeeds { result.sites == decode(bytes) }
+
   sites = decode(bytes)
   functions = outline.find_functions(sites)
   code = translate.translate(sites, functions)
   Program { sites, functions, code }
 }
 
+spec fn is_program(bytes: [u8]) -> Bool {
+  reference.is_program(decode(bytes) catch _ { return false })
+}
+
 // Calls the first function, with the first argument at b0, and returns its results.
 pub fn Program.run(self, arguments: [Int], limits: Limits = Limits {}) -> List<Int> fails Trap {
   spec run = Run { sites: @sites, arguments, limits }
+  claim never panics
   claim terminates
   claim if succeeds { run.reaches(:returned(result)) }
   claim if fails trap { run.traps_with(trap) }

@@ -3,6 +3,8 @@
 import ./instructions { Age, Ages }
 import ./reference { Belt, Machine, Result, Run }
 
+must not panic
+
 // 1. A result that joins is at position 0, and each other value is one older, and is unchanged.
 pub proof fn a_result_joins_the_front(belt: Belt, result: Result) {
   spec after = belt.receive([result])
@@ -19,10 +21,14 @@ pub proof fn values_are_never_overwritten(run: Run, before: Machine, after: Mach
   claim after.callers == before.callers
 }
 
-// 2. When every result in flight finishes, the last to start is in front.
-pub proof fn results_join_in_the_order_that_they_started(belt: Belt) {
-  require every each in belt.in_flight { each.cycles_left == 1 }
-  claim belt.end_cycle().joined == belt.joined + belt.in_flight.map(each => each.result)
+// 2. A result that finishes joins right after those that finish with it and started before it.
+pub proof fn results_join_in_the_order_that_they_started(belt: Belt, at: Int) {
+  require 0 <= at < belt.in_flight.size, belt.in_flight[at].cycles_left == 1
+
+  spec earlier = belt.in_flight[..at].count(each => each.cycles_left <= 1)
+  claim belt.end_cycle().joined.get(belt.joined.size + earlier) == belt.in_flight[at].result
+
+  prove belt.in_flight == belt.in_flight[..at] + [belt.in_flight[at]] + belt.in_flight[at + 1..]
 }
 
 // 3. A callee starts with just its arguments and an empty scratchpad, and its caller waits as it
@@ -78,6 +84,12 @@ pub proof fn an_empty_position_traps(run: Run, machine: Machine) {
     == any age in reference.operands(run.sites[machine.call.at].instruction) {
       age >= 16 or age >= machine.call.belt.joined.size
     }
+}
+
+// A run has only one ending. So a real run can't trap where the reference machine returns.
+pub proof fn an_ending_is_final(run: Run, ending: Int, later: Int) {
+  require 0 <= ending <= later, run.after(ending) is not :running(_)
+  claim run.after(later) == run.after(ending)
 }
 
 // Whether a belt's newest values are those that were at some positions of another.
