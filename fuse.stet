@@ -12,9 +12,6 @@ pub fn fuse(edit ops: [Op]) {
   claim ops.size == old ops.size and every at, op in ops { stands_for(op, old ops, at) }
 
   for at in 1..ops.size {
-    invariant every done, op in ops { stands_for(op, old ops, done) }
-    invariant every later in at - 1..ops.size { ops[later] == (old ops)[later] }
-
     if fused(ops[at - 1], ops[at]) is some(op) { ops[at - 1] = op }
   }
 }

@@ -30,11 +30,6 @@ pub fn explain(
   proved require loaded.is_valid() and has_stopped(loaded, stopped)
   claim loaded.run.traps_with(result)
 
-  proof {
-    tracing.has_one_source(loaded)
-    layout.first_function(sites, functions)
-  }
-
   index = code.source_of(stopped.at)
   start = outline.block_start(sites, index)
   branch = code.source_of(stopped.last_branch)

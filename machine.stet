@@ -139,12 +139,13 @@ inline fn run_calls(
   var cells = List<Int?>()
 
   loop {
-    invariant depth < frames.size and jumps_left >= 0
-    invariant is_in_step(
-      loaded,
-      frames[..depth],
-      core_of(frames[depth], frames[depth].at, cells, jumps_left),
-    )
+    // The reference machine reaches a state that matches this call and those that wait for it.
+    invariant depth < frames.size
+      and is_in_step(
+        loaded,
+        frames[..depth],
+        core_of(frames[depth], frames[depth].at, cells, jumps_left),
+      )
     decreases 2 * jumps_left + depth
 
     spec waiting = frames[..depth]
@@ -159,13 +160,11 @@ inline fn run_calls(
     ) {
       :call(branch) => {
         proof in_step.next_call(loaded, waiting, frame, cells, jumps_left, branch)
-        spec caller = frame
         spend_jump(edit jumps_left, frame.at)
         if depth >= limits.max_depth { fail Faulted { fault: :too_deep, at: frame.at } }
         if depth + 1 == frames.size { frames.push(Frame {}) }
         enter(frames[depth], branch, cells.size, edit frames[depth + 1])
         depth += 1
-        prove frames[..depth] == waiting + [caller]
       }
       :ret(listed) => {
         proof in_step.next_ret(loaded, waiting, frame, cells, jumps_left, listed)
@@ -176,7 +175,6 @@ inline fn run_calls(
         cells.truncate(frame.first_cell)
         resume(ops, frames[depth], listed, edit frames[depth - 1])
         depth -= 1
-        prove frames[..depth] == waiting[..depth]
       }
     }
   }
@@ -202,15 +200,6 @@ inline fn resume(ops: [Op], callee: Frame, results: Listed, edit caller: Frame) 
 
   :receive(to) = ops[caller.at + 1] else never
   for position in 0..results.count {
-    invariant every done in 0..position {
-      caller.slots[to.slots[done]] == callee.slots[results.slots[done]]
-    }
-
-    invariant every slot in 0..slot_count {
-      caller.slots[slot] == (old caller).slots[slot]
-        or any done in 0..position { to.slots[done] == slot }
-    }
-
     caller.slots[to.slots[position]] = callee.slots[results.slots[position]]
   }
 
@@ -250,6 +239,7 @@ inline fn run_within_call(
 
   var at = frame.at
   loop {
+    // The reference machine reaches this op's instruction, with the belt that these slots hold.
     invariant is_in_step(loaded, waiting, core_of(frame, at, cells, jumps_left))
     invariant 0 <= jumps_left <= old jumps_left
     decreases (jumps_left, max(0, ops.size - at))

@@ -55,11 +55,7 @@ fn check_control(sites: [Site], functions: [Function]) fails Invalid {
     invariant current == function_of(sites, index - 1)
     invariant every done in 0..index { stays_inside(sites, done) }
 
-    proof {
-      layout.next_function_number(sites, index)
-      layout.function_numbers_rise(sites, 0, index)
-      layout.function_numbers_rise(sites, index, sites.size - 1)
-    }
+    proof { layout.next_function_number(sites, index) }
 
     match site.instruction {
       :function(_, _) => current += 1

@@ -362,11 +362,7 @@ pub spec fn is_label(sites: [Site], index: Int) -> Bool {
   0 <= index < sites.size and sites[index].instruction is :label(_)
 }
 
-pub proof fn reaches_its_start(run: Run) {
-  claim run.reaches(run.start())
-
-  is_reached(run, Steps { count: 0 })
-}
+pub proof fn reaches_its_start(run: Run) { claim run.reaches(run.start()) }
 
 pub proof fn reaches_the_next(run: Run, state: State) {
   require run.reaches(state)

@@ -105,13 +105,7 @@ fn Timeline.free_slot(self) -> Slot {
 
   var is_used = [false; slot_count]
   oldest = max(0, @joined.size - belt_size)
-  for at in oldest..@joined.size {
-    invariant every slot in 0..slot_count {
-      is_used[slot] == any done in oldest..at { @joined[done].slot == slot }
-    }
-
-    is_used[@joined[at].slot] = true
-  }
+  for at in oldest..@joined.size { is_used[@joined[at].slot] = true }
 
   for at, each in @in_flight {
     invariant every done in oldest..@joined.size { is_used[@joined[done].slot] }

@@ -53,16 +53,13 @@ pub fn translate(sites: [Site], functions: [Function]) -> Code {
 
   var translator = Translator { sites, functions }, first_ops = List<Size>()
   for index in 0..sites.size {
-    invariant translator.sites == sites and translator.functions == functions
-    invariant index == 0 or translator.has_added(index - 1)
+    // Each instruction so far has its own ops, made from the record of the belt that it finds.
     invariant first_ops.size == index
-    invariant is_translation(sites, translator.ops, first_ops + [translator.ops.size])
+      and is_translation(sites, translator.ops, first_ops + [translator.ops.size])
     invariant every op in translator.ops { is_unlinked(op, sites.size) }
 
-    spec ops_before = translator.ops
     first_ops.push(translator.ops.size)
     translator.add(index)
-    proof translation.one_more(sites, ops_before, first_ops[..index], translator.ops)
   }
 
   spec unlinked = translator.ops
@@ -90,19 +87,9 @@ pub fn timeline_before(index: Size, sites: [Site], functions: [Function]) -> Tim
     or is_label(sites, index)
     or result.record() == record_before(sites, index)
 
-  proof layout.first_function(sites, functions)
   start = outline.block_start(sites, index)
   var translator = Translator { sites, functions, current: function_at(start, sites, functions) }
-  for earlier in start..index {
-    invariant translator.sites == sites and translator.functions == functions
-    invariant if earlier == start {
-      translator.current == function_of(sites, start)
-    } else {
-      translator.has_added(earlier - 1)
-    }
-
-    translator.add(earlier)
-  }
+  for earlier in start..index { translator.add(earlier) }
 
   take translator.timeline
 }
@@ -139,7 +126,6 @@ fn Translator.add(edit self, index: Size) {
   claim every op in @ops[old @ops.size..] { is_unlinked(op, @sites.size) }
 
   proof {
-    layout.next_function_number(@sites, index)
     translation.always_has_room(@sites, index)
     translation.next_record(@sites, index)
     layout.outline_has_target(@sites, @functions, index)

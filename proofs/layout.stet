@@ -43,10 +43,6 @@ pub proof fn no_earlier_labels(sites: [Site], end: Int, number: Int) {
   require function_of(sites, end - 1) < number
   claim range_list(0, end).filter(at => is_label(sites, at) and function_of(sites, at) == number)
     == []
-
-  prove every at in 0..end { function_of(sites, at) < number } by {
-    function_numbers_rise(sites, at, end - 1)
-  }
 }
 
 // The label or function that an instruction goes to. For a ret, it's the function that it leaves.
@@ -97,11 +93,8 @@ pub proof fn outline_has_target(sites: [Site], functions: [Function], index: Int
   }
 
   unfold is_outlined_program(sites, functions)
-  unfold target_of(sites, index)
   next_function_number(sites, 0)
-  function_numbers_rise(sites, 0, index)
   function_numbers_rise(sites, index, sites.size - 1)
-  prove stays_inside(sites, index)
 }
 
 // An instruction is in the last function that starts at or before it.
@@ -114,7 +107,6 @@ pub proof fn is_in_function(sites: [Site], functions: [Function], index: Int, nu
 
   unfold is_outlined_program(sites, functions)
   next_function_number(sites, 0)
-  function_numbers_rise(sites, 0, index)
   function_numbers_rise(sites, index, sites.size - 1)
   if number >= 0 {
     function_numbers_rise(sites, functions[number].entry.start, index)
@@ -149,11 +141,7 @@ pub proof fn control_stays_inside(sites: [Site], functions: [Function], index: I
   }
 
   unfold is_outlined_program(sites, functions)
-  unfold target_of(sites, index)
   outline_has_target(sites, functions, index)
-  next_function_number(sites, 0)
-  next_function_number(sites, index + 1)
-  prove stays_inside(sites, index)
 }
 
 pub spec fn begins_block(sites: [Site], index: Int) -> Bool {
@@ -168,10 +156,6 @@ pub proof fn first_function(sites: [Site], functions: [Function]) {
 
   unfold is_outlined_program(sites, functions)
   control_stays_inside(sites, functions, 0)
-  outline_has_target(sites, functions, 0)
   start = functions[0].entry.start
-  if start > 0 {
-    next_function_number(sites, start)
-    function_numbers_rise(sites, 0, start - 1)
-  }
+  if start > 0 { next_function_number(sites, start) }
 }

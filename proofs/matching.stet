@@ -120,8 +120,6 @@ pub proof fn ops_are_translated(loaded: Loaded, index: Size) {
   claim translates(loaded.run.sites, index, loaded.ops_of(index))
   claim 0 <= code.bound(index) <= code.bound(index + 1) <= code.ops.size and code.bound(0) == 0
   claim code.unlinked.size == code.ops.size and code.first_ops.size == loaded.run.sites.size
-
-  unfold code.is_translation_of(loaded.run.sites)
 }
 
 pub proof fn op_is_fused(loaded: Loaded, at: Int) {
@@ -133,7 +131,4 @@ pub proof fn op_is_fused(loaded: Loaded, at: Int) {
   claim if fusion.second_half(code.ops[at]) is some(second) {
     at + 1 < code.ops.size and second == loaded.plain(at + 1)
   }
-
-  unfold code.is_translation_of(loaded.run.sites)
-  prove stands_for(code.ops[at], code.unlinked.map(each => linked(each, code.first_ops)), at)
 }

@@ -41,7 +41,6 @@ proof fn has_a_free_slot(record: Record) {
   used = record.joined[max(0, record.joined.size - 16)..].map(value => Int(value.slot))
     + record.in_flight.map(each => Int(each.value.slot))
   if every slot in 0..slot_count { record.is_using(slot) } {
-    prove every slot in 0..slot_count { used.has(slot) }
     pigeonhole(range_list(0, slot_count), slot => slot, used)
   }
 }

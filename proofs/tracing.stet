@@ -28,22 +28,17 @@ pub proof fn sources_exist(sites: [Site], index: Size) {
   require index <= sites.size
   claim has_sources_below(record_before(sites, index), sites.size)
 
-  if index == 0 {
-    unfold record_before(sites, index)
-    return
-  }
+  if index == 0 { return }
 
   previous = Size(index - 1)
   before = record_before(sites, previous)
   sources_exist(sites, previous)
-  translation.next_record(sites, previous)
   translation.always_has_room(sites, previous)
   holding.results_are_apart(
     before,
     layout.results_at(sites, layout.target_of(sites, previous)),
     previous,
   )
-  ending_keeps_sources(before, sites.size)
   ending_keeps_sources(before.start(1, previous), sites.size)
   ending_keeps_sources(before.start(3, previous), sites.size)
   ending_keeps_sources(before.start(4, previous).start(4, previous), sites.size)
@@ -64,9 +59,6 @@ pub proof fn has_one_source(loaded: Loaded) {
   claim every op: Size, index: Size {
     if code.has_op(index, op) { code.source_of(op) == index }
   }
-
-  layout.first_function(loaded.run.sites, loaded.functions)
-  unfold code.is_translation_of(loaded.run.sites)
 }
 
 // The instructions that a stopped run's ops came from are those of the reference machine.

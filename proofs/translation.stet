@@ -135,18 +135,13 @@ pub spec fn lists(listed: Listed, record: Record, ages: [Age]) -> Bool {
 pub proof fn next_record(sites: [Site], index: Size) {
   require index < sites.size
   claim record_before(sites, index + 1) == record_after(sites, index, record_before(sites, index))
-
-  unfold record_before(sites, index + 1)
 }
 
 pub proof fn always_has_room(sites: [Site], index: Size) {
   require index <= sites.size
   claim record_before(sites, index).has_room()
 
-  if index == 0 {
-    unfold record_before(sites, index)
-    return
-  }
+  if index == 0 { return }
 
   previous = Size(index - 1)
   before = record_before(sites, previous)
@@ -175,11 +170,6 @@ pub proof fn one_more(sites: [Site], ops: [Op], bounds: [Int], longer: [Op]) {
   require is_translation(sites, ops, bounds + [ops.size]), ops.is_prefix_of(longer)
   require bounds.size < sites.size, translates(sites, bounds.size, longer[ops.size..])
   claim is_translation(sites, longer, bounds + [ops.size] + [longer.size])
-
-  all = bounds + [ops.size]
-  prove every index in 0..bounds.size {
-    longer[all[index]..all[index + 1]] == ops[all[index]..all[index + 1]]
-  }
 }
 
 // Whether an op isn't fused yet, and any target that it has is the index of an instruction.

@@ -32,9 +32,7 @@ pub proof fn at_instruction(loaded: Loaded, machine: Machine, waiting: [Frame], 
   }
 
   ops_are_translated(loaded, index)
-  unfold translates(sites, index, loaded.ops_of(index))
   translation.always_has_room(sites, index)
-  translation.next_record(sites, index)
   holding.reading(core.slots, record, belt)
 }
 
@@ -93,7 +91,6 @@ pub proof fn waiting_matches(loaded: Loaded, machine: Machine, waiting: [Frame],
   claim loaded.run.next(:running(machine)) is :running(next) and next.call.at == machine.call.at + 1
 
   at_instruction(loaded, machine, waiting, core)
-  unfold loaded.run.step(machine)
   holding.ending_a_cycle(
     core.slots,
     record_before(loaded.run.sites, machine.call.at),
@@ -190,16 +187,12 @@ proof fn computing(loaded: Loaded, machine: Machine, waiting: [Frame], before: C
   record = record_before(loaded.run.sites, call.at)
   at_instruction(loaded, machine, waiting, before)
   if loaded.run.sites[call.at].instruction is :compute(operator, left, right) {
-    prove left < call.belt.size() and right < call.belt.size()
-    prove loaded.plain(before.at)
-      == op_for(operator, record, record.slot(left), record.slot(right), call.at)
     operating(operator, record, call.belt, left, right, call.at, before, after)
     belt = call.belt.compute(operator, call.belt.get(left), call.belt.get(right), call.at) catch _ {
       call.belt
     }
 
     holding.ending_a_cycle(after.slots, started(record, operator, call.at), belt)
-    unfold loaded.run.step(machine)
     advancing(loaded, machine, waiting, after, belt.end_cycle())
   }
 }
@@ -236,12 +229,9 @@ proof fn operating(
   if operator is :div {
     remainder = Result { value: belt.get(left).value % belt.get(right).value, source: index }
     slots = put(before.slots, record.free_slot(), remainder.value)
-    holding.starting(before.slots, record, belt, remainder, 4)
     holding.starting(slots, record.start(4, index), belt.start(remainder, 4), result, 4)
-    prove after.slots == put(slots, record.start(4, index).free_slot(), result.value)
   } else {
     holding.starting(before.slots, record, belt, result, if operator is :mul { 3 } else { 1 })
-    prove after.slots == put(before.slots, record.free_slot(), result.value) by { cases operator }
   }
 }
 
@@ -319,8 +309,6 @@ pub proof fn entering(
   claim target + 1 < sites.size and matching.is_in_block(sites, target + 1, target)
   claim reference.function_of(sites, target + 1) == reference.function_of(sites, target)
 
-  block_begins(loaded, target)
-  holding.reading(before, record, belt)
   holding.beginning(after, belt.pick(ages, target), count_at(sites, target), target)
 }
 
@@ -335,8 +323,5 @@ pub proof fn block_begins(loaded: Loaded, start: Size) {
   claim start + 1 < sites.size and matching.is_in_block(sites, start + 1, start)
   claim reference.function_of(sites, start + 1) == reference.function_of(sites, start)
 
-  layout.control_stays_inside(sites, loaded.functions, start)
   ops_are_translated(loaded, start)
-  unfold translates(sites, start, loaded.ops_of(start))
-  translation.next_record(sites, start)
 }
