@@ -11,6 +11,7 @@ import ./machine
 import ./outline
 import ./proofs/layout
 import ./proofs/matching { Loaded }
+import ./proofs/reaching
 import ./reference { Run }
 import ./translate
 import ./traps
@@ -92,7 +93,7 @@ pub fn Program.run(self, arguments: [Int], limits: Limits = Limits {}) -> List<I
   proof layout.first_function(@sites, @functions)
   expected = @functions[0].entry.count
   if arguments.size != expected {
-    proof reference.reaches_its_start(run)
+    proof reaching.reaches_its_start(run)
     site = @sites[0]
     fail Trap {
       fault: :wrong_count(expected, arguments.size),

@@ -7,7 +7,7 @@ import ./instructions { Site, belt_size }
 import ./machine { Slots, Stopped }
 import ./outline { Function }
 import ./proofs/holding { has_sources, holds }
-import ./proofs/layout { begins_block, is_outlined_program }
+import ./proofs/layout { is_outlined_program }
 import ./proofs/matching { Loaded }
 import ./proofs/tracing { has_sources_below, has_stopped, is_shown }
 import ./proofs/translation { record_before }

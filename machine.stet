@@ -82,7 +82,7 @@ pub data Frame {
   first_cell: Size = 0,
 }
 
-// Runs from the first op, with the arguments in the first slots.
+// Runs from the first op, with the arguments in the first slots. `loaded` is only for the proof.
 pub fn execute(ops: [Op], arguments: [Int], limits: Limits, loaded: ProofOnly<Loaded>) -> List<Int>
     fails Stopped {
   require arguments.size <= belt_size

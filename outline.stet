@@ -1,6 +1,6 @@
 // Finds a program's functions and labels, and checks that control can't wander out of them.
 
-import ./instructions { Count, Flaw, Invalid, Site }
+import ./instructions { Count, Invalid, Site }
 import ./proofs/layout { is_outline }
 import ./reference { function_of, is_function, is_label, is_program, stays_inside }
 

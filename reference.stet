@@ -1,7 +1,7 @@
 // The machine as README.md describes it, for claims to refer to. It has no slots or ops, and it's
 // never built. It uses the package's types and none of its code, so keep it that way.
 
-import ./instructions { Age, Ages, Cell, Count, Instruction, Operator, Site }
+import ./instructions { Age, Ages, Cell, Instruction, Operator, Site }
 import ./machine { Limits }
 import ./traps { Fault, History, LeftBehind, Trap }
 
@@ -76,6 +76,7 @@ pub spec fn Run.after(self, count: Int) -> State {
   if count <= 0 { @start() } else { @next(@after(count - 1)) }
 }
 
+// Whether the run is in this state after some number of instructions.
 pub spec fn Run.reaches(self, state: State) -> Bool {
   opaque
 
@@ -201,6 +202,7 @@ pub spec fn arithmetic(operator: Operator, left: Word, right: Word) -> Word {
   }
 }
 
+// A signed 64-bit number. A plain Int in a spec would have no limit.
 pub type Word = Int where Int.min_value() <= it <= Int.max_value()
 
 pub spec fn Run.jump(self, machine: Machine, label: Int, ages: Ages) -> State fails Fault {
@@ -360,22 +362,4 @@ pub spec fn is_function(sites: [Site], index: Int) -> Bool {
 
 pub spec fn is_label(sites: [Site], index: Int) -> Bool {
   0 <= index < sites.size and sites[index].instruction is :label(_)
-}
-
-pub proof fn reaches_its_start(run: Run) { claim run.reaches(run.start()) }
-
-pub proof fn reaches_the_next(run: Run, state: State) {
-  require run.reaches(state)
-  claim run.reaches(run.next(state))
-
-  prove every steps: Steps {
-    if steps.count >= 0 and run.after(steps.count) == state { run.reaches(run.next(state)) }
-  } by {
-    is_reached(run, Steps { count: steps.count + 1 })
-  }
-}
-
-proof fn is_reached(run: Run, steps: Steps) {
-  require steps.count >= 0
-  claim run.reaches(run.after(steps.count))
 }

@@ -3,7 +3,7 @@
 // An instruction that's bound to trap becomes a trap op, so it does no harm until it's reached.
 
 import ./fuse
-import ./instructions { Age, Ages, Count, Instruction, Operator, Site, belt_size }
+import ./instructions { Age, Ages, Count, Operator, Site, belt_size }
 import ./machine { Branch, Listed, Op }
 import ./outline { Entry, Function }
 import ./proofs/fusion { stands_for }
@@ -16,7 +16,8 @@ import ./reference { function_of, is_function, is_label }
 import ./timeline { Slot, Timeline }
 import ./traps { Fault }
 
-// `first_ops` has, for each instruction, the index of the first op at or after it.
+// `first_ops` has, for each instruction, the index of the first op at or after it. `unlinked` is
+// the ops as they were before linking and fusing.
 pub data Code { ops: List<Op>, first_ops: List<Size>, unlinked: ProofOnly<List<Op>> }
 
 // The index of an instruction's first op, which is where the previous instruction's ops end.
@@ -116,6 +117,7 @@ spec fn Translator.has_added(self, index: Int) -> Bool {
   @current == function_of(@sites, index) and @timeline.record() == record_before(@sites, index + 1)
 }
 
+// Adds an instruction's ops, or a trap op if it's bound to trap.
 fn Translator.add(edit self, index: Size) {
   proved require is_outlined_program(@sites, @functions) and index < @sites.size
   proved require is_function(@sites, index)
@@ -177,7 +179,6 @@ fn Translator.try_to_add(edit self, index: Size) fails Fault {
     :call(function, ages) => {
       callee = @functions[function]
       @ops.push(:call(branch_to(callee.entry, @list(ages))))
-
       @ops.push(:receive(receive(edit @timeline, callee.results, index)))
     }
     :ret(ages) => {

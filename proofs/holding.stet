@@ -1,12 +1,12 @@
 // When a frame's slots hold a belt, and why they go on holding it as results come and go.
 
-import ../instructions { Age, Count }
+import ../instructions { Count }
 import ../machine { Listed }
 import ../reference { Belt, Pending, Result, Word }
 import ../timeline { InFlight, Value }
 import ./effects { Words, put }
 import ./record { Record }
-import ./translation { lists, received }
+import ./translation { received }
 
 // Whether each value that's on a belt, or on its way there, is in the slot that a record names.
 pub spec fn holds(slots: Words, record: Record, belt: Belt) -> Bool {

@@ -8,6 +8,7 @@ import ./effects { Core, Words, core_of, last_half }
 import ./holding { are_apart }
 import ./matching { Loaded }
 import ./layout
+import ./reaching
 import ./within_call
 import ./fusion
 
@@ -73,7 +74,7 @@ pub proof fn first_op(loaded: Loaded, core: Core) {
   values = run.arguments.map(value => Result { value, source: 0 })
   matching.ops_are_translated(loaded, 0)
   holding.beginning(core.slots, values, layout.count_at(run.sites, 0), 0)
-  reference.reaches_its_start(run)
+  reaching.reaches_its_start(run)
   if run.start() is :running(machine) { settle(loaded, machine, [], core) }
 }
 
@@ -241,7 +242,7 @@ pub proof fn next_ret(
     }
   } by {
     between_calls.returning(loaded, machine, waiting, frame, cells, jumps_left, results, resumed)
-    reference.reaches_the_next(loaded.run, :running(machine))
+    reaching.reaches_the_next(loaded.run, :running(machine))
     if waiting.last() is some(caller)
         and loaded.code.ops.get(caller.at + 1) is some(:receive(to))
         and is_resumed(resumed, caller, to, values_of(results, frame)) {
@@ -261,7 +262,7 @@ proof fn stepping(loaded: Loaded, machine: Machine, waiting: [Frame], after: Cor
     loaded.steps_to(machine, waiting, after)
   claim is_in_step(loaded, waiting, after)
 
-  reference.reaches_the_next(loaded.run, :running(machine))
+  reaching.reaches_the_next(loaded.run, :running(machine))
   if loaded.run.next(:running(machine)) is :running(next) { settle(loaded, next, waiting, after) }
 }
 
@@ -275,7 +276,7 @@ proof fn settle(loaded: Loaded, machine: Machine, waiting: [Frame], core: Core) 
 
   if loaded.run.sites[machine.call.at].instruction is :wait {
     within_call.waiting_matches(loaded, machine, waiting, core)
-    reference.reaches_the_next(loaded.run, :running(machine))
+    reaching.reaches_the_next(loaded.run, :running(machine))
     if loaded.run.next(:running(machine)) is :running(next) { settle(loaded, next, waiting, core) }
   }
 }
@@ -285,7 +286,7 @@ proof fn trapping(loaded: Loaded, machine: Machine, waiting: [Frame], core: Core
   require loaded.run.next(:running(machine)) == :trapped(fault, machine)
   claim traps_at(loaded, fault, waiting, core)
 
-  reference.reaches_the_next(loaded.run, :running(machine))
+  reaching.reaches_the_next(loaded.run, :running(machine))
   within_call.faults_match(loaded, machine, waiting, core)
   callers_are_at_their_calls(
     loaded,

@@ -3,7 +3,7 @@
 import ../instructions { Count, Site }
 import ../outline { Function }
 import ../reference {
-  function_of, function_starts, is_function, is_label, is_program, label_starts, stays_inside,
+  function_of, function_starts, is_function, is_label, is_program, label_starts,
 }
 
 // Whether these are the functions and labels of the instructions before `end`, in order.

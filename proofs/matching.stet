@@ -6,7 +6,7 @@ import ../outline { Function }
 import ../reference { Belt, Call, Machine, Run, Word, function_of, is_label }
 import ../translate { Code }
 import ./effects { Core, core_of }
-import ./fusion { stands_for }
+import ./fusion
 import ./holding { has_sources, holds }
 import ./layout { begins_block, is_outlined_program }
 import ./translation { certain_fault, linked, record_before, translates }
@@ -22,7 +22,7 @@ pub spec fn Loaded.can_start(self) -> Bool {
   @is_valid() and @run.arguments.size == layout.count_at(@run.sites, 0)
 }
 
-// The op at an index, as it was before fusing.
+// The op at an index, as it was before fusing. Past the last op, its value is of no account.
 pub spec fn Loaded.plain(self, at: Int) -> Op {
   linked(@code.unlinked.get(at) else :trap(:too_deep), @code.first_ops)
 }

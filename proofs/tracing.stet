@@ -7,7 +7,7 @@ import ./holding { has_sources }
 import ./in_step { has_trapped, shows }
 import ./matching { Loaded, is_in_block }
 import ./record { Record }
-import ./translation { received, record_before }
+import ./translation { record_before }
 import ./layout
 
 pub spec fn has_stopped(loaded: Loaded, stopped: Stopped) -> Bool {

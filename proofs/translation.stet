@@ -1,6 +1,6 @@
 // What the translator makes of each instruction.
 
-import ../instructions { Age, Count, Operator, Site }
+import ../instructions { Age, Operator, Site }
 import ../machine { Branch, Listed, Op }
 import ../reference { first_empty }
 import ../timeline { Slot }
@@ -164,12 +164,6 @@ pub spec fn is_translation(sites: [Site], ops: [Op], bounds: [Int]) -> Bool {
     and every index in 0..bounds.size - 1 {
       index < sites.size and translates(sites, index, ops[bounds[index]..bounds[index + 1]])
     }
-}
-
-pub proof fn one_more(sites: [Site], ops: [Op], bounds: [Int], longer: [Op]) {
-  require is_translation(sites, ops, bounds + [ops.size]), ops.is_prefix_of(longer)
-  require bounds.size < sites.size, translates(sites, bounds.size, longer[ops.size..])
-  claim is_translation(sites, longer, bounds + [ops.size] + [longer.size])
 }
 
 // Whether an op isn't fused yet, and any target that it has is the index of an instruction.

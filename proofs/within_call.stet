@@ -2,14 +2,14 @@
 
 import ../instructions { Ages, Operator }
 import ../machine { Branch, Frame }
-import ../reference { Belt, Machine, Result, State, arithmetic, first_empty, operands }
+import ../reference { Belt, Machine, Result, arithmetic }
 import ./effects { Core, Words, put }
 import ./holding { holds }
 import ./layout { count_at, target_of }
 import ./matching { Loaded, ops_are_translated }
 import ./record { Record }
 import ./translation {
-  certain_fault, goes_to, is_made_from, linked_branch, op_for, record_before, started, translates,
+  certain_fault, goes_to, is_made_from, linked_branch, op_for, record_before, started,
 }
 
 // What's known of the instruction that a call has reached.
@@ -310,18 +310,4 @@ pub proof fn entering(
   claim reference.function_of(sites, target + 1) == reference.function_of(sites, target)
 
   holding.beginning(after, belt.pick(ages, target), count_at(sites, target), target)
-}
-
-pub proof fn block_begins(loaded: Loaded, start: Size) {
-  spec sites = loaded.run.sites
-
-  require loaded.is_valid(), layout.begins_block(sites, start)
-
-  claim record_before(sites, start + 1) == Record.fresh(count_at(sites, start), start)
-  claim loaded.code.first_ops.get(start) == loaded.code.bound(start + 1)
-  claim loaded.code.bound(start) == loaded.code.bound(start + 1)
-  claim start + 1 < sites.size and matching.is_in_block(sites, start + 1, start)
-  claim reference.function_of(sites, start + 1) == reference.function_of(sites, start)
-
-  ops_are_translated(loaded, start)
 }
