@@ -78,8 +78,20 @@ Values are signed 64-bit numbers, and arithmetic wraps.
 No stored value is ever shifted. Which result is at each age is known before a program runs, so `load` gives each result a slot, where it stays until it drops off, and turns ages into slots. Branches, calls and returns copy just the values that they list. A run keeps no log, as a history is worked out after the trap. bench/main.stet measures about a billion instructions a second, and loads a million in a tenth of a second.
 
 ## What's proved, and what's tested
-Proved:
-- No bytes can make `decode` crash or loop forever.
-- In the record of the belt that `load` keeps (timeline.stet), position n is the nth newest value, and is empty exactly when n is 16 or more, or fewer values have joined. Results that finish together join in the order that they started, a call's result joins at the front and leaves the other values and what's in flight alone, and a new result never gets the slot of a value that's on the belt or in flight.
+reference.stet writes down the machine above as a plain definition, with no slots and none of the package's code. The claims on `load` and `run` in belt.stet tie the package to it, for all bytes, arguments and limits.
 
-Everything else is only tested: that instructions are translated by that record, running them, branches, calls, the scratchpad, histories, and that loading and running never crash. The tests have worked examples for each rule, and compare results and whole traps with a plain machine that really shifts its belt (tests/model.tests), on thousands of generated and damaged programs. test/large.stet runs programs with a million instructions, labels and functions. Indexes into the package's own tables are checked at run time, and so is there being a free slot.
+Proved:
+- **A run does what the reference machine does** with the decoded instructions. It returns the same results, or traps at the same instruction with the same fault. That covers arithmetic, timing, branches, calls, the scratchpad, both limits and a wrong number of arguments.
+- **A trap's history is what happened** in that machine: the belt and its sources, what dropped off, what's in flight, the branch or call that began the belt, what that branch left behind, and the waiting calls.
+- **The reference machine keeps the rules** (proved.stet). Position n is the nth newest result, and no value is overwritten. Results that finish together join in the order that they started. A callee starts with just its arguments and an empty scratchpad, and changes its caller's belt only by what it returns. A branch leaves exactly the values that it lists, which are as many as its label takes. Referring to an empty position traps.
+- **`load` accepts exactly the valid programs,** among the bytes that `decode` accepts.
+- **Nothing panics:** not encoding, decoding, loading, running, explaining a trap or printing one. That includes there always being a free slot.
+- **Decoding, loading and running come to an end.** For a run that only means something if you set `max_jumps`, since without it the proof counts down from 2^63 - 1 jumps.
+
+Where the proofs stop:
+- **Which instructions some bytes stand for is only tested,** as are `encode` and the offset and reason in a refusal. Every opcode is compared with bytes written by hand, every other opcode is seen to be refused, and generated programs are encoded and decoded again.
+- **The wording** of instructions, refusals and traps is only tested.
+- **The proofs assume that memory doesn't run out,** and say nothing about speed. `max_depth` is what bounds a run's memory. test/large.stet runs programs with a million instructions, labels and functions, and endless recursion.
+- **Nothing proves that reference.stet says what this page does.** The tests check that from outside. They have worked examples for each rule, and compare results and whole traps with a second plain machine that really shifts its belt (tests/model.tests), on thousands of generated and damaged programs.
+
+The proof is in proofs/. To follow it, start from `Loaded.matches` in matching.stet, which says when a real run and the reference machine are in the same state, and then read in_step.stet. A change to what the machine does has to be made in reference.stet and tests/model.tests too.
