@@ -107,9 +107,7 @@ fn Timeline.free_slot(self) -> Slot {
   oldest = max(0, @joined.size - belt_size)
   for at in oldest..@joined.size { is_used[@joined[at].slot] = true }
 
-  for at, each in @in_flight {
-    invariant every done in oldest..@joined.size { is_used[@joined[done].slot] }
-    invariant every done in @in_flight[..at] { is_used[done.value.slot] }
+  for each in @in_flight {
     invariant every slot in 0..slot_count {
       if is_used[slot] { @record().is_using(slot) }
     }

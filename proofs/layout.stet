@@ -92,7 +92,6 @@ pub proof fn outline_has_target(sites: [Site], functions: [Function], index: Int
     else => functions[number].results == results_at(sites, target)
   }
 
-  unfold is_outlined_program(sites, functions)
   next_function_number(sites, 0)
   function_numbers_rise(sites, index, sites.size - 1)
 }
@@ -105,7 +104,6 @@ pub proof fn is_in_function(sites: [Site], functions: [Function], index: Int, nu
   require number + 1 == functions.size or index < functions[number + 1].entry.start
   claim number >= 0 and number == function_of(sites, index)
 
-  unfold is_outlined_program(sites, functions)
   next_function_number(sites, 0)
   function_numbers_rise(sites, index, sites.size - 1)
   if number >= 0 {

@@ -33,7 +33,6 @@ pub proof fn at_instruction(loaded: Loaded, machine: Machine, waiting: [Frame], 
 
   ops_are_translated(loaded, index)
   translation.always_has_room(sites, index)
-  holding.reading(core.slots, record, belt)
 }
 
 // An op has a fault only if its instruction traps with that fault.
@@ -308,6 +307,4 @@ pub proof fn entering(
   claim linked_branch(branch, loaded.code.first_ops).target == loaded.code.bound(target + 1)
   claim target + 1 < sites.size and matching.is_in_block(sites, target + 1, target)
   claim reference.function_of(sites, target + 1) == reference.function_of(sites, target)
-
-  holding.beginning(after, belt.pick(ages, target), count_at(sites, target), target)
 }
