@@ -21,6 +21,15 @@ pub proof fn values_are_never_overwritten(run: Run, before: Machine, after: Mach
   claim after.callers == before.callers
 }
 
+// 1. A branch that isn't taken leaves the belt as it is, with what's in flight.
+pub proof fn an_untaken_branch_changes_nothing(run: Run, before: Machine, after: Machine) {
+  require run.next(:running(before)) == :running(after)
+  require run.sites.get(before.call.at)?.instruction is some(:jump_if(condition, _, _))
+    and condition < before.call.belt.size()
+    and before.call.belt.get(condition).value == 0
+  claim after.call.belt == before.call.belt and after.callers == before.callers
+}
+
 // 2. A result that finishes joins right after those that finish with it and started before it.
 pub proof fn results_join_in_the_order_that_they_started(belt: Belt, at: Int) {
   require 0 <= at < belt.in_flight.size, belt.in_flight[at].cycles_left == 1
