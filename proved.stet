@@ -1,6 +1,6 @@
 // The rules in NOTES.md, proved of the reference machine. They check that it means what it should.
 
-import ./instructions { Age, Ages }
+import ./instructions { Age, Ages, Instruction, Operator }
 import ./reference { Belt, Machine, Result, Run }
 
 must not panic
@@ -38,6 +38,35 @@ pub proof fn results_join_in_the_order_that_they_started(belt: Belt, at: Int) {
   claim belt.end_cycle().joined.get(belt.joined.size + earlier) == belt.in_flight[at].result
 
   prove belt.in_flight == belt.in_flight[..at] + [belt.in_flight[at]] + belt.in_flight[at + 1..]
+}
+
+// 2. A result that doesn't finish keeps its place in that order. None is lost or repeated.
+pub proof fn unfinished_results_keep_their_order(belt: Belt) {
+  spec after = belt.end_cycle()
+  claim after.joined.size + after.in_flight.size == belt.joined.size + belt.in_flight.size
+  claim after.in_flight.map(each => each.result)
+    == belt.in_flight.filter(each => each.cycles_left > 1).map(each => each.result)
+}
+
+// 2. An instruction adds its own results and no others, behind all those that started before them.
+pub proof fn the_last_to_start_comes_last(run: Run, before: Machine, after: Machine) {
+  require run.next(:running(before)) == :running(after)
+  require run.sites.get(before.call.at)?.instruction
+    is some(:wait | :constant(_) | :renew(_) | :spill(_, _) | :fill(_) | :compute(_, _, _))
+
+  spec call = before.call
+  spec instruction = run.sites[call.at].instruction
+  claim adds_last(after.call.belt, call.belt.end_cycle(), result_count(instruction), call.at)
+
+  if instruction is :compute(operator, left, right) {
+    computing(call.belt, operator, call.belt.get(left), call.belt.get(right), call.at)
+  }
+}
+
+proof fn computing(belt: Belt, operator: Operator, left: Result, right: Result, source: Size) {
+  claim if belt.compute(operator, left, right, source) returns started {
+    adds_last(started.end_cycle(), belt.end_cycle(), operator.results, source)
+  }
 }
 
 // 3. A callee starts with just its arguments and an empty scratchpad, and its caller waits as it
@@ -99,6 +128,23 @@ pub proof fn an_empty_position_traps(run: Run, machine: Machine) {
 pub proof fn an_ending_is_final(run: Run, ending: Int, later: Int) {
   require 0 <= ending <= later, run.after(ending) is not :running(_)
   claim run.after(later) == run.after(ending)
+}
+
+spec fn result_count(instruction: Instruction) -> Int {
+  match instruction {
+    :constant(_) | :renew(_) | :fill(_) => 1
+    :compute(operator, _, _) => operator.results
+    else => 0
+  }
+}
+
+// Whether a belt is an older one with `count` more results from `source`, joined or in flight.
+spec fn adds_last(belt: Belt, older: Belt, count: Int, source: Size) -> Bool {
+  older.joined.is_prefix_of(belt.joined)
+    and older.in_flight.is_prefix_of(belt.in_flight)
+    and belt.joined.size + belt.in_flight.size == older.joined.size + older.in_flight.size + count
+    and (every each in belt.joined[older.joined.size..] { each.source == source })
+    and every each in belt.in_flight[older.in_flight.size..] { each.result.source == source }
 }
 
 // Whether a belt's newest values are those that were at some positions of another.
