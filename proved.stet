@@ -1,7 +1,7 @@
 // The rules in NOTES.md, proved of the reference machine. They check that it means what it should.
 
-import ./instructions { Age, Ages, Instruction, Operator }
-import ./reference { Belt, Machine, Result, Run }
+import ./instructions { Age, Ages, Count, Instruction, Operator }
+import ./reference { Belt, Machine, Result, Run, function_of, label_starts }
 
 must not panic
 
@@ -100,19 +100,40 @@ pub proof fn a_return_only_adds_its_values(run: Run, before: Machine, after: Mac
 }
 
 // 4. After a branch, the belt has exactly the listed values, which are as many as its label takes.
-pub proof fn a_branch_carries_its_list(run: Run, before: Machine, after: Machine, ages: Ages) {
+pub proof fn a_branch_carries_its_list(
+  run: Run,
+  before: Machine,
+  after: Machine,
+  label: u32,
+  ages: Ages,
+) {
   require run.next(:running(before)) == :running(after)
-  require match run.sites.get(before.call.at)?.instruction {
-    some(:jump(_, listed)) => listed == ages
-    some(:jump_if(condition, _, listed)) => listed == ages
-      and condition < before.call.belt.size()
-      and before.call.belt.get(condition).value != 0
-    else => false
-  }
-
+  require takes_branch(run, before, label, ages)
   claim has_only(after.call.belt, before.call.belt, ages)
   claim run.sites.get(after.call.began)?.instruction == :label(u8(ages.size))
   claim after.call.cells == before.call.cells and after.callers == before.callers
+}
+
+// 4. A branch with the wrong number of values traps. With the right number it arrives at its label,
+//    unless the run has no jumps left.
+pub proof fn a_wrong_count_traps(
+  run: Run,
+  machine: Machine,
+  label: u32,
+  ages: Ages,
+  target: Size,
+  count: Count,
+) {
+  require takes_branch(run, machine, label, ages)
+  require every age in ages { age < machine.call.belt.size() }
+  require label_starts(run.sites, function_of(run.sites, machine.call.at)).get(label) == target
+  require run.sites.get(target)?.instruction == :label(count)
+
+  spec next = run.next(:running(machine))
+  claim if ages.size != count { next == :trapped(:wrong_count(count, ages.size), machine) }
+  claim if ages.size == count and machine.jumps_left > 0 {
+    next is :running(after) and after.call.at == target + 1
+  }
 }
 
 // 5. An instruction that refers to an empty position traps, and no other traps for that reason.
@@ -128,6 +149,16 @@ pub proof fn an_empty_position_traps(run: Run, machine: Machine) {
 pub proof fn an_ending_is_final(run: Run, ending: Int, later: Int) {
   require 0 <= ending <= later, run.after(ending) is not :running(_)
   claim run.after(later) == run.after(ending)
+}
+
+spec fn takes_branch(run: Run, machine: Machine, label: u32, ages: Ages) -> Bool {
+  belt = machine.call.belt
+  match run.sites.get(machine.call.at)?.instruction {
+    some(:jump(to, listed)) => to == label and listed == ages
+    some(:jump_if(condition, to, listed)) =>
+      to == label and listed == ages and condition < belt.size() and belt.get(condition).value != 0
+    else => false
+  }
 }
 
 spec fn result_count(instruction: Instruction) -> Int {
