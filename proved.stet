@@ -2,6 +2,7 @@
 
 import ./instructions { Age, Ages, Count, Instruction, Operator }
 import ./reference { Belt, Machine, Result, Run, function_of, label_starts }
+import ./traps { Fault }
 
 must not panic
 
@@ -136,13 +137,31 @@ pub proof fn a_wrong_count_traps(
   }
 }
 
-// 5. An instruction that refers to an empty position traps, and no other traps for that reason.
-pub proof fn an_empty_position_traps(run: Run, machine: Machine) {
-  require machine.call.at < run.sites.size
-  claim (run.next(:running(machine)) is :trapped(:empty_position(_), _))
-    == any age in reference.operands(run.sites[machine.call.at].instruction) {
-      age >= 16 or age >= machine.call.belt.joined.size
-    }
+// 5. An instruction that refers to an empty position traps.
+pub proof fn an_empty_position_traps(run: Run, machine: Machine, age: Age) {
+  require refers_to_empty(run, machine, age)
+  claim run.next(:running(machine)) is :trapped(:empty_position(_), _)
+}
+
+// 5. What a trap says is wrong really is, so a machine that always trapped wouldn't keep the rules.
+pub proof fn a_trap_has_its_reason(run: Run, machine: Machine, fault: Fault, stopped: Machine) {
+  require run.next(:running(machine)) == :trapped(fault, stopped)
+
+  spec call = machine.call
+  spec instruction = run.sites[call.at].instruction
+  claim stopped == machine
+  claim match fault {
+    :empty_position(age) => refers_to_empty(run, machine, age)
+    :wrong_count(expected, given) => given != expected
+      and instruction is :jump(_, ages) | :jump_if(_, _, ages) | :call(_, ages) | :ret(ages)
+      and given == ages.size
+    :empty_cell(cell) => instruction == :fill(cell) and call.cells[cell] is none
+    :division_by_zero => instruction is :compute(:div, _, right)
+      and right < call.belt.size()
+      and call.belt.get(right).value == 0
+    :too_many_jumps => machine.jumps_left <= 0
+    :too_deep => machine.callers.size >= run.limits.max_depth
+  }
 }
 
 // A run has only one ending. So a real run can't trap where the reference machine returns.
@@ -159,6 +178,18 @@ spec fn takes_branch(run: Run, machine: Machine, label: u32, ages: Ages) -> Bool
       to == label and listed == ages and condition < belt.size() and belt.get(condition).value != 0
     else => false
   }
+}
+
+// This doesn't use reference.operands, since it's there to check that.
+spec fn refers_to_empty(run: Run, machine: Machine, age: Age) -> Bool {
+  (age >= 16 or age >= machine.call.belt.joined.size)
+    and match run.sites.get(machine.call.at)?.instruction {
+      some(:renew(from) | :spill(_, from)) => age == from
+      some(:compute(_, left, right)) => age == left or age == right
+      some(:jump_if(condition, _, ages)) => age == condition or ages.has(age)
+      some(:jump(_, ages) | :call(_, ages) | :ret(ages)) => ages.has(age)
+      else => false
+    }
 }
 
 spec fn result_count(instruction: Instruction) -> Int {
