@@ -1,7 +1,7 @@
 // The rules in NOTES.md, proved of the reference machine. They check that it means what it should.
 
 import ./instructions { Age, Ages, Count, Instruction, Operator }
-import ./reference { Belt, Machine, Result, Run, function_of, label_starts }
+import ./reference { Belt, Call, Machine, Result, Run, function_of, label_starts }
 import ./traps { Fault }
 
 must not panic
@@ -85,6 +85,21 @@ pub proof fn a_waiting_call_is_untouched(run: Run, before: Machine, after: Machi
   require run.next(:running(before)) == :running(after)
   claim every depth in 0..min(before.callers.size, after.callers.size) {
     after.callers[depth] == before.callers[depth]
+  }
+}
+
+// 3. Until it returns, a call does the same whatever its callers have on their belts and
+//    scratchpads.
+pub proof fn a_call_cannot_see_its_callers(run: Run, machine: Machine, others: [Call]) {
+  require others.size == machine.callers.size
+  require run.sites.get(machine.call.at)?.instruction is not some(:ret(_))
+  claim match (
+    run.next(:running(machine)),
+    run.next(:running(Machine { ..machine, callers: others })),
+  ) {
+    (:running(one), :running(other)) => one.call == other.call
+    (:trapped(one, _), :trapped(other, _)) => one == other
+    (one, other) => one is :stuck and other is :stuck
   }
 }
 
