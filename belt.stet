@@ -5,6 +5,7 @@ pub module
 
 must not panic
 
+import ./format
 import ./history
 import ./instructions
 import ./machine
@@ -38,7 +39,11 @@ pub type Trap = traps.Trap
 pub type Unfinished = traps.Unfinished
 
 // Returns the bytes of some instructions.
-pub fn encode(program: [Instruction]) -> List<u8> { instructions.encode(program) }
+pub fn encode(program: [Instruction]) -> List<u8> {
+  claim result == program.flat_map(format.shortest)
+
+  instructions.encode(program)
+}
 
 // Returns each instruction in some bytes, with its offset.
 pub fn decode(bytes: [u8]) -> List<Site> fails Invalid { instructions.decode(bytes) }

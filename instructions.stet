@@ -6,6 +6,7 @@
 
 import cursor { Cursor }
 import leb128
+import ./format
 
 must not panic
 
@@ -138,43 +139,48 @@ Site is Shown {
 fn list_text(ages: [Age]) -> Text { "[{ages.map(age => "b{age}").join(" ")}]" }
 
 pub fn encode(instructions: [Instruction]) -> List<u8> {
-  var bytes = List<u8>()
-  for instruction in instructions {
-    match instruction {
-      :function(parameters, results) => bytes.extend([function_opcode, parameters, results])
-      :label(count) => bytes.extend([label_opcode, count])
-      :jump(label, ages) => {
-        bytes.push(jump_opcode)
-        leb128.put(edit bytes, label)
-        put_ages(edit bytes, ages)
-      }
-      :jump_if(condition, label, ages) => {
-        bytes.extend([jump_if_opcode, condition])
-        leb128.put(edit bytes, label)
-        put_ages(edit bytes, ages)
-      }
-      :call(function, ages) => {
-        bytes.push(call_opcode)
-        leb128.put(edit bytes, function)
-        put_ages(edit bytes, ages)
-      }
-      :ret(ages) => {
-        bytes.push(ret_opcode)
-        put_ages(edit bytes, ages)
-      }
-      :wait => bytes.push(wait_opcode)
-      :constant(value) => {
-        bytes.push(constant_opcode)
-        leb128.put_signed(edit bytes, value)
-      }
-      :renew(age) => bytes.extend([renew_opcode, age])
-      :spill(cell, age) => bytes.extend([spill_opcode, cell, age])
-      :fill(cell) => bytes.extend([fill_opcode, cell])
-      :compute(operator, left, right) => bytes.extend([operator.opcode, left, right])
-    }
-  }
+  claim result == instructions.flat_map(format.shortest)
 
+  var bytes = List<u8>()
+  for instruction in instructions { put_instruction(edit bytes, instruction) }
   bytes
+}
+
+fn put_instruction(edit bytes: List<u8>, instruction: Instruction) {
+  claim bytes == old bytes + format.shortest(instruction)
+
+  match instruction {
+    :function(parameters, results) => bytes.extend([function_opcode, parameters, results])
+    :label(count) => bytes.extend([label_opcode, count])
+    :jump(label, ages) => {
+      bytes.push(jump_opcode)
+      leb128.put(edit bytes, label)
+      put_ages(edit bytes, ages)
+    }
+    :jump_if(condition, label, ages) => {
+      bytes.extend([jump_if_opcode, condition])
+      leb128.put(edit bytes, label)
+      put_ages(edit bytes, ages)
+    }
+    :call(function, ages) => {
+      bytes.push(call_opcode)
+      leb128.put(edit bytes, function)
+      put_ages(edit bytes, ages)
+    }
+    :ret(ages) => {
+      bytes.push(ret_opcode)
+      put_ages(edit bytes, ages)
+    }
+    :wait => bytes.push(wait_opcode)
+    :constant(value) => {
+      bytes.push(constant_opcode)
+      leb128.put_signed(edit bytes, value)
+    }
+    :renew(age) => bytes.extend([renew_opcode, age])
+    :spill(cell, age) => bytes.extend([spill_opcode, cell, age])
+    :fill(cell) => bytes.extend([fill_opcode, cell])
+    :compute(operator, left, right) => bytes.extend([operator.opcode, left, right])
+  }
 }
 
 fn put_ages(edit bytes: List<u8>, ages: Ages) {
