@@ -46,7 +46,12 @@ pub fn encode(program: [Instruction]) -> List<u8> {
 }
 
 // Returns each instruction in some bytes, with its offset.
-pub fn decode(bytes: [u8]) -> List<Site> fails Invalid { instructions.decode(bytes) }
+pub fn decode(bytes: [u8]) -> List<Site> fails Invalid {
+  claim if succeeds { format.is_listing(result, bytes, bytes.size) }
+  claim if fails invalid { format.is_first_unreadable(bytes, invalid.offset) }
+
+  instructions.decode(bytes)
+}
 
 // Loads a program and runs it once.
 pub fn run(bytes: [u8], arguments: [Int], limits: Limits = Limits {}) -> List<Int>

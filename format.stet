@@ -2,7 +2,27 @@
 // It uses none of the package's code or opcodes, so keep it that way.
 
 import leb128
-import ./instructions { Ages, Instruction, Operator }
+import ./instructions { Ages, Instruction, Operator, Site }
+
+// Whether these are the instructions in the bytes before `end`, with no gaps and the right offsets.
+pub spec fn is_listing(sites: [Site], bytes: [u8], end: Int) -> Bool {
+  start_of(sites, 0, end) == 0 and every index, site in sites {
+    site.offset < bytes.size
+      and size_in(bytes[site.offset..], site.instruction)
+        == start_of(sites, index + 1, end) - site.offset
+  }
+}
+
+spec fn start_of(sites: [Site], index: Int, end: Int) -> Int {
+  if sites.get(index) is some(site) { site.offset } else { end }
+}
+
+// Whether the bytes are whole instructions up to this offset, and what comes next isn't one.
+pub spec fn is_first_unreadable(bytes: [u8], offset: Size) -> Bool {
+  offset < bytes.size
+    and (any earlier: List<Site> { is_listing(earlier, bytes, offset) })
+    and every instruction: Instruction { size_in(bytes[offset..], instruction) is none }
+}
 
 // An instruction's bytes, with its constant or target in as few as it takes.
 pub spec fn shortest(instruction: Instruction) -> List<u8> {
@@ -11,6 +31,34 @@ pub spec fn shortest(instruction: Instruction) -> List<u8> {
     :jump(target, _) | :jump_if(_, target, _) | :call(target, _) => leb128.encoding(target)
     else => []
   })
+}
+
+// How many bytes an instruction takes, if these begin with it. Its number may be padded.
+pub spec fn size_in(bytes: [u8], instruction: Instruction) -> Int? {
+  opaque
+
+  claim if result is some(size) { 0 < size <= bytes.size }
+
+  from = bytes[min(if instruction is :jump_if(_, _, _) { 2 } else { 1 }, bytes.size)..]
+  number: [u8] = match instruction {
+    :constant(value) => try signed_number(from, value)
+    :jump(target, _) | :jump_if(_, target, _) | :call(target, _) =>
+      try unsigned_number(from, target)
+    else => []
+  }
+
+  own = spelled(instruction, number)
+  if bytes.starts_with(own) { own.size } else { none }
+}
+
+spec fn signed_number(bytes: [u8], value: Int) -> [u8]? {
+  end = leb128.signed_end(bytes, 0)
+  if end > 0 and leb128.first_signed(bytes) == value { bytes[..end] } else { none }
+}
+
+spec fn unsigned_number(bytes: [u8], value: Int) -> [u8]? {
+  end = leb128.end(bytes, 0)
+  if end > 0 and leb128.first(bytes) == value { bytes[..end] } else { none }
 }
 
 // An instruction's bytes, given those of its constant or target.

@@ -191,9 +191,13 @@ fn put_ages(edit bytes: List<u8>, ages: Ages) {
 // Reads each instruction, without checking that together they make a program.
 pub fn decode(bytes: [u8]) -> List<Site> fails Invalid {
   claim terminates
+  claim if succeeds { format.is_listing(result, bytes, bytes.size) }
+  claim if fails invalid { format.is_first_unreadable(bytes, invalid.offset) }
 
   var sites = List<Site>(), input = cursor.new(bytes)
   while not input.is_at_end() {
+    invariant input.position() <= bytes.size and input.rest == bytes[input.position()..]
+    invariant format.is_listing(sites, bytes, input.position())
     decreases input.remaining()
 
     offset = input.position()
@@ -214,6 +218,15 @@ pub fn decode(bytes: [u8]) -> List<Site> fails Invalid {
 
 fn read_instruction(edit input: Cursor) -> Instruction {
   claim if succeeds { input.remaining() < old input.remaining() }
+  claim if succeeds {
+    format.size_in(old input.rest, result) is some(size) and input.rest == (old input.rest)[size..]
+  }
+
+  claim every instruction: Instruction {
+    if format.size_in(old input.rest, instruction) is not none {
+      succeeds and result == instruction
+    }
+  }
 
   opcode = input.u8()
   match opcode {
