@@ -53,6 +53,11 @@ pub fn decode(bytes: [u8]) -> List<Site> fails Invalid {
   instructions.decode(bytes)
 }
 
+// Decoding undoes encoding.
+pub proof fn reads_back(program: List<Instruction>) {
+  claim decode(encode(program)).map(site => site.instruction) == program
+}
+
 // Loads a program and runs it once.
 pub fn run(bytes: [u8], arguments: [Int], limits: Limits = Limits {}) -> List<Int>
     fails Invalid | Trap {

@@ -96,3 +96,18 @@ spec fn opcode_of(operator: Operator) -> u8 {
     :less => 0x2a
   }
 }
+
+// The shortest bytes of an instruction stand for it, whatever follows them.
+pub proof fn shortest_is_read(bytes: [u8], instruction: Instruction) {
+  claim if bytes.starts_with(shortest(instruction)) {
+    size_in(bytes, instruction) == shortest(instruction).size
+  }
+
+  if not bytes.starts_with(shortest(instruction)) { return }
+  match instruction {
+    :constant(value) => leb128.signed_reads_back(bytes[1..], value)
+    :jump(target, _) | :call(target, _) => leb128.reads_back(bytes[1..], target)
+    :jump_if(_, target, _) => leb128.reads_back(bytes[2..], target)
+    else => {}
+  }
+}

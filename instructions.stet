@@ -193,12 +193,33 @@ pub fn decode(bytes: [u8]) -> List<Site> fails Invalid {
   claim terminates
   claim if succeeds { format.is_listing(result, bytes, bytes.size) }
   claim if fails invalid { format.is_first_unreadable(bytes, invalid.offset) }
+  claim every program: List<Instruction> {
+    if bytes == program.flat_map(format.shortest) {
+      succeeds and result.map(site => site.instruction) == program
+    }
+  }
 
   var sites = List<Site>(), input = cursor.new(bytes)
   while not input.is_at_end() {
     invariant input.position() <= bytes.size and input.rest == bytes[input.position()..]
     invariant format.is_listing(sites, bytes, input.position())
+    invariant every program: List<Instruction> {
+      if bytes == program.flat_map(format.shortest) {
+        sites.size <= program.size
+          and sites.map(site => site.instruction) == program[..sites.size]
+          and input.rest == program[sites.size..].flat_map(format.shortest)
+      }
+    }
+
     decreases input.remaining()
+
+    prove every next: Instruction {
+      if input.rest.starts_with(format.shortest(next)) {
+        format.size_in(input.rest, next) == format.shortest(next).size
+      }
+    } by {
+      format.shortest_is_read(input.rest, next)
+    }
 
     offset = input.position()
     instruction = read_instruction(edit input) catch problem {
