@@ -117,3 +117,26 @@ test "the largest numbers, worked by hand" {
   expect encode([instruction]) == bytes
   expect decode(bytes) == [Site { offset: 0, instruction }]
 }
+
+test "a number may be padded to ten bytes, and no further" {
+  padding = each(0..=9)
+  (opcode, rest, instruction) =
+    each<(u8, List<u8>, Instruction)>((0x11, [], :constant(5)), (0x05, [0], :call(5, [])))
+
+  bytes = concat([[opcode, 0x85], List.filled(padding, u8(0x80)), [0], rest, [0x10]])
+  if padding == 9 {
+    expect decode(bytes) fails Invalid { offset: 0, flaw: :number_too_large }
+    return
+  }
+
+  expect decode(bytes)
+    == [Site { offset: 0, instruction }, Site { offset: bytes.size - 1, instruction: :wait }]
+}
+
+test "a constant just outside 64 bits is refused, and doesn't wrap" {
+  (low, top) = each<(u8, u8)>((0x80, 0x01), (0xff, 0x7e))
+  expect decode([u8(0x11)] + List.filled(9, low) + [top]) fails Invalid {
+    offset: 0,
+    flaw: :number_too_large,
+  }
+}
