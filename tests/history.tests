@@ -1,4 +1,4 @@
-import belt { Instruction, Limits }
+import belt { Fault, Instruction, Limits }
 import ./helpers { trap }
 
 test "a history shows what a branch left behind, and what hasn't finished" {
@@ -77,4 +77,41 @@ test "a wrong count and an empty cell say what was wrong" {
 
   expect "{trap([:function(0, 0), :fill(9), :ret([])]).fault}"
     == "this call has saved nothing in s9"
+}
+
+test "each of the other faults has its own text" {
+  (fault, text) = each(
+    (Fault.division_by_zero, "division by zero"),
+    (Fault.too_many_jumps, "the run has reached its max_jumps"),
+    (Fault.too_deep, "the calls have reached their max_depth"),
+  )
+
+  expect "{fault}" == text
+}
+
+test "the text names the lost value for every position past the end" {
+  age = u8(each(16..=255))
+  constants = List.filled_by(256, n => Instruction.constant(255 - n))
+  found = trap([:function(0, 1)] + constants + [:ret([age])])
+  line = copy "{found}".lines()[1]
+  expect line.starts_with("  its value came from `constant {age}`")
+  expect line.contains("was pushed off by `constant {age - 16}`")
+}
+
+test "the calls that are printed are the innermost, in order" {
+  depth = u32(each(1..=10))
+  var program = List<Instruction>()
+  for function in u32(0)..depth {
+    program.extend([:function(0, 0), :call(function + 1, []), :ret([])])
+  }
+
+  var expected = List.filled_by(min(depth, 8), n => {
+    "  inside `call F{depth - n} []` at byte {8 * (depth - n) - 5}"
+  })
+
+  if depth == 9 { expected.push("  inside 1 more call") }
+  if depth == 10 { expected.push("  inside 2 more calls") }
+
+  text = "{trap(program + [:function(0, 0), :ret([0])])}"
+  expect text.lines()[2..].join("\n") == expected.join("\n")
 }
