@@ -32,6 +32,8 @@ fn main() {
   the belt began with the run, at `function 1 -> 1` at byte 0
 ```
 
+A list in an `Instruction` is an `Ages`, which holds up to 16, and a count is a `Count`. Giving either more panics in your own code, so make them with `Ages.of` or `Count.of` if they may be too large.
+
 demo/main.stet has a loop, a listing and a timing bug. Build it with `stet build demo/main.stet -o tmp/demo`.
 
 | Call | What it does |
@@ -41,7 +43,7 @@ demo/main.stet has a loop, a listing and a timing bug. Build it with `stet build
 | `encode(instructions)` | Returns their bytes. |
 | `decode(bytes)` | Returns each instruction with its offset, ready to print. |
 
-`limits` can be left out. `Limits { max_jumps: 1000 }` stops a program after that many calls and taken branches. By default there's no such limit, so set it for code that may never end. `max_depth` is how many calls may be waiting, and is 100,000 by default. Each takes about 200 bytes, and up to 4 KB more for its scratchpad.
+`limits` can be left out. `Limits { max_jumps: 1000 }` stops a program after that many calls and taken branches. By default there's no such limit, so set it for code that may never end. `max_depth` is how many calls may be waiting, and is 100,000 by default. Each takes about 200 bytes, and up to 4 KB more for its scratchpad. So by default a program of 12 bytes can use 250 MB: lower it for code that you don't trust. Loading takes up to about 110 bytes of memory for each byte.
 
 ## The machine
 Values are signed 64-bit numbers, and arithmetic wraps.
@@ -67,7 +69,7 @@ Values are signed 64-bit numbers, and arithmetic wraps.
 | `shift_left`, `shift_right` | 27, 28 | 1 | Shifts by the low six bits of `right`. A right shift keeps the sign. |
 | `equal`, `less` | 29, 2a | 1 | Gives 1 or 0. |
 
-- **Bytes.** An instruction is its opcode (in hex above) and then its operands. An age, a count or a cell is one byte. A list is a length byte and then its ages. A constant is signed LEB128, and a label or function is unsigned LEB128 of up to 32 bits. Functions are numbered from 0 in the program, and labels from 0 in their function.
+- **Bytes.** An instruction is its opcode (in hex above) and then its operands. An age, a count or a cell is one byte. A list is a length byte and then its ages. A constant is signed LEB128, and a label or function is unsigned LEB128 of up to 32 bits. Either may be padded to ten bytes. Functions are numbered from 0 in the program, and labels from 0 in their function.
 - **Order.** The first value in any list ends up at `b0`. Results that finish in the same cycle join in the order that their instructions started, so the last to start is in front.
 - **Time.** An instruction reads its operands as it starts, and the next starts one cycle later. So a `mul`'s result arrives after two more instructions, and until then the belt is without it. Those of 0 cycles don't count: a result in flight waits out a call, and is discarded by a taken branch or a `ret`.
 - **The scratchpad** has 256 cells. Each call has its own, which starts empty and lasts across branches.
@@ -75,23 +77,24 @@ Values are signed 64-bit numbers, and arithmetic wraps.
 - **Invalid bytes** are refused before anything runs. A program has to begin with a function, end each block with `jump` or `ret`, name only labels and functions that exist, and have no count or list above 16.
 
 ## How it runs
-No stored value is ever shifted. Which result is at each age is known before a program runs, so `load` gives each result a slot, where it stays until it drops off, and turns ages into slots. Branches, calls and returns copy just the values that they list. A run keeps no log, as a history is worked out after the trap. bench/main.stet measures about a billion instructions a second, and loads a million in a tenth of a second.
+No stored value is ever shifted. Which result is at each age is known before a program runs, so `load` gives each result a slot, where it stays until it drops off, and turns ages into slots. Branches, calls and returns copy the values that they list to the belt that receives them. For speed, a branch pads its list to 4, 8 or 16, into slots that are then empty. A run keeps no log, as a history is worked out after the trap. bench/main.stet measures about a billion instructions a second, and loads a million in a tenth of a second.
 
 ## What's proved, and what's tested
-reference.stet writes down the machine above as a plain definition, with no slots and none of the package's code. The claims on `load` and `run` in belt.stet tie the package to it, for all bytes, arguments and limits.
+reference.stet writes down the machine above as a plain definition, with no slots and none of the package's code, and format.stet does the same for its bytes. The claims in belt.stet tie the package to them, for all bytes, arguments and limits.
 
 Proved:
+- **`encode` writes the bytes above, and `decode` undoes it.** If `decode` accepts any other bytes, it lists exactly the instructions that they stand for, with their offsets. If it refuses them, it names the first offset that has no whole instruction.
 - **A run does what the reference machine does** with the decoded instructions. It returns the same results, or traps at the same instruction with the same fault. That covers arithmetic, timing, branches, calls, the scratchpad, both limits and a wrong number of arguments.
 - **A trap's history is what happened** in that machine: the belt and its sources, what dropped off, what's in flight, the branch or call that began the belt, what that branch left behind, and the waiting calls.
-- **The reference machine keeps the rules** (proved.stet). Position n is the nth newest result, and no value is overwritten. Results that finish together join in the order that they started. A callee starts with just its arguments and an empty scratchpad, and changes its caller's belt only by what it returns. A branch leaves exactly the values that it lists, which are as many as its label takes. Referring to an empty position traps.
+- **The reference machine keeps the rules** (proved.stet). Position n is the nth newest result, and no value is overwritten. Results that finish together join in the order that they started, and no cycle loses or repeats one. A callee starts with just its arguments and an empty scratchpad, can't see its callers' values, and changes its caller's belt only by what it returns. A branch leaves exactly the values that it lists, and traps unless they're as many as its label takes. Referring to an empty position traps.
 - **`load` accepts exactly the valid programs,** among the bytes that `decode` accepts.
 - **Nothing panics:** not encoding, decoding, loading, running, explaining a trap or printing one. That includes there always being a free slot.
 - **Decoding, loading and running come to an end.** For a run that only means something if you set `max_jumps`, since without it the proof counts down from 2^63 - 1 jumps.
 
 Where the proofs stop:
-- **Which instructions some bytes stand for is only tested,** as are `encode` and the offset and reason in a refusal. Every opcode is compared with bytes written by hand, every other opcode is seen to be refused, and generated programs are encoded and decoded again.
+- **The reason in a refusal is only tested,** as is its offset when the bytes decode but aren't a program.
 - **The wording** of instructions, refusals and traps is only tested.
 - **The proofs assume that memory doesn't run out,** and say nothing about speed. `max_depth` is what bounds a run's memory. test/large.stet runs programs with a million instructions, labels and functions, and endless recursion.
-- **Nothing proves that reference.stet says what this page does.** The tests check that from outside. They have worked examples for each rule, and compare results and whole traps with a second plain machine that really shifts its belt (tests/model.tests), on thousands of generated and damaged programs.
+- **Nothing proves that reference.stet and format.stet say what this page does.** The tests check that from outside. They have bytes written by hand for every opcode and worked examples for each rule, and compare results and whole traps with a second plain machine that really shifts its belt (tests/model.tests), on thousands of generated and damaged programs.
 
-The proof is in proofs/. To follow it, start from `Loaded.matches` in matching.stet, which says when a real run and the reference machine are in the same state, and then read in_step.stet. A change to what the machine does has to be made in reference.stet and tests/model.tests too.
+The proof is in proofs/. To follow it, start from `Loaded.matches` in matching.stet, which says when a real run and the reference machine are in the same state, and then read in_step.stet. A change to what the machine does has to be made in reference.stet and tests/model.tests too, and a change to its bytes in format.stet.
