@@ -102,12 +102,4 @@ pub proof fn shortest_is_read(bytes: [u8], instruction: Instruction) {
   claim if bytes.starts_with(shortest(instruction)) {
     size_in(bytes, instruction) == shortest(instruction).size
   }
-
-  if not bytes.starts_with(shortest(instruction)) { return }
-  match instruction {
-    :constant(value) => leb128.signed_reads_back(bytes[1..], value)
-    :jump(target, _) | :call(target, _) => leb128.reads_back(bytes[1..], target)
-    :jump_if(_, target, _) => leb128.reads_back(bytes[2..], target)
-    else => {}
-  }
 }
