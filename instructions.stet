@@ -201,6 +201,7 @@ pub fn decode(bytes: [u8]) -> List<Site> fails Invalid {
 
   var sites = List<Site>(), input = cursor.new(bytes)
   while not input.is_at_end() {
+    // What's been read so far is listed, and is the start of any program that has these bytes.
     invariant input.position() <= bytes.size and input.rest == bytes[input.position()..]
     invariant format.is_listing(sites, bytes, input.position())
     invariant every program: List<Instruction> {
@@ -243,6 +244,7 @@ fn read_instruction(edit input: Cursor) -> Instruction {
     format.size_in(old input.rest, result) is some(size) and input.rest == (old input.rest)[size..]
   }
 
+  // It refuses no instruction, and no bytes stand for two.
   claim every instruction: Instruction {
     if format.size_in(old input.rest, instruction) is not none {
       succeeds and result == instruction
