@@ -1,16 +1,10 @@
 # Notes
 
 ## Open questions
-SPEC.md is a short brief, so these were decided here.
+The ticket on text is silent on these, so they were decided here.
 
-- **When do results finish together?** Read as in the Mill, whose name for the queue is the *belt*: multiplying and dividing take several cycles, so they can finish in the same cycle as a later instruction. One instruction starts in each cycle. There are no wide bundles.
-- **Does a branch that isn't taken trap?** It does if it lists an empty position, since it refers to it. It doesn't for a wrong count, since it carries nothing.
-- **Is the scratchpad shared between calls?** No. Each call has its own, so recursion works.
-- **Does "without shifting any stored values" forbid copying at a branch?** Read as no. A value stays in one place for as long as it's on a belt. A branch, a call or a return copies the values that it lists to the belt that receives them.
-- **Is there a main memory?** No, since the brief names none.
-- **Should the default limits be safe for untrusted bytes?** They aren't. With no `max_jumps`, an 11-byte loop never returns, and at the default `max_depth` a 12-byte recursion takes 250 MB. Lower defaults would stop honest programs that run long or recurse deeply.
-- **Does carrying more than 16 values trap?** No, it's refused as invalid before anything runs, even if it would never be reached. Any other wrong count traps.
-- **Should a history list the results in flight that a branch discarded?** It doesn't. It lists only the finished values that the branch could have carried, so a `mul` just before a `jump` leaves no trace.
+- **Is text refused as soon as it needs 257 values?** Yes, though a few more might have fitted on the belt, so that a writer can tell what will be accepted. The line is the one that defines the 257th.
+- **Which comes first, a lack of room or a later fault in the same function?** The other fault, since what a function needs isn't known until its names are right. A fault in a later function comes after both.
 
 ## Rules that must always hold
 1. Position n is always the nth newest result, with the value that it had when it joined. Only the oldest value ever drops off.
@@ -19,10 +13,34 @@ SPEC.md is a short brief, so these were decided here.
 4. After a branch, the belt holds exactly the values that I listed, in that order. Carrying the wrong number traps.
 5. Referring to an empty position traps, and never gives me a stale or made-up value. The trap's history is what really happened.
 6. No bytes, however damaged, crash the program that imports this package, so long as it has the memory that its limits allow.
+7. In text, a name always gives the value that it was given, however long ago, and whatever calls, branches or unfinished results came between.
+8. Bytes made from text always load. Run with the right number of arguments, they never trap on an empty position, an empty cell or a wrong count.
+9. No text crashes the program that imports this package.
 
 ## Other rules
+### The machine
+- Multiplying and dividing take several cycles, so they can finish in the same cycle as a later instruction. One instruction starts in each cycle, and there are no wide bundles.
+- A branch that isn't taken traps if it lists an empty position, but not for a wrong count.
+- Each call has its own scratchpad.
+- A value stays in one place for as long as it's on a belt. A branch, a call or a return copies the values that it lists to the belt that receives them.
+- There's no main memory.
+- The default limits let honest programs run long and recurse deeply, so they aren't safe for untrusted bytes. With no `max_jumps`, an 11-byte loop never returns, and at the default `max_depth` a 12-byte recursion takes 250 MB.
+- Carrying more than 16 values is refused as invalid before anything runs, even if it would never be reached. Any other wrong count traps.
+- A history lists only the finished values that a branch could have carried, and not the results in flight that it discarded.
 - An instruction with several faults reports the first of: an empty position (in operand order), a wrong count, `max_jumps`, `max_depth`.
 - Dividing the lowest number by -1 wraps to itself, with a remainder of 0. A remainder has the dividend's sign.
 - Instructions after a `jump` or a `ret`, before the next label, never run. They're checked like any others, so the last of them has to be a `jump` or a `ret` too.
 - Running a program with the wrong number of arguments traps at its first instruction, with an empty history.
 - A trap's text lists the 8 innermost calls and counts the rest. Its `history.callers` has them all.
+
+### Text
+- Statements act in order, as if each finished at once, and no jump or call is added. A block that shares no value, and loses none off the belt before its last use, gets one instruction for each statement and only the waits that an operand needs.
+- A function is refused for lack of room only if more than 256 of its values are needed between two statements. One that another block uses is needed until the function's end.
+- A refusal is for the first unreadable line, or else the first line at fault. A number that's too large and a list that's too long are readable.
+- A line with the word `=` defines values, whatever its first word is. An operator or a constant with no name before it is unreadable, and one with too many names has a wrong number of values.
+- A constant is digits, with or without a `-`, and has to fit in a signed 64-bit number.
+- A label's parameters belong to its block alone. A call isn't a branch, so values that the first block defines after one are still usable everywhere.
+- A name that's defined twice is at fault the second time, and until then it means the first.
+- A block that doesn't end is at fault at its last statement. A statement is misplaced if it follows its block's `jump` or `ret`, or comes before the first function. Text with no statement at all has no function, at line 1.
+- An added instruction has the line of the statement that it comes before.
+- A line may end with CR LF, and a byte order mark at the start is skipped.
