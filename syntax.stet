@@ -1,0 +1,144 @@
+// Reads text into functions, blocks and statements, without looking at what their words refer to.
+
+import ./instructions { Operator }
+import ./refusals { Reason, Refusal }
+
+// Digits, after a minus sign if it's a constant. One that's too large is still readable.
+pub type Numeral = Str
+
+pub data Function { name: Str, results: Numeral, blocks: List<Block> } where blocks.size > 0
+
+// A function's first block has the function's line, name and parameters.
+pub data Block { line: Int, name: Str, parameters: List<Str>, statements: List<Statement> = [] }
+
+// The first operand of a jump_if is its condition.
+pub data Statement { line: Int, results: List<Str> = [], verb: Verb, operands: List<Str> = [] }
+
+pub type Verb = jump(Str) | jump_if(Str) | call(Str) | ret | constant(Numeral) | compute(Operator)
+
+pub fn Verb.word(self) -> Str {
+  match self {
+    :jump(_) => "jump"
+    :jump_if(_) => "jump_if"
+    :call(_) => "call"
+    :ret => "ret"
+    :constant(_) => "constant"
+    :compute(operator) => operator.name
+  }
+}
+
+type Line = function(Function) | label(Block) | statement(Statement)
+
+const blank = ascii_set(" \t")
+
+pub fn read_functions(text: Str) -> List<Function> fails Refusal {
+  // A line that comes before any function is only reported if all the others are readable.
+  var functions = List<Function>(), stray: Refusal? = none
+  for index, content in text.lines() {
+    line = index + 1
+    words = content.cut('#').0.split_in(blank).filter(word => not word.is_empty())
+    if words.is_empty() { continue }
+
+    found = read_line(words, line) catch reason { fail Refusal { line, reason } }
+    match take found {
+      :function(function) => functions.push(function)
+      :label(block) => if edit functions.last() is some(function) {
+        function.blocks.push(block)
+      } else if stray is none {
+        stray = Refusal { line, reason: :misplaced("label") }
+      }
+      :statement(statement) => if edit functions.last() is some(function) {
+        function.blocks[function.blocks.size - 1].statements.push(statement)
+      } else if stray is none {
+        stray = Refusal { line, reason: :misplaced(statement.verb.word()) }
+      }
+    }
+  }
+
+  if stray is some(refusal) { fail refusal }
+  if functions.is_empty() { fail Refusal { line: 1, reason: :no_function } }
+  functions
+}
+
+fn read_line(words: [Str], line: Int) -> Line fails Reason {
+  // No word is reserved, so only the = can tell `ret = add a b` from a ret.
+  if words.find("=") is some(equals) and equals > 0 {
+    return :statement(read_definition(names(words[..equals]), words[equals + 1..], line))
+  }
+
+  first = word_at(words, 0)
+  match first {
+    "function" => :function(read_function(words, line))
+    "label" => :label(Block { line, name: name_at(words, 1), parameters: names(words[2..]) })
+    "jump" =>
+      :statement(Statement { line, verb: :jump(name_at(words, 1)), operands: names(words[2..]) })
+    "jump_if" => {
+      (condition, label) = (name_at(words, 1), name_at(words, 2))
+      :statement(Statement {
+        line,
+        verb: :jump_if(label),
+        operands: [condition] + names(words[3..]),
+      })
+    }
+    "call" => :statement(read_definition([], words, line))
+    "ret" => :statement(Statement { line, verb: :ret, operands: names(words[1..]) })
+    else => fail :unreadable(first)
+  }
+}
+
+fn read_function(words: [Str], line: Int) -> Function fails Reason {
+  name = name_at(words, 1)
+  rest = words[2..]
+  arrow = rest.find("->") else rest.size
+  parameters = names(rest[..arrow])
+  results = word_at(rest, arrow + 1)
+  if not is_digits(results) { fail :unreadable(results) }
+  if rest.get(arrow + 2) is some(extra) { fail :unreadable(extra) }
+  Function { name, results, blocks: [Block { line, name, parameters }] }
+}
+
+// Reads the words that follow an =.
+fn read_definition(take results: List<Str>, words: [Str], line: Int) -> Statement fails Reason {
+  first = word_at(words, 0)
+  match first {
+    "call" => Statement {
+      line,
+      results,
+      verb: :call(name_at(words, 1)),
+      operands: names(words[2..]),
+    }
+    "constant" => {
+      numeral = word_at(words, 1)
+      if not is_digits(numeral.trim_prefix("-")) { fail :unreadable(numeral) }
+      if words.get(2) is some(extra) { fail :unreadable(extra) }
+      Statement { line, results, verb: :constant(numeral) }
+    }
+    else => {
+      operator = Operator.from_name(first) else fail :unreadable(first)
+      Statement { line, results, verb: :compute(operator), operands: names(words[1..]) }
+    }
+  }
+}
+
+fn word_at(words: [Str], at: Int) -> Str fails Reason { words.get(at) else fail :unreadable(none) }
+
+fn name_at(words: [Str], at: Int) -> Str fails Reason {
+  word = word_at(words, at)
+  if not is_name(word) { fail :unreadable(word) }
+  word
+}
+
+fn names(words: [Str]) -> List<Str> fails Reason {
+  if words.first_where(word => not is_name(word)) is some(word) { fail :unreadable(word) }
+  copy words
+}
+
+fn is_name(word: Str) -> Bool {
+  word.bytes.first() is some(first)
+    and not first.is_digit()
+    and word.bytes.all(byte => byte.is_letter() or byte.is_digit() or byte == '_')
+}
+
+fn is_digits(word: Str) -> Bool {
+  not word.is_empty() and word.bytes.all(byte => byte.is_digit())
+}
