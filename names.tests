@@ -1,0 +1,102 @@
+// In these tests, " / " stands for a line break.
+fn resolved(text: Str) -> Resolved { resolve(syntax.read_functions(text.replace(" / ", "\n"))) }
+
+fn refusal(text: Str) -> Text {
+  resolved(text).refusal.map(found => "{found}") else "accepted"
+}
+
+fn many(count: Size) -> Text { List.filled_by(count, n => "v{n + 1}").join(" ") }
+
+test "values are numbered in order, and each later block starts again after the lasting ones" {
+  text = "function f a -> 1 / b = call f a / jump_if b two a / c = add a b / jump one c"
+    + " / label one c / d e = div c b / ret e / label two x / jump one x"
+  blocks = resolved(text).functions[0].blocks
+  expect blocks.map(block => (block.parameters.first, block.parameters.end))
+    == [(0, 1), (2, 3), (2, 3)]
+  expect blocks.flat_map(block => block.steps.map(step => "{step.action} {step.operands}")) == [
+    "call(0) [0]",
+    "jump_if(1) [1, 0]",
+    "compute(add) [0, 1]",
+    "jump(0) [2]",
+    "compute(div) [2, 1]",
+    "ret [4]",
+    "jump(0) [2]",
+  ]
+}
+
+test "a value is usable from the next statement, in its block or if it comes before any branch" {
+  start = "function f a -> 0 / b = add a a / jump_if a l / c = add a a / jump l / label l"
+  expect refusal("{start} / c = add a b / ret") == "accepted"
+  expect refusal("{start} / d = add a c / ret") == "line 7: there's no value `c` here"
+  expect refusal("{start} / d = add d d / ret") == "line 7: there's no value `d` here"
+  expect refusal("{start} / b = add a a / ret") == "line 7: the value `b` is already defined"
+  expect refusal("{start} / ret / label m b / ret") == "line 8: the value `b` is already defined"
+  expect refusal("{start} / ret / label m p / ret / label n / jump m p")
+    == "line 11: there's no value `p` here"
+  expect refusal("{start} / ret / function g -> 1 / ret a") == "line 9: there's no value `a` here"
+}
+
+test refusal {
+  "function x x -> 0 / jump x / label x / call x x / ret"            => "accepted"
+  "function f -> 1 / x = constant 1 / ret x / label l / ret x"       => "accepted"
+  "function f -> 0 / jump f"                                         => "line 2: there's no label `f` here"
+  "function f -> 0 / call l / ret / label l / ret"                   => "line 2: there's no function `l` here"
+  "function f -> 0 / jump l / function g -> 0 / ret / label l / ret" => "line 2: there's no label `l` here"
+  "function f a a -> 0 / ret"                                        => "line 1: the value `a` is already defined"
+  "function f a -> 0 / q q = div a a / ret"                          => "line 2: the value `q` is already defined"
+  "function f -> 0 / call f / ret / function f a -> 0 / ret"         => "line 4: the function `f` is already defined"
+  "function f -> 0 / jump l / label l / ret / label l a / ret"       => "line 5: the label `l` is already defined"
+  "function f -> 0 / ret / x = constant 1 / ret"                     => "line 3: `constant` has to be in a function, and before its block's jump or ret"
+  "function f -> 0 / # nothing"                                      => "line 1: a block has to end with a jump or a ret"
+  "function f a -> 0 / jump_if a l /  / label l / ret"               => "line 2: a block has to end with a jump or a ret"
+  "function f -> 0 / ret / label l / function g -> 0 / ret"          => "line 3: a block has to end with a jump or a ret"
+}
+
+test "a wrong number of values is refused anywhere" {
+  (statement, reason) = each<(Str, Reason)>(
+    ("x = add a", :wrong_count("add", 2, 1)),
+    ("x = less a a a", :wrong_count("less", 2, 3)),
+    ("x y = mul a a", :wrong_count("mul", 1, 2)),
+    ("x = div a a", :wrong_count("div", 2, 1)),
+    ("x y = constant 1", :wrong_count("constant", 1, 2)),
+    ("x y z = call g a", :wrong_count("g", 0, 1)),
+    ("call g", :wrong_count("g", 3, 0)),
+    ("jump l", :wrong_count("l", 2, 0)),
+    ("jump_if a l a", :wrong_count("l", 2, 1)),
+    ("ret a a", :wrong_count("ret", 1, 2)),
+  )
+
+  text = "function f a -> 1 / {statement} / ret a / label l b c / ret b / function g -> 3"
+  expect resolved(text).refusal == Refusal { line: 2, reason }
+}
+
+test "a list holds 16 values, counting a branch's condition" {
+  start = "function f {many(16)} -> 0"
+  too_many = "`v17` takes a list beyond 16 values"
+  expect refusal("function f {many(17)} -> 0 / ret") == "line 1: {too_many}"
+  expect refusal("function f -> 0 / ret / label l {many(17)} / ret") == "line 3: {too_many}"
+  expect refusal("function f -> 0 / {many(17)} = call f / ret") == "line 2: {too_many}"
+  expect refusal("{start} / v17 = constant 0 / {each("ret", "call f", "jump l")} {many(17)}")
+    == "line 3: {too_many}"
+  expect refusal("{start} / jump_if v1 l {many(16)}")
+    == "line 2: `v16` takes a list beyond 16 values"
+
+  results = each("17", "256", "99999999999999999999")
+  expect refusal("function f -> {results}") == "line 1: `{results}` takes a list beyond 16 values"
+}
+
+test "a constant has to fit in 64 bits" {
+  fits = each("9223372036854775807", "-9223372036854775808", "-0", "000000000000000000000007")
+  expect refusal("function f -> 0 / x = constant {fits} / ret") == "accepted"
+
+  large = each("9223372036854775808", "-9223372036854775809")
+  expect refusal("function f -> 0 / x = constant {large} / ret")
+    == "line 2: `{large}` doesn't fit in a signed 64-bit number"
+}
+
+test "the first line at fault is reported, whatever is wrong with later ones" {
+  later =
+    each("x = constant 99999999999999999999", "label l {many(17)}", "function f -> 17", "ret / ret")
+
+  expect refusal("function f -> 0 / call g / {later}") == "line 2: there's no function `g` here"
+}

@@ -1,0 +1,34 @@
+// A program in text, once each of its names has become a number.
+
+import ./instructions { Count, Operator, Target, belt_size }
+
+// A value's position among those that are usable, in the order that they were defined. So every
+// block after the first numbers its own values from the same place.
+pub type Value = Size
+pub type Values = List<Value> where it.size <= belt_size
+
+// Some values that are defined together, from `first` up to but not including `end`.
+pub data Span { first: Value, end: Value } where first <= end <= first + belt_size
+
+pub fn Span.count(self) -> Count { u8(@end - @first) }
+
+// Label n begins block n + 1.
+pub data Function { results: Count, blocks: List<Block> }
+
+// The values before its parameters are the first block's.
+pub data Block { line: Int, parameters: Span, steps: List<Step> }
+
+pub data Step { line: Int, action: Action, operands: Values, results: Span }
+
+// The first operand of a jump_if is its condition.
+pub type Action =
+  | jump(Target)
+  | jump_if(Target)
+  | call(Target)
+  | ret
+  | constant(Int)
+  | compute(Operator)
+
+pub fn Action.is_branch(self) -> Bool { self is :jump(_) | :jump_if(_) }
+
+pub fn Action.ends_block(self) -> Bool { self is :jump(_) | :ret }
