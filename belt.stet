@@ -9,11 +9,15 @@ import ./format
 import ./history
 import ./instructions
 import ./machine
+import ./names
 import ./outline
 import ./proofs/layout
 import ./proofs/matching { Loaded }
 import ./proofs/reaching
 import ./reference { Run }
+import ./refusals
+import ./schedule
+import ./syntax
 import ./translate
 import ./traps
 
@@ -32,7 +36,10 @@ pub type Instruction = instructions.Instruction
 pub type Invalid = instructions.Invalid
 pub type LeftBehind = traps.LeftBehind
 pub type Limits = machine.Limits
+pub type NameKind = refusals.NameKind
 pub type Operator = instructions.Operator
+pub type Reason = refusals.Reason
+pub type Refusal = refusals.Refusal
 pub type Site = instructions.Site
 pub type Target = instructions.Target
 pub type Trap = traps.Trap
@@ -121,4 +128,35 @@ pub fn Program.run(self, arguments: [Int], limits: Limits = Limits {}) -> List<I
   machine.execute(@code.ops, arguments, limits, proof_only(loaded)) catch stopped {
     fail history.explain(stopped, @sites, @functions, @code, proof_only(loaded))
   }
+}
+
+// The bytes of a program that was written as text, and the line of each of its instructions.
+pub type Assembly {
+  pub readonly bytes: List<u8>,
+  pub readonly lines: List<Int>,
+  offsets: List<Size>,
+}
+
+// Turns text with names into instructions, and works out their ages.
+pub fn assemble(text: Str) -> Assembly fails Refusal {
+  resolved = names.resolve(syntax.read_functions(text))
+
+  // This comes first, as a function may lack room on an earlier line than another's fault.
+  code = schedule.write(resolved.functions)
+  if resolved.refusal is some(refusal) { fail refusal }
+
+  var bytes = List<u8>(), offsets = List<Size>()
+  for each in code {
+    offsets.push(bytes.size)
+    instructions.put_instruction(edit bytes, each.instruction)
+  }
+
+  Assembly { bytes, lines: code.map(each => each.line), offsets }
+}
+
+// Returns the line of an instruction in a trap or its history, or none if there's no instruction at
+// that offset.
+pub fn Assembly.line_of(self, site: Site) -> Int? {
+  index = @offsets.partition_point(offset => offset < site.offset)
+  if @offsets.get(index) == site.offset { @lines.get(index) } else { none }
 }

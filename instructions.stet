@@ -146,7 +146,7 @@ pub fn encode(instructions: [Instruction]) -> List<u8> {
   bytes
 }
 
-fn put_instruction(edit bytes: List<u8>, instruction: Instruction) {
+pub fn put_instruction(edit bytes: List<u8>, instruction: Instruction) {
   claim bytes == old bytes + format.shortest(instruction)
 
   match instruction {

@@ -1,0 +1,116 @@
+// Programs written as text. In these, " / " stands for a line break.
+
+import belt { Assembly, Limits, Refusal, Site, Trap }
+
+const gcd = """
+  function gcd x y -> 1
+    jump test x y
+  label test a b
+    jump_if b step a b
+    ret a
+  label step a b
+    q r = div a b
+    jump test b r
+  """
+
+fn assemble(text: Str) -> Assembly { belt.assemble(text.replace(" / ", "\n")) }
+
+fn run(text: Str, arguments: [Int], limits: Limits = Limits {}) -> List<Int> {
+  belt.run(assemble(text).bytes, arguments, limits)
+}
+
+fn listing(text: Str) -> Text {
+  belt.decode(assemble(text).bytes).map(site => "{site.instruction}").join(", ")
+}
+
+fn trap(text: Str, arguments: [Int], limits: Limits = Limits {}) -> Trap {
+  values = run(text, arguments, limits) catch Trap(found) { return found }
+  panic("the program returned {values}")
+}
+
+// "v1 v2" and so on, with another prefix.
+fn names(prefix: Str, count: Size) -> List<Text> { List.filled_by(count, n => "{prefix}{n + 1}") }
+
+test "Euclid's algorithm waits for its remainder" {
+  expect run(gcd, [1071, 462]) == [21]
+  expect listing(gcd)
+    == "function 2 -> 1, jump L0 [b0 b1], "
+      + "label takes 2, jump_if b1 L1 [b0 b1], ret [b0], "
+      + "label takes 2, div b0 b1, wait, wait, wait, jump L0 [b3 b1]"
+  expect assemble(gcd).lines == [1, 2, 3, 4, 5, 6, 7, 8, 8, 8, 8]
+}
+
+test "other statements can stand in for a product's waits" {
+  text = "function f a b -> 3 / p = mul a b / s = add a b / d = sub a b / ret p s d"
+  expect run(text, [7, 3]) == [21, 10, 4]
+  expect listing(text) == "function 2 -> 3, mul b0 b1, add b0 b1, sub b1 b2, ret [b1 b2 b0]"
+}
+
+test "a result in flight waits out a call" {
+  text = "function f a -> 2 / p = mul a a / t = call twice a / ret p t"
+    + " / function twice n -> 1 / m = add n n / ret m"
+  expect run(text, [5]) == [25, 10]
+  expect listing(text)
+    .starts_with("function 1 -> 2, mul b0 b0, call F1 [b0], wait, wait, ret [b0 b1], function")
+}
+
+test "a value at b15 is used where it is, though a result is about to push it off" {
+  text = "function f {names("v", 16).join(" ")} -> 2 / p = mul v1 v2 / z = constant 0"
+    + " / s = add v15 z / ret p s"
+  expect listing(text) == "function 16 -> 2, mul b0 b1, constant 0, add b15 b0, ret [b1 b0]"
+}
+
+test "an unused division has no wait, and still traps" {
+  text = "# halves / function f a b -> 1 / q r = div a b / ret a"
+  expect run(text, [7, 2]) == [7]
+  expect listing(text) == "function 2 -> 1, div b0 b1, ret [b0]"
+
+  found = trap(text, [7, 0])
+  expect found.fault == :division_by_zero and assemble(text).line_of(found.site) == 3
+}
+
+test "a trap's history can be traced to the text" {
+  text = "function f a -> 0 / call g a / ret /  / function g n -> 0 / jump l n"
+    + " / label l m / z = constant 0 / q r = div m z / ret"
+  (assembly, history) = (assemble(text), trap(text, [1]).history)
+  expect assembly.line_of(history.began) == 7
+  expect history.entered_by is some(branch) and assembly.line_of(branch) == 6
+  expect history.belt.map(held => assembly.line_of(held.source)) == [8, 7]
+  expect history.callers.map(site => assembly.line_of(site)) == [2]
+  expect assembly.line_of(Site { offset: each(1, assembly.bytes.size), instruction: :wait }) is none
+}
+
+test "a slip in Euclid's algorithm is refused at its line" {
+  (right, wrong, refusal) = each<(Str, Str, Refusal)>(
+    ("jump test b r", "jump test b", Refusal { line: 8, reason: :wrong_count("test", 2, 1) }),
+    ("ret a", "ret q", Refusal { line: 5, reason: :unknown_name(:value, "q") }),
+    ("q r =", "q x =", Refusal { line: 7, reason: :already_defined(:value, "x") }),
+    ("q r =", "q =", Refusal { line: 7, reason: :wrong_count("div", 2, 1) }),
+    ("\n  jump test b r", "", Refusal { line: 7, reason: :unended_block }),
+  )
+
+  _ = assemble(gcd.replace(right, wrong)) catch found {
+    expect found == refusal
+    return
+  }
+
+  panic("the text was accepted")
+}
+
+test "an unreadable line is reported before an earlier fault" {
+  expect assemble("function f -> 1 / ret x / ret 1") fails Refusal {
+    line: 3,
+    reason: :unreadable("1"),
+  }
+}
+
+test "a refusal can be read by a person" {
+  (text, message) = each(
+    ("", "line 1: there's no function"),
+    ("function f", "line 1: the line ends too soon"),
+    ("function f -> 0 / wait", "line 2: can't read `wait` here"),
+    ("function f -> 1 / ret", "line 2: expected 1 value for `ret`, but got 0"),
+  )
+
+  expect (assemble(text).bytes.utf8_lossy() catch refusal { "{refusal}" }) == message
+}
