@@ -2,13 +2,16 @@
 
 import ./instructions { Instruction }
 import ./refusals { Refusal }
+import ./room { Room }
 import ./steps { Block, Function }
 import ./writer { Writer, Written }
 
 pub fn write(functions: [Function]) -> List<Written> fails Refusal {
   var code = List<Written>()
   for function in functions {
+    var room = Room(function)
     for number, block in function.blocks {
+      room.enter(block)
       count = block.parameters.count()
       header: Instruction = if number == 0 {
         :function(count, function.results)

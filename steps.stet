@@ -32,3 +32,11 @@ pub type Action =
 pub fn Action.is_branch(self) -> Bool { self is :jump(_) | :jump_if(_) }
 
 pub fn Action.ends_block(self) -> Bool { self is :jump(_) | :ret }
+
+pub fn Span.values(self) -> List<Value> { List.filled_by(@count(), at => @first + at) }
+
+pub fn Step.distinct_operands(self) -> List<Value> {
+  var values = List<Value>()
+  for value in @operands { values.push_unique(value) }
+  values
+}

@@ -1,0 +1,68 @@
+// Sets a cell aside for each value while it's needed, whether or not it's ever spilled there. So a
+// function runs out of room just when it needs more values than the scratchpad has cells.
+
+import ./instructions { Cell }
+import ./refusals { Refusal }
+import ./steps { Block, Function, Span, Value }
+
+// Where the blocks of a function find a value that they share.
+pub data Home { value: Value, cell: Cell }
+
+pub type Room {
+  shared: Set<Value>,  // The first block's values that another block uses.
+  free: List<Cell>,    // The lowest is last, since a call's memory depends on its highest cell.
+  cells: Map<Value, Cell> = Map(),
+  last_uses: Map<Value, Int> = Map(),  // The last line of the current block that uses each value.
+}
+
+pub fn Room.new(function: Function) -> Room {
+  var shared = Set<Value>()
+  for block in function.blocks {
+    for step in block.steps {
+      for value in step.operands {
+        if value < block.parameters.first { shared.add(value) }
+      }
+    }
+  }
+
+  Room { shared, free: List.filled_by(256, at => u8(255 - at)) }
+}
+
+// Finds cells for the values of the function's next block.
+pub fn Room.enter(edit self, block: Block) fails Refusal {
+  @last_uses = Map()
+  for step in block.steps {
+    for value in step.operands { @last_uses[value] = step.line }
+  }
+
+  @reserve(block.parameters, block.line)
+  for step in block.steps {
+    for value in step.distinct_operands() {
+      if not @is_needed_after(value, step.line) and @cell(value) is some(cell) { @free.push(cell) }
+    }
+
+    @reserve(step.results, step.line)
+  }
+}
+
+fn Room.reserve(edit self, values: Span, line: Int) fails Refusal {
+  for value in values.first..values.end {
+    if @is_needed_after(value, line) {
+      @cells[value] = @free.pop() else fail Refusal { line, reason: :no_room }
+    }
+  }
+}
+
+pub fn Room.is_shared(self, value: Value) -> Bool { @shared.has(value) }
+
+pub fn Room.is_needed_after(self, value: Value, line: Int) -> Bool {
+  (@last_uses.get(value) is some(last) and last > line) or @is_shared(value)
+}
+
+// Every value that the current block needs has one.
+pub fn Room.cell(self, value: Value) -> Cell? { @cells.get(value) }
+
+// These are known once the first block has been entered.
+pub fn Room.homes(self) -> List<Home> {
+  @shared.filter_map(value => Home { value, cell: try @cell(value) })
+}
