@@ -1,7 +1,8 @@
 // Writes a block's instructions, and follows where each of its values is. Every age is looked up
 // here, so a poor choice of instructions can lose a value, but can't give the wrong one.
 
-import ./instructions { Age, Ages, Instruction, belt_size }
+import ./instructions { Age, Ages, Cell, Count, Instruction, belt_size }
+import ./room { Home }
 import ./steps { Action, Block, Span, Step, Value }
 import ./timeline { Timeline }
 
@@ -11,18 +12,24 @@ pub data Written { instruction: Instruction, line: Int }
 pub data Lost { line: Int }
 
 pub type Writer {
+  homes: [Home],
   timeline: Timeline = Timeline(),  // The source of each result is its Value.
+  cells: [Value?; 256] = [none; 256],
   pub readonly code: List<Written>,
 }
 
 // `header` is the function or label that begins the block.
-pub fn Writer.new(block: Block, take header: Instruction) -> Writer {
-  var writer = Writer { code: [Written { instruction: header, line: block.line }] }
+pub fn Writer.new(block: Block, take header: Instruction, homes: [Home]) -> Writer {
+  var writer = Writer { homes, code: [Written { instruction: header, line: block.line }] }
   receive(edit writer.timeline, block.parameters)
+  for home in homes {
+    if home.value < block.parameters.first { writer.cells[home.cell] = home.value }
+  }
+
   writer
 }
 
-pub fn Writer.age_of(self, value: Value) -> Age? {
+fn Writer.age_of(self, value: Value) -> Age? {
   for age in u8(0)..belt_size {
     if @timeline.get(age)?.source == value { return age }
   }
@@ -30,8 +37,22 @@ pub fn Writer.age_of(self, value: Value) -> Age? {
   none
 }
 
-pub fn Writer.is_unfinished(self, value: Value) -> Bool {
+fn Writer.is_unfinished(self, value: Value) -> Bool {
   @timeline.in_flight.any(each => each.value.source == value)
+}
+
+// How many more results can start, with a value sure to be on the belt once they've all finished.
+// It's negative if the value may be gone even with none. Waiting and spilling never lower it.
+pub fn Writer.slack(self, value: Value) -> Int {
+  in_flight = @timeline.in_flight.size
+  if @is_unfinished(value) { return belt_size - in_flight }
+  age = @age_of(value) else return -1
+  belt_size - 1 - age - in_flight
+}
+
+// Waits until this many more results would fit on the belt with those in flight.
+pub fn Writer.wait_for_space(edit self, count: Count, line: Int) {
+  while @timeline.in_flight.size + count > belt_size { @wait(line) }
 }
 
 pub fn Writer.wait_for(edit self, value: Value, line: Int) {
@@ -43,10 +64,26 @@ fn Writer.wait(edit self, line: Int) {
   @timeline.end_cycle()
 }
 
+pub fn Writer.spill(edit self, value: Value, cell: Cell, line: Int) fails Lost {
+  age = @age_of(value) else fail Lost { line }
+  @code.push(Written { instruction: :spill(cell, age), line })
+  @cells[cell] = value
+  @timeline.end_cycle()
+}
+
+pub fn Writer.fill(edit self, cell: Cell, line: Int) fails Lost {
+  value = @cells[cell] else fail Lost { line }
+  @code.push(Written { instruction: :fill(cell), line })
+  _ = @timeline.start(1, value)
+  @timeline.end_cycle()
+}
+
 // Writes a statement's own instruction.
 pub fn Writer.perform(edit self, step: Step) fails Lost {
   lost = Lost { line: step.line }
   ages = step.operands.map(value => @age_of(value) else fail lost)
+  if step.action.is_branch() and @homes.any(home => @cells[home.cell] != home.value) { fail lost }
+
   @code.push(Written { instruction: instruction_for(step.action, ages), line: step.line })
   match step.action {
     :jump(_) | :jump_if(_) | :ret => {}

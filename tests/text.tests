@@ -28,7 +28,6 @@ fn trap(text: Str, arguments: [Int], limits: Limits = Limits {}) -> Trap {
   panic("the program returned {values}")
 }
 
-// "v1 v2" and so on, with another prefix.
 fn names(prefix: Str, count: Size) -> List<Text> { List.filled_by(count, n => "{prefix}{n + 1}") }
 
 test "Euclid's algorithm waits for its remainder" {
@@ -58,6 +57,79 @@ test "a value at b15 is used where it is, though a result is about to push it of
   text = "function f {names("v", 16).join(" ")} -> 2 / p = mul v1 v2 / z = constant 0"
     + " / s = add v15 z / ret p s"
   expect listing(text) == "function 16 -> 2, mul b0 b1, constant 0, add b15 b0, ret [b1 b0]"
+}
+
+test "every block can use the first block's values, and no jump is added" {
+  text = "function power base n -> 1 / one = constant 1 / jump test one n"
+    + " / label test acc left / jump_if left step acc left / ret acc"
+    + " / label step acc left / next = mul acc base / fewer = sub left one / jump test next fewer"
+  expect run(text, [3, 4]) == [81] and run(text, [3, 0]) == [1]
+  expect run(text, [3, 4], Limits { max_jumps: 9 }) == [81]
+
+  found = trap(text, [3, 4], Limits { max_jumps: 8 })
+  expect found.fault == :too_many_jumps and assemble(text).line_of(found.site) == 10
+
+  // Only the blocks that share a value pay for it.
+  expect listing(text)
+    == "function 2 -> 1, constant 1, spill s0 b1, spill s2 b0, jump L0 [b0 b2], "
+      + "label takes 2, jump_if b1 L1 [b0 b1], ret [b0], "
+      + "label takes 2, fill s0, mul b1 b0, fill s2, sub b3 b0, jump L0 [b1 b0]"
+}
+
+test "a shared result is finished and saved before the first branch, which would discard it" {
+  text = "function f a b -> 2 / q r = div a b / jump_if a l / ret a b / label l / ret r q"
+  expect run(text, [17, 5]) == [2, 3] and run(text, [0, 5]) == [0, 5]
+}
+
+// Defines v1 = x + x, v2 = v1 + x, and so on.
+fn chain(length: Size) -> Text {
+  "function f x -> 1 / v1 = add x x"
+    + List.filled_by(length - 1, n => " / v{n + 2} = add v{n + 1} x").join("")
+}
+
+fn chain_and_sum(length: Size) -> Text {
+  sums = List.filled_by(length - 2, n => " / s{n + 3} = add s{n + 2} v{n + 3}").join("")
+  "{chain(length)} / s2 = add v1 v2{sums} / ret s{length}"
+}
+
+test "250 values can wait to be used, and 300 can't" {
+  expect run(chain_and_sum(250), [1]) == [31625]
+  expect run(chain_and_sum(256), [1]) == [33152]
+  expect assemble(chain_and_sum(300)) fails Refusal { line: 257, reason: :no_room }
+}
+
+test "length is no limit" {
+  set_time_limit(120s)
+  expect run("{chain(100_000)} / ret v100000", [1]) == [100_001]
+}
+
+test "a lack of room comes before a fault in a later function, but not in its own" {
+  expect assemble("{chain_and_sum(300)} / function f -> 0") fails Refusal {
+    line: 257,
+    reason: :no_room,
+  }
+
+  expect assemble("{chain_and_sum(300)} / label l") fails Refusal {
+    line: 602,
+    reason: :unended_block,
+  }
+}
+
+test "sixteen unused results don't lose sixteen parameters" {
+  (list, backward) = (names("p", 16).join(" "), names("p", 16).reversed().join(" "))
+  text = "function f {list} -> 16 / {names("r", 16).join(" ")} = call same {list} / ret {backward}"
+    + " / function same {list} -> 16 / ret {list}"
+  arguments = List.filled_by(16, n => n + 1)
+  expect run(text, arguments) == arguments.reversed()
+}
+
+test "results in flight don't push off a call's sixteen, or sixteen fills" {
+  (list, results) = (names("p", 16).join(" "), names("r", 16).join(" "))
+  text = "function f {list} -> 16 / _ _2 = div p1 p2 / {results} = call same {list}"
+    + " / q r = div r1 r2 / m = mul r3 r4 / ret {results}"
+    + " / function same {list} -> 16 / ret {list}"
+  arguments = List.filled_by(16, n => n + 1)
+  expect run(text, arguments) == arguments
 }
 
 test "an unused division has no wait, and still traps" {
