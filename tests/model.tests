@@ -163,7 +163,7 @@ fn Call.work(edit self, results: [Int], cycles: Int, source: Site) {
 }
 
 // Works in 128 bits, and keeps the low 64.
-fn compute(operator: Operator, left: i128, right: i128) -> List<Int> fails Fault {
+pub fn compute(operator: Operator, left: i128, right: i128) -> List<Int> fails Fault {
   power = i128(1) << Int(right).floor_mod(64)
   exact: List<i128> = match operator {
     :add => [left + right]
