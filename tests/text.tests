@@ -132,6 +132,13 @@ test "results in flight don't push off a call's sixteen, or sixteen fills" {
   expect run(text, arguments) == arguments
 }
 
+test "an unused product doesn't push off the last of a call's sixteen results" {
+  results = names("r", 16).join(" ")
+  text = "function f a -> 16 / unused = mul a a / y = constant 0 / {results} = call sevens"
+    + " / z = constant 0 / ret {results} / function sevens -> 16 / s = constant 7 / ret{" s".repeat(16)}"
+  expect run(text, [3]) == List.filled(16, 7)
+}
+
 test "an unused division has no wait, and still traps" {
   text = "# halves / function f a b -> 1 / q r = div a b / ret a"
   expect run(text, [7, 2]) == [7]
