@@ -8,11 +8,13 @@ import ./steps { Block, Function, Span, Value }
 // Where the blocks of a function find a value that they share.
 pub data Home { value: Value, cell: Cell }
 
+// `last_use` is a line, or 0 if there's none.
+type Life { last_use: Int = 0, cell: Cell? = none }
+
 pub type Room {
-  shared: Set<Value>,  // The first block's values that another block uses.
-  free: List<Cell>,    // The lowest is last, since a call's memory depends on its highest cell.
-  cells: Map<Value, Cell> = Map(),
-  last_uses: Map<Value, Int> = Map(),  // The last line of the current block that uses each value.
+  shared: Set<Value>,      // The first block's values that another block uses.
+  free: List<Cell>,        // The lowest is last, since a call's memory depends on its highest cell.
+  lives: List<Life> = [],  // One for each value that the current block could use.
 }
 
 pub fn Room.new(function: Function) -> Room {
@@ -30,9 +32,11 @@ pub fn Room.new(function: Function) -> Room {
 
 // Finds cells for the values of the function's next block.
 pub fn Room.enter(edit self, block: Block) fails Refusal {
-  @last_uses = Map()
+  @lives.truncate(block.parameters.first)
+  @lives.grow_to(block.parameters.end, Life {})
   for step in block.steps {
-    for value in step.operands { @last_uses[value] = step.line }
+    @lives.grow_to(step.results.end, Life {})
+    for value in step.operands { @lives[value].last_use = step.line }
   }
 
   @reserve(block.parameters, block.line)
@@ -48,7 +52,7 @@ pub fn Room.enter(edit self, block: Block) fails Refusal {
 fn Room.reserve(edit self, values: Span, line: Int) fails Refusal {
   for value in values.first..values.end {
     if @is_needed_after(value, line) {
-      @cells[value] = @free.pop() else fail Refusal { line, reason: :no_room }
+      @lives[value].cell = @free.pop() else fail Refusal { line, reason: :no_room }
     }
   }
 }
@@ -56,11 +60,11 @@ fn Room.reserve(edit self, values: Span, line: Int) fails Refusal {
 pub fn Room.is_shared(self, value: Value) -> Bool { @shared.has(value) }
 
 pub fn Room.is_needed_after(self, value: Value, line: Int) -> Bool {
-  (@last_uses.get(value) is some(last) and last > line) or @is_shared(value)
+  (@lives.get(value) is some(life) and life.last_use > line) or @is_shared(value)
 }
 
 // Every value that the current block needs has one.
-pub fn Room.cell(self, value: Value) -> Cell? { @cells.get(value) }
+pub fn Room.cell(self, value: Value) -> Cell? { try @lives.get(value)?.cell }
 
 // These are known once the first block has been entered.
 pub fn Room.homes(self) -> List<Home> {

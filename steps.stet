@@ -19,6 +19,7 @@ pub data Function { results: Count, blocks: List<Block> }
 pub data Block { line: Int, parameters: Span, steps: List<Step> }
 
 pub data Step { line: Int, action: Action, operands: Values, results: Span }
+  where operands.all(value => value < results.first)
 
 // The first operand of a jump_if is its condition.
 pub type Action =

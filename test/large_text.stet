@@ -1,0 +1,65 @@
+// Assembles texts of a million lines, in the shapes that are likeliest to be slow.
+
+import belt { Limits }
+
+const size = 1_000_000
+
+fn lines(count: Int, line: fn(Int) -> Text) -> Text {
+  List.filled_by(count, n => line(n)).join("\n")
+}
+
+fn sixteen(prefix: Str) -> Text { List.filled_by(16, n => "{prefix}_{n}").join(" ") }
+
+// One block that needs nothing added, until its last line.
+fn long_block() -> Text {
+  "function f v0 -> 1\n{lines(size, n => "v{n + 1} = add v{n} v{n}")}\nret v0"
+}
+
+// One block in which 255 values are always waiting.
+fn crowded_block() -> Text {
+  start = lines(255, n => "v{n} = add x x")
+  "function f x -> 1\n{start}\n{lines(size, n => "v{n + 255} = mul v{n} x")}\nret v{size}"
+}
+
+// Each call needs sixteen fills, and its results need sixteen spills.
+fn wide_calls(count: Int) -> Text {
+  start = lines(8, n => "{sixteen("v{n}")} = call same {"x ".repeat(16)}")
+  calls = lines(count, n => "{sixteen("v{n + 8}")} = call same {sixteen("v{n}")}")
+  same = "function same {sixteen("p")} -> 16\nret {sixteen("p")}"
+  "function f x -> 1\n{start}\n{calls}\nret v{count}_0\n{same}"
+}
+
+// Short blocks that share 255 values.
+fn many_labels() -> Text {
+  start = lines(255, n => "v{n} = add x x")
+  labels = lines(size / 3, n => "label l{n} a\nb = add a v{n % 255}\njump l{n + 1} b")
+  "function f x -> 1\n{start}\njump l0 x\n{labels}\nlabel l{size / 3} a\nret a"
+}
+
+fn many_functions() -> Text {
+  functions = lines(size / 3, n => "function f{n} a -> 1\nb = call f{n + 1} a\nret b")
+  "{functions}\nfunction f{size / 3} a -> 1\nret a"
+}
+
+fn check(name: Str, text: Str, expected: Int) -> Bool {
+  start = Clock.monotonic()
+  bytes = belt.assemble(text).bytes
+  elapsed = Clock.monotonic() - start
+
+  // A slow machine passes this, and anything quadratic fails it.
+  passed = belt.run(bytes, [1], Limits { max_depth: size }) == [expected] and elapsed < 60s
+  Console.print("{name}: {if passed { "ok" } else { "FAILED" }} in {elapsed.ms()} ms")
+  passed
+}
+
+fn main() -> u8 {
+  checks = [
+    check("long block", long_block(), 1),
+    check("crowded block", crowded_block(), 2),
+    check("wide calls", wide_calls(size / 4), 1),  // Its lines are ten times as long.
+    check("many labels", many_labels(), 1 + size / 3 * 2),
+    check("many functions", many_functions(), 1),
+  ]
+
+  if checks.has(false) { 1 } else { 0 }
+}
