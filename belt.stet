@@ -139,6 +139,9 @@ pub type Assembly {
 
 // Turns text with names into instructions, and works out their ages.
 pub fn assemble(text: Str) -> Assembly fails Refusal {
+  claim never panics
+  claim terminates
+
   resolved = names.resolve(syntax.read_functions(text))
 
   // This comes first, as a function may lack room on an earlier line than another's fault.

@@ -24,6 +24,8 @@ pub fn resolve(sources: [syntax.Function]) -> Resolved {
 
 // A name that's defined twice means the first.
 fn first_positions(names: [Str]) -> Map<Str, Size> {
+  claim every _, position in result { position < names.size }
+
   var positions = Map<Str, Size>()
   for position, name in names { _ = positions.get_or_insert(name, position) }
   positions
@@ -38,9 +40,13 @@ type Scope {
   labels: Map<Str, Size>,
   values: Set<Str> = Set(),  // A value's number is its position here.
 }
+  claim every _, number in @functions { number < @sources.size }
+  claim every _, label in @labels { label + 1 < @source.blocks.size }
 
 fn resolve_function(sources: [syntax.Function], functions: Map<Str, Size>, number: Size) -> Function
     fails Refusal {
+  proved require number < sources.size and every _, each in functions { each < sources.size }
+
   source = sources[number]
   line = source.blocks[0].line
   if functions.get(source.name) != number {
@@ -104,7 +110,7 @@ fn Scope.step(edit self, statement: Statement) -> Step fails Reason {
   operands = @look_up(statement.operands)
   results = @define(statement.results)
   action = @action(statement.verb, operands.size, results.count())
-  Step { line: statement.line, action, operands, results }
+  Step(statement.line, action, operands, results)
 }
 
 // Checks that a verb has the right numbers of operands and results.

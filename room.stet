@@ -50,6 +50,8 @@ pub fn Room.enter(edit self, block: Block) fails Refusal {
 }
 
 fn Room.reserve(edit self, values: Span, line: Int) fails Refusal {
+  proved require values.end <= @lives.size
+
   for value in values.first..values.end {
     if @is_needed_after(value, line) {
       @lives[value].cell = @free.pop() else fail Refusal { line, reason: :no_room }

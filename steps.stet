@@ -18,8 +18,30 @@ pub data Function { results: Count, blocks: List<Block> }
 // The values before its parameters are the first block's.
 pub data Block { line: Int, parameters: Span, steps: List<Step> }
 
-pub data Step { line: Int, action: Action, operands: Values, results: Span }
-  where operands.all(value => value < results.first)
+pub type Step {
+  pub readonly line: Int,
+  pub readonly action: Action,
+  pub readonly operands: Values,
+  pub readonly results: Span,
+}
+  claim is_step(@action, @operands, @results)
+
+pub fn Step.new(line: Int, action: Action, take operands: Values, results: Span) -> Step {
+  proved require is_step(action, operands, results)
+
+  Step { line, action, operands, results }
+}
+
+// Whether the operands come before the results, and there are as many of each as the action needs.
+pub spec fn is_step(action: Action, operands: Values, results: Span) -> Bool {
+  (every value in operands { value < results.first }) and match action {
+    :jump(_) | :ret => results.count() == 0
+    :jump_if(_) => operands.size > 0 and results.count() == 0
+    :call(_) => true
+    :constant(_) => operands.is_empty() and results.count() == 1
+    :compute(operator) => operands.size == 2 and results.count() == operator.results
+  }
+}
 
 // The first operand of a jump_if is its condition.
 pub type Action =

@@ -13,6 +13,12 @@ pub data Block { line: Int, name: Str, parameters: List<Str>, statements: List<S
 
 // The first operand of a jump_if is its condition.
 pub data Statement { line: Int, results: List<Str> = [], verb: Verb, operands: List<Str> = [] }
+  where match verb {
+    :jump(_) | :ret => results.is_empty()
+    :jump_if(_) => results.is_empty() and not operands.is_empty()
+    :constant(_) => operands.is_empty()
+    :call(_) | :compute(_) => true
+  }
 
 pub type Verb = jump(Str) | jump_if(Str) | call(Str) | ret | constant(Numeral) | compute(Operator)
 

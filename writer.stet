@@ -2,6 +2,7 @@
 // here, so a poor choice of instructions can lose a value, but can't give the wrong one.
 
 import ./instructions { Age, Ages, Cell, Count, Instruction, belt_size }
+import ./proofs/record
 import ./room { Home }
 import ./steps { Action, Block, Span, Step, Value }
 import ./timeline { Timeline }
@@ -17,6 +18,7 @@ pub type Writer {
   cells: [Value?; 256] = [none; 256],
   pub readonly code: List<Written>,
 }
+  claim @timeline.record().has_room()
 
 // `header` is the function or label that begins the block.
 pub fn Writer.new(block: Block, take header: Instruction, homes: [Home]) -> Writer {
@@ -52,30 +54,38 @@ pub fn Writer.slack(self, value: Value) -> Int {
 
 // Waits until this many more results would fit on the belt with those in flight.
 pub fn Writer.wait_for_space(edit self, count: Count, line: Int) {
-  while @timeline.in_flight.size + count > belt_size { @wait(line) }
+  while @timeline.in_flight.size + count > belt_size {
+    decreases @timeline.record().cycles_owed()
+
+    @wait(line)
+  }
 }
 
 pub fn Writer.wait_for(edit self, value: Value, line: Int) {
-  while @is_unfinished(value) { @wait(line) }
+  while @is_unfinished(value) {
+    decreases @timeline.record().cycles_owed()
+
+    @wait(line)
+  }
 }
 
 fn Writer.wait(edit self, line: Int) {
   @code.push(Written { instruction: :wait, line })
-  @timeline.end_cycle()
+  end_cycle(edit @timeline)
 }
 
 pub fn Writer.spill(edit self, value: Value, cell: Cell, line: Int) fails Lost {
   age = @age_of(value) else fail Lost { line }
   @code.push(Written { instruction: :spill(cell, age), line })
   @cells[cell] = value
-  @timeline.end_cycle()
+  end_cycle(edit @timeline)
 }
 
 pub fn Writer.fill(edit self, cell: Cell, line: Int) fails Lost {
   value = @cells[cell] else fail Lost { line }
   @code.push(Written { instruction: :fill(cell), line })
   _ = @timeline.start(1, value)
-  @timeline.end_cycle()
+  end_cycle(edit @timeline)
 }
 
 // Writes a statement's own instruction.
@@ -94,6 +104,9 @@ pub fn Writer.perform(edit self, step: Step) fails Lost {
 }
 
 fn instruction_for(action: Action, take ages: Ages) -> Instruction {
+  proved require (action is not :jump_if(_) or ages.size > 0)
+    and (action is not :compute(_) or ages.size == 2)
+
   match action {
     :jump(label) => :jump(label, ages)
     :jump_if(label) => :jump_if(ages[0], label, ages[1..])
@@ -106,10 +119,24 @@ fn instruction_for(action: Action, take ages: Ages) -> Instruction {
 
 // The last value goes first, here and in `start`, so that the first ends up in front.
 fn receive(edit timeline: Timeline, values: Span) {
+  proved require timeline.record().has_room()
+  claim timeline.in_flight == old timeline.in_flight
+
   for value in reverse values.first..values.end { _ = timeline.receive(value) }
 }
 
 fn start(edit timeline: Timeline, values: Span, cycles: u8) {
+  proved require timeline.record().has_room() and 0 < cycles <= 4 and values.count() <= 2
+  claim timeline.record().has_room()
+
   for value in reverse values.first..values.end { _ = timeline.start(cycles, value) }
+  end_cycle(edit timeline)
+}
+
+fn end_cycle(edit timeline: Timeline) {
+  proved require timeline.record().is_within(8, 6, 4, 2)
+  claim timeline.record() == (old timeline).record().end_cycle() and timeline.record().has_room()
+
+  proof record.ending_a_cycle_makes_room(timeline.record())
   timeline.end_cycle()
 }

@@ -79,6 +79,9 @@ pub spec fn Record.count_over(self, cycles: Int) -> Int {
   @in_flight.count(each => each.cycles_left > cycles)
 }
 
+// This falls in each cycle, until nothing is in flight.
+pub spec fn Record.cycles_owed(self) -> Int { @in_flight.sum(each => Int(each.cycles_left) + 1) }
+
 pub proof fn ending_a_cycle_makes_room(record: Record) {
   require record.is_within(8, 6, 4, 2)
   claim record.end_cycle().has_room()
