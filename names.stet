@@ -2,16 +2,25 @@
 
 import ./instructions { Count, Target, belt_size }
 import ./refusals { NameKind, Reason, Refusal }
-import ./steps { Action, Block, Function, Span, Step, Values }
+import ./steps { Action, Block, Function, Signature, Span, Step, Values, is_well_formed }
 import ./syntax { Statement }
 
 // The functions that come before the first fault, and that fault if there is one.
 pub data Resolved { functions: List<Function>, refusal: Refusal? }
 
 pub fn resolve(sources: [syntax.Function]) -> Resolved {
+  claim if result.refusal is none {
+    result.functions.size == sources.size and is_well_formed(result.functions)
+  }
+
   numbers = first_positions(sources.map(source => source.name))
   var functions = List<Function>()
   for number in 0..sources.size {
+    invariant functions.size == number and every at, function in functions {
+      function.signature() == signature_of(sources[at])
+        and function.is_well_formed(sources.map(signature_of))
+    }
+
     function = resolve_function(sources, numbers, number) catch refusal {
       return Resolved { functions, refusal }
     }
@@ -19,7 +28,12 @@ pub fn resolve(sources: [syntax.Function]) -> Resolved {
     functions.push(function)
   }
 
+  prove functions.map(each => each.signature()) == sources.map(signature_of)
   Resolved { functions, refusal: none }
+}
+
+spec fn signature_of(source: syntax.Function) -> Signature {
+  Signature { parameters: source.blocks[0].parameters.size, results: result_count(source) }
 }
 
 // A name that's defined twice means the first.
@@ -46,6 +60,10 @@ type Scope {
 fn resolve_function(sources: [syntax.Function], functions: Map<Str, Size>, number: Size) -> Function
     fails Refusal {
   proved require number < sources.size and every _, each in functions { each < sources.size }
+  claim if succeeds {
+    result.signature() == signature_of(sources[number])
+      and result.is_well_formed(sources.map(signature_of))
+  }
 
   source = sources[number]
   line = source.blocks[0].line
@@ -63,6 +81,16 @@ fn resolve_function(sources: [syntax.Function], functions: Map<Str, Size>, numbe
     first.steps.first_where(step => step.action.is_branch())?.results.first else scope.values.size
   var blocks: List<Block> = [first]
   for label, block in source.blocks[1..] {
+    invariant blocks.size == label + 1 and lasting <= scope.values.size
+    invariant every at, done in blocks {
+      scope.accepts(done)
+        and done.parameters.count() == source.blocks[at].parameters.size
+        and done.parameters.first == (if at == 0 { 0 } else { lasting })
+        and every step in done.steps {
+          not step.action.is_branch() or lasting <= step.results.first
+        }
+    }
+
     if scope.labels.get(block.name) != label {
       fail Refusal { line: block.line, reason: :already_defined(:label, block.name) }
     }
@@ -71,6 +99,7 @@ fn resolve_function(sources: [syntax.Function], functions: Map<Str, Size>, numbe
     blocks.push(scope.block(block))
   }
 
+  prove blocks[1..].map(label => Int(label.parameters.count())) == scope.label_counts()
   Function { results, blocks }
 }
 
@@ -78,18 +107,54 @@ fn resolve_function(sources: [syntax.Function], functions: Map<Str, Size>, numbe
 fn result_count(source: syntax.Function) -> Int { source.results.to_int() else Int.max_value() }
 
 fn Scope.forget_values_from(edit self, first: Size) {
+  claim @values.size == min(old @values.size, first)
+
   for position in reverse first..@values.size {
     name = @values.key_at(position)
     @values.swap_remove(name)
   }
 }
 
+spec fn Scope.label_counts(self) -> [Int] {
+  @source.blocks[1..].map(label => Int(label.parameters.size))
+}
+
+spec fn Scope.has_counts(self, step: Step) -> Bool {
+  step.has_counts(@sources.map(signature_of), @label_counts(), @results)
+}
+
+spec fn Scope.accepts(self, block: Block) -> Bool {
+  block.is_well_formed() and every step in block.steps { @has_counts(step) }
+}
+
 fn Scope.block(edit self, block: syntax.Block) -> Block fails Refusal {
   from block
+  claim if succeeds {
+    @accepts(result)
+      and result.parameters.first == old @values.size
+      and result.parameters.count() == block.parameters.size
+      and result.parameters.end <= @values.size
+      and (every step in result.steps {
+        result.parameters.end <= step.results.first <= @values.size
+      })
+      and every later, step in result.steps {
+        every earlier in result.steps[..later] { earlier.results.first <= step.results.first }
+      }
+  }
 
   parameters = @define(block.parameters) catch reason { fail Refusal { line: block.line, reason } }
   var steps = List<Step>()
   for statement in block.statements {
+    invariant @values.size == (steps.last()?.results.end else parameters.end)
+      and parameters.end <= @values.size
+    invariant every at, step in steps {
+      @has_counts(step)
+        and (at + 1 == steps.size or not step.action.ends_block())
+        and step.results.first == (if at == 0 { parameters.end } else { steps[at - 1].results.end })
+        and parameters.end <= step.results.first <= @values.size
+        and every earlier in steps[..at] { earlier.results.first <= step.results.first }
+    }
+
     if steps.last() is some(last) and last.action.ends_block() {
       fail Refusal { line: statement.line, reason: :misplaced(statement.verb.word()) }
     }
@@ -106,6 +171,9 @@ fn Scope.block(edit self, block: syntax.Block) -> Block fails Refusal {
 
 fn Scope.step(edit self, statement: Statement) -> Step fails Reason {
   from statement
+  claim if succeeds {
+    @has_counts(result) and result.results == Span { first: old @values.size, end: @values.size }
+  }
 
   operands = @look_up(statement.operands)
   results = @define(statement.results)

@@ -13,7 +13,7 @@ pub data Span { first: Value, end: Value } where first <= end <= first + belt_si
 pub fn Span.count(self) -> Count { u8(@end - @first) }
 
 // Label n begins block n + 1.
-pub data Function { results: Count, blocks: List<Block> }
+pub data Function { results: Count, blocks: List<Block> } where blocks.size > 0
 
 // The values before its parameters are the first block's.
 pub data Block { line: Int, parameters: Span, steps: List<Step> }
@@ -62,4 +62,52 @@ pub fn Step.distinct_operands(self) -> List<Value> {
   var values = List<Value>()
   for value in @operands { values.push_unique(value) }
   values
+}
+
+// Whether each block ends and numbers its values in order, and each list is as long as it should
+// be.
+pub spec fn is_well_formed(functions: [Function]) -> Bool {
+  every function in functions {
+    function.is_well_formed(functions.map(each => each.signature()))
+  }
+}
+
+pub spec data Signature { parameters: Int, results: Int }
+
+pub spec fn Function.signature(self) -> Signature {
+  Signature { parameters: @blocks[0].parameters.count(), results: @results }
+}
+
+pub spec fn Function.is_well_formed(self, signatures: [Signature]) -> Bool {
+  @blocks[0].parameters.first == 0 and every block in @blocks {
+    block.is_well_formed() and every step in block.steps {
+      step.has_counts(
+        signatures,
+        @blocks[1..].map(label => Int(label.parameters.count())),
+        @results,
+      )
+        and (not step.action.is_branch()
+          or every label in @blocks[1..] { label.parameters.first <= step.results.first })
+    }
+  }
+}
+
+pub spec fn Block.is_well_formed(self) -> Bool {
+  @steps.size > 0 and every at, step in @steps {
+    step.action.ends_block() == (at + 1 == @steps.size)
+      and step.results.first == if at == 0 { @parameters.end } else { @steps[at - 1].results.end }
+  }
+}
+
+// `labels` is how many values each of its function's labels takes, and `results` how many it
+// returns.
+pub spec fn Step.has_counts(self, signatures: [Signature], labels: [Int], results: Int) -> Bool {
+  match @action {
+    :jump(label) => labels.get(label) == @operands.size
+    :jump_if(label) => labels.get(label) == @operands.size - 1
+    :call(function) => signatures.get(function)
+      == Signature { parameters: @operands.size, results: @results.count() }
+    :ret => @operands.size == results
+    :constant(_) | :compute(_) => true
+  }
 }
