@@ -1,6 +1,7 @@
 // Decides which waits, spills and fills to add to a program's own instructions.
 
 import ./instructions { Cell, Instruction }
+import ./proofs/following { is_body }
 import ./refusals { Refusal }
 import ./room { Home, Room }
 import ./steps { Block, Function, Step, Value, Values }
@@ -21,18 +22,20 @@ pub fn write(functions: [Function]) -> List<Written> fails Refusal {
         :label(count)
       }
 
-      code.append(write_block(block, header, homes, room))
+      code.push(Written { instruction: header, line: block.line })
+      code.append(write_block(block, homes, room))
     }
   }
 
   code
 }
 
-fn write_block(block: Block, header: Instruction, homes: [Home], room: Room) -> List<Written>
-    fails Refusal {
-  write_plainly(block, header, homes) catch _ {
+fn write_block(block: Block, homes: [Home], room: Room) -> List<Written> fails Refusal {
+  claim if succeeds { is_body(block, homes, result) }
+
+  write_plainly(block, homes) catch _ {
     // Only a bug could lose a value that has a cell. A refusal is then better than a crash.
-    write_with_scratchpad(block, header, homes, room) catch lost {
+    write_with_scratchpad(block, homes, room) catch lost {
       fail Refusal { line: lost.line, reason: :no_room }
     }
   }
@@ -40,27 +43,31 @@ fn write_block(block: Block, header: Instruction, homes: [Home], room: Room) -> 
 
 // Adds only the waits that an unfinished operand needs. It fails if the block shares a value, or if
 // one drops off before its last use.
-fn write_plainly(block: Block, header: Instruction, homes: [Home]) -> List<Written> fails Lost {
-  var writer = Writer(block, header, homes)
+fn write_plainly(block: Block, homes: [Home]) -> List<Written> fails Lost {
+  claim if succeeds { is_body(block, homes, result) }
+
+  var writer = Writer(block, homes)
   for step in block.steps { wait_and_perform(edit writer, step) }
   writer.code
 }
 
 fn wait_and_perform(edit writer: Writer, step: Step) fails Lost {
-  for value in step.operands { writer.wait_for(value, step.line) }
-  writer.perform(step)
+  proved require writer.has_next()
+  claim if succeeds { writer.done == old writer.done + 1 }
+
+  for value in step.operands { writer.wait_for(value) }
+  writer.perform()
 }
 
 // Spills each value as late as it safely can. Between statements, every value that's still needed
 // is in its cell, or else is in `unsaved` and has a slack of 0 or more.
-fn write_with_scratchpad(
-  block: Block,
-  header: Instruction,
-  homes: [Home],
-  room: Room,
-) -> List<Written> fails Lost {
-  var writer = Writer(block, header, homes), unsaved = block.parameters.values()
-  for step in block.steps {
+fn write_with_scratchpad(block: Block, homes: [Home], room: Room) -> List<Written> fails Lost {
+  claim if succeeds { is_body(block, homes, result) }
+
+  var writer = Writer(block, homes), unsaved = block.parameters.values()
+  for done, step in block.steps {
+    invariant writer.done == done and writer.block == block and writer.homes == homes
+
     missing = operands_to_fill(writer, step)
     arriving = missing.size + step.results.count()
 
@@ -70,16 +77,16 @@ fn write_with_scratchpad(
       if missing.has(value)
           or (is_needed and writer.slack(value) < arriving)
           or (step.action.is_branch() and room.is_shared(value)) {
-        writer.wait_for(value, step.line)
-        writer.spill(value, cell_of(value, room, step), step.line)
+        writer.wait_for(value)
+        writer.spill(value, cell_of(value, room, step))
       } else if is_needed {
         left.push(value)
       }
     }
 
     // Otherwise a result in flight could push off the first fill, or a call's last result.
-    writer.wait_for_space(max(u8(missing.size), step.results.count()), step.line)
-    for value in missing { writer.fill(cell_of(value, room, step), step.line) }
+    writer.wait_for_space(max(u8(missing.size), step.results.count()))
+    for value in missing { writer.fill(cell_of(value, room, step)) }
     wait_and_perform(edit writer, step)
     unsaved = left + step.results.values()
   }

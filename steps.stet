@@ -34,13 +34,9 @@ pub fn Step.new(line: Int, action: Action, take operands: Values, results: Span)
 
 // Whether the operands come before the results, and there are as many of each as the action needs.
 pub spec fn is_step(action: Action, operands: Values, results: Span) -> Bool {
-  (every value in operands { value < results.first }) and match action {
-    :jump(_) | :ret => results.count() == 0
-    :jump_if(_) => operands.size > 0 and results.count() == 0
-    :call(_) => true
-    :constant(_) => operands.is_empty() and results.count() == 1
-    :compute(operator) => operands.size == 2 and results.count() == operator.results
-  }
+  (every value in operands { value < results.first })
+    and action.takes(operands.size)
+    and action.gives(results.count())
 }
 
 // The first operand of a jump_if is its condition.
@@ -55,6 +51,24 @@ pub type Action =
 pub fn Action.is_branch(self) -> Bool { self is :jump(_) | :jump_if(_) }
 
 pub fn Action.ends_block(self) -> Bool { self is :jump(_) | :ret }
+
+pub spec fn Action.takes(self, operands: Int) -> Bool {
+  match self {
+    :jump(_) | :call(_) | :ret => true
+    :jump_if(_) => operands > 0
+    :constant(_) => operands == 0
+    :compute(_) => operands == 2
+  }
+}
+
+pub spec fn Action.gives(self, results: Int) -> Bool {
+  match self {
+    :jump(_) | :jump_if(_) | :ret => results == 0
+    :call(_) => true
+    :constant(_) => results == 1
+    :compute(operator) => results == operator.results
+  }
+}
 
 pub fn Span.values(self) -> List<Value> { List.filled_by(@count(), at => @first + at) }
 

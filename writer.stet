@@ -2,9 +2,11 @@
 // here, so a poor choice of instructions can lose a value, but can't give the wrong one.
 
 import ./instructions { Age, Ages, Cell, Count, Instruction, belt_size }
+import ./proofs/following { Cells, Known, action_of, follow, inherited, received, started }
 import ./proofs/record
+import ./reference { operands }
 import ./room { Home }
-import ./steps { Action, Block, Span, Step, Value }
+import ./steps { Action, Block, Span, Value }
 import ./timeline { Timeline }
 
 pub data Written { instruction: Instruction, line: Int }
@@ -13,25 +15,42 @@ pub data Written { instruction: Instruction, line: Int }
 pub data Lost { line: Int }
 
 pub type Writer {
-  homes: [Home],
-  timeline: Timeline = Timeline(),  // The source of each result is its Value.
-  cells: [Value?; 256] = [none; 256],
-  pub readonly code: List<Written>,
+  pub readonly block: read Block,
+  pub readonly homes: [Home],
+  pub readonly done: Size = 0,  // How many of the block's steps have been written.
+  pub readonly code: List<Written> = [],
+  timeline: Timeline,  // The source of each result is its Value.
+  cells: Cells,
 }
   claim @timeline.record().has_room()
+  claim follow(@block, @homes, @code)
+    == Known { record: @timeline.record(), cells: @cells, done: @done }
 
-// `header` is the function or label that begins the block.
-pub fn Writer.new(block: Block, take header: Instruction, homes: [Home]) -> Writer {
-  var writer = Writer { homes, code: [Written { instruction: header, line: block.line }] }
-  receive(edit writer.timeline, block.parameters)
-  for home in homes {
-    if home.value < block.parameters.first { writer.cells[home.cell] = home.value }
+// The code begins after the block's function or label.
+pub fn Writer.new(block: Block, homes: [Home]) -> Writer {
+  var timeline = Timeline(), cells: Cells = [none; 256]
+  receive(edit timeline, block.parameters)
+  for at, home in homes {
+    invariant cells == inherited(homes[..at], block.parameters.first)
+
+    if home.value < block.parameters.first { cells[home.cell] = home.value }
   }
 
-  writer
+  Writer { block, homes, timeline, cells }
+}
+
+pub spec fn Writer.has_next(self) -> Bool { @done < @block.steps.size }
+
+// An added instruction has the line of the step that it comes before.
+pub fn Writer.line(self) -> Int {
+  proved require @has_next()
+
+  @block.steps[@done].line
 }
 
 fn Writer.age_of(self, value: Value) -> Age? {
+  claim if result is some(age) { @timeline.get(age)?.source == value }
+
   for age in u8(0)..belt_size {
     if @timeline.get(age)?.source == value { return age }
   }
@@ -53,48 +72,65 @@ pub fn Writer.slack(self, value: Value) -> Int {
 }
 
 // Waits until this many more results would fit on the belt with those in flight.
-pub fn Writer.wait_for_space(edit self, count: Count, line: Int) {
+pub fn Writer.wait_for_space(edit self, count: Count) {
+  proved require @has_next()
+
   while @timeline.in_flight.size + count > belt_size {
     decreases @timeline.record().cycles_owed()
 
-    @wait(line)
+    @wait()
   }
 }
 
-pub fn Writer.wait_for(edit self, value: Value, line: Int) {
+pub fn Writer.wait_for(edit self, value: Value) {
+  proved require @has_next()
+
   while @is_unfinished(value) {
     decreases @timeline.record().cycles_owed()
 
-    @wait(line)
+    @wait()
   }
 }
 
-fn Writer.wait(edit self, line: Int) {
-  @code.push(Written { instruction: :wait, line })
+fn Writer.wait(edit self) {
+  proved require @has_next()
+
+  @code.push(Written { instruction: :wait, line: @line() })
   end_cycle(edit @timeline)
 }
 
-pub fn Writer.spill(edit self, value: Value, cell: Cell, line: Int) fails Lost {
+pub fn Writer.spill(edit self, value: Value, cell: Cell) fails Lost {
+  proved require @has_next()
+
+  line = @line()
   age = @age_of(value) else fail Lost { line }
   @code.push(Written { instruction: :spill(cell, age), line })
   @cells[cell] = value
   end_cycle(edit @timeline)
 }
 
-pub fn Writer.fill(edit self, cell: Cell, line: Int) fails Lost {
+pub fn Writer.fill(edit self, cell: Cell) fails Lost {
+  proved require @has_next()
+
+  line = @line()
   value = @cells[cell] else fail Lost { line }
   @code.push(Written { instruction: :fill(cell), line })
   _ = @timeline.start(1, value)
   end_cycle(edit @timeline)
 }
 
-// Writes a statement's own instruction.
-pub fn Writer.perform(edit self, step: Step) fails Lost {
+// Writes the next step's own instruction.
+pub fn Writer.perform(edit self) fails Lost {
+  proved require @has_next()
+  claim if succeeds { @done == old @done + 1 }
+
+  step = @block.steps[@done]
   lost = Lost { line: step.line }
   ages = step.operands.map(value => @age_of(value) else fail lost)
   if step.action.is_branch() and @homes.any(home => @cells[home.cell] != home.value) { fail lost }
 
   @code.push(Written { instruction: instruction_for(step.action, ages), line: step.line })
+  @done += 1
   match step.action {
     :jump(_) | :jump_if(_) | :ret => {}
     :call(_) => receive(edit @timeline, step.results)
@@ -104,8 +140,8 @@ pub fn Writer.perform(edit self, step: Step) fails Lost {
 }
 
 fn instruction_for(action: Action, take ages: Ages) -> Instruction {
-  proved require (action is not :jump_if(_) or ages.size > 0)
-    and (action is not :compute(_) or ages.size == 2)
+  proved require action.takes(ages.size)
+  claim action_of(result) == action and operands(result) == ages
 
   match action {
     :jump(label) => :jump(label, ages)
@@ -121,15 +157,27 @@ fn instruction_for(action: Action, take ages: Ages) -> Instruction {
 fn receive(edit timeline: Timeline, values: Span) {
   proved require timeline.record().has_room()
   claim timeline.in_flight == old timeline.in_flight
+  claim timeline.record() == received((old timeline).record(), values.first, values.end)
 
-  for value in reverse values.first..values.end { _ = timeline.receive(value) }
+  for value in reverse values.first..values.end {
+    invariant timeline.record() == received((old timeline).record(), value, values.end)
+
+    _ = timeline.receive(value)
+  }
 }
 
 fn start(edit timeline: Timeline, values: Span, cycles: u8) {
   proved require timeline.record().has_room() and 0 < cycles <= 4 and values.count() <= 2
   claim timeline.record().has_room()
+  claim timeline.record()
+    == started((old timeline).record(), values.first, values.end, cycles).end_cycle()
 
-  for value in reverse values.first..values.end { _ = timeline.start(cycles, value) }
+  for value in reverse values.first..values.end {
+    invariant timeline.record() == started((old timeline).record(), value, values.end, cycles)
+
+    _ = timeline.start(cycles, value)
+  }
+
   end_cycle(edit timeline)
 }
 
