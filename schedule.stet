@@ -1,32 +1,47 @@
 // Decides which waits, spills and fills to add to a program's own instructions.
 
-import ./instructions { Cell, Instruction }
-import ./proofs/following { is_body }
+import ./instructions { Cell }
+import ./proofs/following { Known, is_body }
+import ./proofs/marks { Mark, Marked, is_code_of }
 import ./refusals { Refusal }
 import ./room { Home, Room }
 import ./steps { Block, Function, Step, Value, Values }
 import ./writer { Lost, Writer, Written }
 
 pub fn write(functions: [Function]) -> List<Written> fails Refusal {
+  claim if succeeds { is_code_of(functions, result) }
+
   var code = List<Written>()
-  for function in functions {
+  spec var marked = Marked { functions }
+  for position, function in functions {
+    invariant marked.functions == functions and marked.code == code
+    invariant marked.is_up_to(position, 0, [])
+
     var room = Room(function), homes = List<Home>()
     for number, block in function.blocks {
+      invariant marked.functions == functions and marked.code == code
+      invariant marked.is_up_to(position, number, homes)
+
       room.enter(block)
       if number == 0 { homes = room.homes() }
+      header = Written { instruction: function.header(number), line: block.line }
+      body = write_block(block, homes, room)
 
-      count = block.parameters.count()
-      header: Instruction = if number == 0 {
-        :function(count, function.results)
-      } else {
-        :label(count)
+      spec first = Mark {
+        function: position,
+        block: number,
+        homes,
+        known: Known.start(block, homes),
       }
 
-      code.push(Written { instruction: header, line: block.line })
-      code.append(write_block(block, homes, room))
+      proof marks.adding_a_block(marked, first, header, body)
+      spec marked = marked.with_block(first, header, body)
+      code.push(header)
+      code.append(body)
     }
   }
 
+  proof marks.is_code(marked)
   code
 }
 

@@ -1,6 +1,6 @@
 // A program in text, once each of its names has become a number.
 
-import ./instructions { Count, Operator, Target, belt_size }
+import ./instructions { Count, Instruction, Operator, Target, belt_size }
 
 // A value's position among those that are usable, in the order that they were defined. So every
 // block after the first numbers its own values from the same place.
@@ -14,6 +14,14 @@ pub fn Span.count(self) -> Count { u8(@end - @first) }
 
 // Label n begins block n + 1.
 pub data Function { results: Count, blocks: List<Block> } where blocks.size > 0
+
+// The function or label that begins a block.
+pub fn Function.header(self, block: Size) -> Instruction {
+  proved require block < @blocks.size
+
+  count = @blocks[block].parameters.count()
+  if block == 0 { :function(count, @results) } else { :label(count) }
+}
 
 // The values before its parameters are the first block's.
 pub data Block { line: Int, parameters: Span, steps: List<Step> }
