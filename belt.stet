@@ -11,6 +11,7 @@ import ./instructions
 import ./machine
 import ./names
 import ./outline
+import ./proofs/assembled
 import ./proofs/layout
 import ./proofs/matching { Loaded }
 import ./proofs/reaching
@@ -141,6 +142,8 @@ pub type Assembly {
 pub fn assemble(text: Str) -> Assembly fails Refusal {
   claim never panics
   claim terminates
+  claim if succeeds { is_program(result.bytes) }
+  claim if succeeds { result.lines.size == decode(result.bytes).size }
 
   resolved = names.resolve(syntax.read_functions(text))
 
@@ -149,11 +152,15 @@ pub fn assemble(text: Str) -> Assembly fails Refusal {
   if resolved.refusal is some(refusal) { fail refusal }
 
   var bytes = List<u8>(), offsets = List<Size>()
-  for each in code {
+  for done, each in code {
+    invariant bytes == code[..done].map(written => written.instruction).flat_map(format.shortest)
+
     offsets.push(bytes.size)
     instructions.put_instruction(edit bytes, each.instruction)
   }
 
+  prove bytes == code.map(written => written.instruction).flat_map(format.shortest)
+  proof assembled.is_a_program(resolved.functions, code, decode(bytes))
   Assembly { bytes, lines: code.map(each => each.line), offsets }
 }
 
