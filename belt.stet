@@ -9,15 +9,18 @@ import ./format
 import ./history
 import ./instructions
 import ./machine
+import ./meaning
 import ./names
 import ./outline
-import ./proofs/assembled
+import ./proofs/as_written
+import ./proofs/assembled { is_assembly_of }
 import ./proofs/layout
 import ./proofs/matching { Loaded }
 import ./proofs/reaching
 import ./reference { Run }
 import ./refusals
 import ./schedule
+import ./steps
 import ./syntax
 import ./translate
 import ./traps
@@ -144,6 +147,9 @@ pub fn assemble(text: Str) -> Assembly fails Refusal {
   claim terminates
   claim if succeeds { is_program(result.bytes) }
   claim if succeeds { result.lines.size == decode(result.bytes).size }
+  claim if succeeds {
+    is_assembly_of(functions_of(text), decode(result.bytes), result.lines)
+  }
 
   resolved = names.resolve(syntax.read_functions(text))
 
@@ -162,6 +168,33 @@ pub fn assemble(text: Str) -> Assembly fails Refusal {
   prove bytes == code.map(written => written.instruction).flat_map(format.shortest)
   proof assembled.is_a_program(resolved.functions, code, decode(bytes))
   Assembly { bytes, lines: code.map(each => each.line), offsets }
+}
+
+spec fn functions_of(text: Str) -> [steps.Function] {
+  names.resolve(syntax.read_functions(text) catch _ { return [] }).functions
+}
+
+// The bytes of some text return what its statements would, or trap at the statement that would.
+pub proof fn runs_as_written(text: Str, arguments: List<Int>, limits: Limits) {
+  spec written = meaning.Run { functions: functions_of(text), arguments, limits }
+
+  require written.has_right_arguments()
+
+  claim if assemble(text) returns assembly {
+    written.reaches(:returned(run(assembly.bytes, arguments, limits))) catch failure {
+      failure is Trap(trap)
+        and trap.fault is :division_by_zero | :too_many_jumps | :too_deep
+        and any at, line in assembly.lines {
+          decode(assembly.bytes).get(at) == trap.site
+            and written.reaches(:trapped(trap.fault, line))
+        }
+    }
+  }
+
+  if assemble(text) returns assembly {
+    real = Run { sites: decode(assembly.bytes), arguments, limits }
+    as_written.ends_as_written(written.functions, assembly.lines, real)
+  }
 }
 
 // Returns the line of an instruction in a trap or its history, or none if there's no instruction at

@@ -20,6 +20,17 @@ pub spec fn is_assembled(marked: Marked, sites: [Site]) -> Bool {
     and has_sites(marked.code, sites)
 }
 
+// Whether these are the instructions of some functions, and the line of each.
+pub spec fn is_assembly_of(functions: [Function], sites: [Site], lines: [Int]) -> Bool {
+  opaque
+
+  any marked: Marked {
+    marked.functions == functions
+      and is_assembled(marked, sites)
+      and marked.code.map(each => each.line) == lines
+  }
+}
+
 pub spec fn has_sites(code: [Written], sites: [Site]) -> Bool {
   sites.map(site => site.instruction) == code.map(each => each.instruction)
 }
@@ -173,11 +184,11 @@ pub proof fn is_a_program(functions: [Function], code: [Written], sites: [Site])
     is_well_formed(functions),
     is_code_of(functions, code),
     has_sites(code, sites)
-  claim is_program(sites)
+  claim is_program(sites) and is_assembly_of(functions, sites, code.map(each => each.line))
 
   prove every marked: Marked {
     if marked.functions == functions and marked.code == code and marked.is_whole() {
-      is_program(sites)
+      is_program(sites) and is_assembly_of(functions, sites, code.map(each => each.line))
     }
   } by {
     prove is_assembled(marked, sites)
@@ -185,4 +196,18 @@ pub proof fn is_a_program(functions: [Function], code: [Written], sites: [Site])
     at_instruction(marked, sites, 0)
     prove every at in 0..sites.size { stays_inside(sites, at) } by { stays(marked, sites, at) }
   }
+}
+
+pub proof fn same_homes(marked: Marked, sites: [Site], earlier: Int, later: Int) {
+  require is_assembled(marked, sites), 0 <= earlier <= later < sites.size
+  require is_inside(marked, earlier), is_inside(marked, later)
+  require marked.marks[earlier].function == marked.marks[later].function
+  claim marked.marks[earlier].homes == marked.marks[later].homes
+
+  if earlier == later { return }
+  at_instruction(marked, sites, later)
+  function_number(marked, sites, earlier)
+  function_number(marked, sites, later - 1)
+  layout.function_numbers_rise(sites, earlier, later - 1)
+  same_homes(marked, sites, earlier, later - 1)
 }
