@@ -5,6 +5,7 @@ pub module
 
 must not panic
 
+import ./assembly
 import ./format
 import ./history
 import ./instructions
@@ -29,6 +30,7 @@ pub const size = instructions.belt_size
 
 pub type Age = instructions.Age
 pub type Ages = instructions.Ages
+pub type Assembly = assembly.Assembly
 pub type Cell = instructions.Cell
 pub type Count = instructions.Count
 pub type Dropped = traps.Dropped
@@ -134,19 +136,16 @@ pub fn Program.run(self, arguments: [Int], limits: Limits = Limits {}) -> List<I
   }
 }
 
-// The bytes of a program that was written as text, and the line of each of its instructions.
-pub type Assembly {
-  pub readonly bytes: List<u8>,
-  pub readonly lines: List<Int>,
-  offsets: List<Size>,
-}
-
 // Turns text with names into instructions, and works out their ages.
 pub fn assemble(text: Str) -> Assembly fails Refusal {
   claim never panics
   claim terminates
   claim if succeeds { is_program(result.bytes) }
-  claim if succeeds { result.lines.size == decode(result.bytes).size }
+  claim if succeeds {
+    result.lines.size == decode(result.bytes).size
+      and every index, site in decode(result.bytes) { result.line_of(site) == result.lines[index] }
+  }
+
   claim if succeeds {
     is_assembly_of(functions_of(text), decode(result.bytes), result.lines)
   }
@@ -157,17 +156,14 @@ pub fn assemble(text: Str) -> Assembly fails Refusal {
   code = schedule.write(resolved.functions)
   if resolved.refusal is some(refusal) { fail refusal }
 
-  var bytes = List<u8>(), offsets = List<Size>()
-  for done, each in code {
-    invariant bytes == code[..done].map(written => written.instruction).flat_map(format.shortest)
-
-    offsets.push(bytes.size)
-    instructions.put_instruction(edit bytes, each.instruction)
+  made = assembly.from_code(code)
+  spec sites = decode(made.bytes)
+  proof assembled.is_a_program(resolved.functions, code, sites)
+  prove every index, site in sites { made.offset(index) == site.offset } by {
+    format.shortest_offsets(sites, made.bytes, index)
   }
 
-  prove bytes == code.map(written => written.instruction).flat_map(format.shortest)
-  proof assembled.is_a_program(resolved.functions, code, decode(bytes))
-  Assembly { bytes, lines: code.map(each => each.line), offsets }
+  made
 }
 
 spec fn functions_of(text: Str) -> [steps.Function] {
@@ -180,26 +176,17 @@ pub proof fn runs_as_written(text: Str, arguments: List<Int>, limits: Limits) {
 
   require written.has_right_arguments()
 
-  claim if assemble(text) returns assembly {
-    written.reaches(:returned(run(assembly.bytes, arguments, limits))) catch failure {
+  claim if assemble(text) returns made {
+    written.reaches(:returned(run(made.bytes, arguments, limits))) catch failure {
       failure is Trap(trap)
         and trap.fault is :division_by_zero | :too_many_jumps | :too_deep
-        and any at, line in assembly.lines {
-          decode(assembly.bytes).get(at) == trap.site
-            and written.reaches(:trapped(trap.fault, line))
-        }
+        and made.line_of(trap.site) is some(line)
+        and written.reaches(:trapped(trap.fault, line))
     }
   }
 
-  if assemble(text) returns assembly {
-    real = Run { sites: decode(assembly.bytes), arguments, limits }
-    as_written.ends_as_written(written.functions, assembly.lines, real)
+  if assemble(text) returns made {
+    real = Run { sites: decode(made.bytes), arguments, limits }
+    as_written.ends_as_written(written.functions, made.lines, real)
   }
-}
-
-// Returns the line of an instruction in a trap or its history, or none if there's no instruction at
-// that offset.
-pub fn Assembly.line_of(self, site: Site) -> Int? {
-  index = @offsets.partition_point(offset => offset < site.offset)
-  if @offsets.get(index) == site.offset { @lines.get(index) } else { none }
 }

@@ -103,3 +103,19 @@ pub proof fn shortest_is_read(bytes: [u8], instruction: Instruction) {
     size_in(bytes, instruction) == shortest(instruction).size
   }
 }
+
+// In the shortest bytes of some instructions, each begins where those before it end.
+pub proof fn shortest_offsets(sites: [Site], bytes: [u8], index: Int) {
+  spec program = sites.map(site => site.instruction)
+
+  require is_listing(sites, bytes, bytes.size), bytes == program.flat_map(shortest)
+  require 0 <= index < sites.size
+
+  claim sites[index].offset == program[..index].flat_map(shortest).size
+
+  if index == 0 { return }
+  last = index - 1
+  shortest_offsets(sites, bytes, last)
+  prove program == program[..last] + [program[last]] + program[index..]
+  shortest_is_read(bytes[sites[last].offset..], program[last])
+}

@@ -9,6 +9,8 @@ import ./syntax { Statement }
 pub data Resolved { functions: List<Function>, refusal: Refusal? }
 
 pub fn resolve(sources: [syntax.Function]) -> Resolved {
+  claim never panics
+  claim terminates
   claim if result.refusal is none {
     result.functions.size == sources.size and is_well_formed(result.functions)
   }

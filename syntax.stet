@@ -38,6 +38,8 @@ type Line = function(Function) | label(Block) | statement(Statement)
 const blank = ascii_set(" \t")
 
 pub fn read_functions(text: Str) -> List<Function> fails Refusal {
+  claim never panics
+  claim terminates
   claim if succeeds { result.size > 0 }
 
   // A line that comes before any function is only reported if all the others are readable.
