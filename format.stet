@@ -116,6 +116,5 @@ pub proof fn shortest_offsets(sites: [Site], bytes: [u8], index: Int) {
   if index == 0 { return }
   last = index - 1
   shortest_offsets(sites, bytes, last)
-  prove program == program[..last] + [program[last]] + program[index..]
   shortest_is_read(bytes[sites[last].offset..], program[last])
 }

@@ -41,7 +41,6 @@ pub fn write(functions: [Function]) -> List<Written> fails Refusal {
     }
   }
 
-  proof marks.is_code(marked)
   code
 }
 

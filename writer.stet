@@ -159,11 +159,7 @@ fn receive(edit timeline: Timeline, values: Span) {
   claim timeline.in_flight == old timeline.in_flight
   claim timeline.record() == received((old timeline).record(), values.first, values.end)
 
-  for value in reverse values.first..values.end {
-    invariant timeline.record() == received((old timeline).record(), value, values.end)
-
-    _ = timeline.receive(value)
-  }
+  for value in reverse values.first..values.end { _ = timeline.receive(value) }
 }
 
 fn start(edit timeline: Timeline, values: Span, cycles: u8) {

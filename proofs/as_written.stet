@@ -82,8 +82,6 @@ proof fn next_instruction(pair: Pair, call: Call, other: meaning.Call) {
     and block_at(marked, call.at).is_well_formed()
   claim reference.function_of(pair.run.sites, call.at) == other.function
 
-  assembled.sizes(marked, pair.run.sites)
-  assembled.after_instruction(marked, pair.run.sites, call.at - 1)
   assembled.at_instruction(marked, pair.run.sites, call.at)
   assembled.function_number(marked, pair.run.sites, call.at)
 }
@@ -104,6 +102,8 @@ proof fn reading_operands(pair: Pair, call: Call, other: meaning.Call, step: Ste
   claim reference.first_empty(instruction, call.belt.size()) is none
 
   next_instruction(pair, call, other)
+
+  // Each age was looked up in the record, whose values the belt has.
   keeping.reading(call.belt, pair.marked.marks[call.at - 1].known, other.values)
 }
 
@@ -116,12 +116,10 @@ proof fn added_instruction(pair: Pair, machine: Machine, other: meaning.Machine)
   (call, values) = (machine.call, other.call.values)
   known = pair.marked.marks[call.at - 1].known
   next_instruction(pair, call, other.call)
-  keeping.reading(call.belt, known, values)
   keeping.ending_a_cycle(call.belt, known.record, values)
   if pair.run.sites[call.at].instruction is :fill(cell) and known.cells[cell] is some(value) {
     result = Result { value: values[value], source: call.at }
     keeping.starting(call.belt, known.record, values, value, result, 1)
-    keeping.ending_a_cycle(call.belt.start(result, 1), known.record.start(1, value), values)
   }
 }
 
@@ -148,8 +146,6 @@ proof fn giving(
     other.call.values + results,
   )
   claim pair.agrees(machine.advance(belt), other.give(results))
-
-  next_instruction(pair, machine.call, other.call)
 }
 
 proof fn one_result(
@@ -170,7 +166,6 @@ proof fn one_result(
   )
 
   all = values + [result.value]
-  keeping.defining(belt, record, values, [result.value])
   keeping.starting(belt, record, all, step.results.first, result, cycles)
   keeping.ending_a_cycle(belt.start(result, cycles), record.start(cycles, step.results.first), all)
 }
@@ -193,8 +188,6 @@ proof fn two_results(
   )
 
   (all, first) = (values + [quotient.value, remainder.value], step.results.first)
-  keeping.defining(belt, record, values, [quotient.value, remainder.value])
-  keeping.starting(belt, record, all, first + 1, remainder, 4)
   keeping.starting(belt.start(remainder, 4), record.start(4, first + 1), all, first, quotient, 4)
   keeping.ending_a_cycle(
     belt.start(remainder, 4).start(quotient, 4),
@@ -273,8 +266,6 @@ proof fn entering(pair: Pair, start: Size, call: Call, lasting: [Word], given: [
     values: lasting + given.map(each => each.value),
   })
 
-  assembled.at_instruction(pair.marked, pair.run.sites, start)
-  keeping.an_empty_belt(lasting)
   keeping.receiving(Belt {}, Record {}, lasting, given, parameters.first, parameters.end)
 }
 
@@ -423,7 +414,6 @@ proof fn resuming(pair: Pair, machine: Machine, other: meaning.Machine, given: [
   keeping.receiving(
     call.belt, record, other.call.values, given, step.results.first, step.results.end,
   )
-  giving(pair, machine, other, step, call.belt.receive(given), given.map(each => each.value))
 }
 
 // With each instruction, the text either stays where it is or runs one statement.
@@ -453,10 +443,8 @@ proof fn starting(pair: Pair) {
   require pair.can_start()
   claim pair.agrees(pair.run.start(), pair.text().start())
 
-  assembled.sizes(pair.marked, pair.run.sites)
   assembled.at_instruction(pair.marked, pair.run.sites, 0)
   given = pair.run.arguments.map(value => Result { value, source: 0 })
-  prove given.map(each => each.value) == pair.run.arguments
   entering(pair, 0, Call { began: 0, at: 1, belt: Belt {}.receive(given) }, [], given)
 }
 
@@ -481,11 +469,6 @@ proof fn always_agrees(pair: Pair, count: Int) {
   }
 }
 
-proof fn is_reached(text: meaning.Run, steps: Steps) {
-  require steps.count >= 0
-  claim text.reaches(text.after(steps.count))
-}
-
 // Whether the text reaches a state that agrees with this one.
 spec fn Pair.is_meant(self, state: State) -> Bool {
   match state {
@@ -506,7 +489,6 @@ proof fn every_state_is_meant(pair: Pair, state: State) {
     if steps.count >= 0 and pair.run.after(steps.count) == state { pair.is_meant(state) }
   } by {
     always_agrees(pair, steps.count)
-    is_reached(pair.text(), Steps { count: pair.statements(steps.count) })
   }
 }
 
@@ -566,6 +548,5 @@ proof fn trapping(pair: Pair, lines: [Int], trap: Trap) {
     }
   } by {
     every_state_is_meant(pair, :trapped(trap.fault, machine))
-    prove lines.get(machine.call.at) == pair.marked.code[machine.call.at].line
   }
 }

@@ -54,11 +54,6 @@ pub spec fn block_at(marked: Marked, at: Int) -> Block {
   function_at(marked, at).blocks[marked.marks[at].block]
 }
 
-pub proof fn sizes(marked: Marked, sites: [Site]) {
-  require is_assembled(marked, sites)
-  claim marked.marks.size == sites.size and marked.code.size == sites.size and sites.size > 0
-}
-
 // What a mark says, in terms of the instruction that it's for.
 pub proof fn at_instruction(marked: Marked, sites: [Site], at: Int) {
   require is_assembled(marked, sites), 0 <= at < sites.size
@@ -85,9 +80,6 @@ pub proof fn after_instruction(marked: Marked, sites: [Site], at: Int) {
   claim sites[at].instruction.ends_block() == (mark.known.done == block_at(marked, at).steps.size)
   claim sites[at].instruction.ends_block()
     or (at + 1 < sites.size and not begins_block(sites, at + 1))
-
-  at_instruction(marked, sites, at)
-  if at + 1 < sites.size { at_instruction(marked, sites, at + 1) }
 }
 
 pub proof fn function_number(marked: Marked, sites: [Site], at: Int) {
@@ -95,7 +87,6 @@ pub proof fn function_number(marked: Marked, sites: [Site], at: Int) {
   claim is_inside(marked, at) and function_of(sites, at) == marked.marks[at].function
 
   at_instruction(marked, sites, at)
-  layout.next_function_number(sites, at)
   if at > 0 { function_number(marked, sites, at - 1) }
 }
 
@@ -145,7 +136,6 @@ pub proof fn finding_a_function(marked: Marked, sites: [Site], function: Int) {
     and marked.marks[at].function == function
     and marked.marks[at].block == 0
 
-  sizes(marked, sites)
   functions_so_far(marked, sites, sites.size - 1)
   if function_starts(sites).get(function) is some(at) { at_instruction(marked, sites, at) }
 }
@@ -159,7 +149,6 @@ pub proof fn finding_a_label(marked: Marked, sites: [Site], function: Int, label
     and marked.marks[at].function == function
     and marked.marks[at].block == label + 1
 
-  sizes(marked, sites)
   labels_so_far(marked, sites, sites.size - 1, function)
   if label_starts(sites, function).get(label) is some(at) { function_number(marked, sites, at) }
 }
@@ -192,8 +181,6 @@ pub proof fn is_a_program(functions: [Function], code: [Written], sites: [Site])
     }
   } by {
     prove is_assembled(marked, sites)
-    sizes(marked, sites)
-    at_instruction(marked, sites, 0)
     prove every at in 0..sites.size { stays_inside(sites, at) } by { stays(marked, sites, at) }
   }
 }
@@ -208,6 +195,5 @@ pub proof fn same_homes(marked: Marked, sites: [Site], earlier: Int, later: Int)
   at_instruction(marked, sites, later)
   function_number(marked, sites, earlier)
   function_number(marked, sites, later - 1)
-  layout.function_numbers_rise(sites, earlier, later - 1)
   same_homes(marked, sites, earlier, later - 1)
 }

@@ -35,11 +35,6 @@ pub proof fn reading(belt: Belt, known: Known, values: [Word]) {
   }
 }
 
-pub proof fn defining(belt: Belt, record: Record, values: [Word], more: [Word]) {
-  require keeps(belt, record, values)
-  claim keeps(belt, record, values + more)
-}
-
 pub proof fn starting(
   belt: Belt,
   record: Record,
@@ -99,5 +94,3 @@ proof fn what_is_received(record: Record, first: Value, end: Value) {
 
   if first < end { what_is_received(record, first + 1, end) }
 }
-
-pub proof fn an_empty_belt(values: [Word]) { claim keeps(Belt {}, Record {}, values) }

@@ -92,25 +92,5 @@ pub proof fn adding_a_block(marked: Marked, first: Mark, header: Written, body: 
   claim follow(own, first.homes, body) is some(known)
     and after.marks.last() == Mark { ..first, known }
 
-  if body.last() is some(last) {
-    adding_a_block(marked, first, header, body[..body.size - 1])
-    if follow(own, first.homes, body) is some(known) {
-      adding_one(marked.with_block(first, header, body[..body.size - 1]), last, Mark {
-        ..first,
-        known,
-      })
-    }
-  } else {
-    adding_one(marked, header, first)
-  }
-}
-
-proof fn adding_one(marked: Marked, written: Written, mark: Mark) {
-  require marked.is_right(), leads_to(marked.functions, marked.marks.last(), written, mark)
-  claim marked.with_one(written, mark).is_right()
-}
-
-pub proof fn is_code(marked: Marked) {
-  require marked.is_whole()
-  claim is_code_of(marked.functions, marked.code)
+  if body.last() is some(last) { adding_a_block(marked, first, header, body[..body.size - 1]) }
 }
