@@ -79,10 +79,13 @@ fn resolve_function(sources: [syntax.Function], functions: Map<Str, Size>, numbe
   var scope = Scope { sources, functions, source, results, labels }
 
   first = scope.block(source.blocks[0])
+
+  // Every block can use the values that come before the first branch.
   lasting =
     first.steps.first_where(step => step.action.is_branch())?.results.first else scope.values.size
   var blocks: List<Block> = [first]
   for label, block in source.blocks[1..] {
+    // Each later block starts from the lasting values, which are all defined at every branch.
     invariant blocks.size == label + 1 and lasting <= scope.values.size
     invariant every at, done in blocks {
       scope.accepts(done)
@@ -131,6 +134,8 @@ spec fn Scope.accepts(self, block: Block) -> Bool {
 
 fn Scope.block(edit self, block: syntax.Block) -> Block fails Refusal {
   from block
+
+  // The block's values are numbered from the next free number, and never go down.
   claim if succeeds {
     @accepts(result)
       and result.parameters.first == old @values.size

@@ -34,7 +34,7 @@ Reason is Shown {
       :misplaced(word) => "`{word}` has to be in a function, and before its block's jump or ret"
       :unended_block => "a block has to end with a jump or a ret"
       :no_function => "there's no function"
-      :no_room => "the function needs more values at once than there's room for"
+      :no_room => "there's no room, as a function can only keep 256 values at once"
     }
   }
 }

@@ -8,6 +8,7 @@ import ./room { Home, Room }
 import ./steps { Block, Function, Step, Value, Values }
 import ./writer { Lost, Writer, Written }
 
+// Returns the instructions of each block in turn. It refuses a function that lacks room.
 pub fn write(functions: [Function]) -> List<Written> fails Refusal {
   claim if succeeds { is_code_of(functions, result) }
 

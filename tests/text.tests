@@ -184,11 +184,15 @@ test "an unreadable line is reported before an earlier fault" {
 }
 
 test "a refusal can be read by a person" {
-  (text, message) = each(
+  (text, message) = each<(Text, Str)>(
     ("", "line 1: there's no function"),
     ("function f", "line 1: the line ends too soon"),
     ("function f -> 0 / wait", "line 2: can't read `wait` here"),
     ("function f -> 1 / ret", "line 2: expected 1 value for `ret`, but got 0"),
+    (
+      chain_and_sum(300),
+      "line 257: there's no room, as a function can only keep 256 values at once",
+    ),
   )
 
   expect (assemble(text).bytes.utf8_lossy() catch refusal { "{refusal}" }) == message
