@@ -34,13 +34,11 @@ The ticket on text is silent on these, so they were decided here.
 - A trap's text lists the 8 innermost calls and counts the rest. Its `history.callers` has them all.
 
 ### Text
-- Statements act in order, as if each finished at once, and no jump or call is added. A block that shares no value, and loses none off the belt before its last use, gets one instruction for each statement and only the waits that an operand needs.
-- A function is refused for lack of room only if more than 256 of its values are needed between two statements. One that another block uses is needed until the function's end.
-- A refusal is for the first unreadable line, or else the first line at fault. A number that's too large and a list that's too long are readable.
+- A number that's too large and a list that's too long are readable, so an earlier fault is reported before them.
 - A line with the word `=` defines values, whatever its first word is. An operator or a constant with no name before it is unreadable, and one with too many names has a wrong number of values.
 - A constant is digits, with or without a `-`, and has to fit in a signed 64-bit number.
-- A label's parameters belong to its block alone. A call isn't a branch, so values that the first block defines after one are still usable everywhere.
-- A name that's defined twice is at fault the second time, and until then it means the first.
-- A block that doesn't end is at fault at its last statement. A statement is misplaced if it follows its block's `jump` or `ret`, or comes before the first function. Text with no statement at all has no function, at line 1.
+- A call isn't a branch, so values that the first block defines after one are still usable everywhere.
+- A name that's defined twice is at fault the second time, and an earlier use of it means the first.
+- A block that doesn't end is at fault at its last statement. Text with statements but no function is refused for the first of them, as misplaced. With none at all it has no function, at line 1.
 - An added instruction has the line of the statement that it comes before.
 - A line may end with CR LF, and a byte order mark at the start is skipped.

@@ -1,5 +1,5 @@
 # belt
-A processor with no register names, as a Stet package. Each result joins the front of a queue of 16 values, the *belt*, and the oldest drops off. An operand is an age: `b0` is the newest value, and `b2` is the third newest. Give it instruction bytes, and it returns their results, or a trap with the history of what went wrong.
+A processor with no register names, as a Stet package. Each result joins the front of a queue of 16 values, the *belt*, and the oldest drops off. An operand is an age: `b0` is the newest value, and `b2` is the third newest. Give it instruction bytes, and it returns their results, or a trap with the history of what went wrong. You can also [write a program as text](#text), with names, and have the ages worked out.
 
 Add it to your project with `stet add PATH/TO/THIS/FOLDER hobby/belt`, and then:
 
@@ -42,8 +42,56 @@ demo/main.stet has a loop, a listing and a timing bug. Build it with `stet build
 | `load(bytes)` | Returns a `Program`, whose `run(arguments, limits)` can be called many times. |
 | `encode(instructions)` | Returns their bytes. |
 | `decode(bytes)` | Returns each instruction with its offset, ready to print. |
+| `assemble(text)` | Returns an `Assembly`, with the text's `bytes` and each instruction's line. It fails with a `Refusal`. |
 
 `limits` can be left out. `Limits { max_jumps: 1000 }` stops a program after that many calls and taken branches. By default there's no such limit, so set it for code that may never end. `max_depth` is how many calls may be waiting, and is 100,000 by default. Each takes about 200 bytes, and up to 4 KB more for its scratchpad. So by default a program of 12 bytes can use 250 MB: lower it for code that you don't trust. Loading takes up to about 110 bytes of memory for each byte.
+
+## Text
+```stet
+import hobby/belt
+
+const text = """
+  function gcd x y -> 1
+    jump test x y
+  label test a b
+    jump_if b step a b  # Goes to step, unless b is 0.
+    ret a
+  label step a b
+    q r = div a b
+    jump test b r
+  """
+
+fn main() {
+  assembly = belt.assemble(text)
+  Console.print("{belt.run(assembly.bytes, [1071, 462])}")  // [21]
+
+  _ = belt.run(assembly.bytes, [1071, 462], belt.Limits { max_jumps: 2 }) catch belt.Trap(trap) {
+    if assembly.line_of(trap.site) is some(line) { Console.print("line {line}: {trap.fault}") }
+    return
+  }
+}
+```
+```text
+[21]
+line 8: the run has reached its max_jumps
+```
+
+- **Form.** Each line has one statement, with spaces or tabs between words, and `#` begins a comment. A name is ASCII letters, digits and underscores, and doesn't begin with a digit. No word is reserved. The other statements are `x = constant -7`, `x = add a b` (likewise every operator), and `x y = call f a b`, or `call f a b` if there are no results. The first function is the one that runs. Each `function` or `label` begins a block, whose last statement is its only `jump` or `ret`.
+- **Names.** Functions, labels and values are named separately. Functions, and labels within their function, may be used before they're defined. A value is usable from the next statement to the end of its block. A function's parameters, and values that its first block defines before any branch, are usable in all of its blocks. A name can't be defined where it's already usable.
+- **Meaning.** Statements act in order, as if each finished at once, so even an unused division by zero traps. Each becomes one instruction, and only waits, spills and fills are added. A block that shares no value with another, and loses none off the belt before its last use, gets just the waits that an unfinished operand needs. In other blocks a value is spilled before it could drop off, or before the first branch if it's shared, and filled when it's needed. So there's never a `renew`.
+- **Room.** A function is refused if more than 256 of its values are still needed between two statements. One that another block uses is needed until the function's end. Length is no limit: a million lines take about a second, or about twelve seconds and 4 GB if each passes and receives 16 values that have to be spilled.
+- **Lines.** `assembly.lines` has each instruction's line, counted from 1, in the order that `decode` lists them. `assembly.line_of(site)` finds it for any `Site` in a trap or its history.
+- **Refusals.** A `Refusal` prints as, for instance, ``line 5: there's no value `q` here``. Its `line` is the first unreadable one, or else the first at fault. Its `reason` is one of these:
+
+| Reason | When |
+|-|-|
+| `unreadable(word)` | The line isn't a statement. The word is none if the line ends too soon. |
+| `constant_too_large(word)` | A constant doesn't fit in a signed 64-bit number. |
+| `unknown_name(kind, word)`, `already_defined(kind, word)` | The kind is `function`, `label` or `value`. |
+| `wrong_count(word, expected, given)` | An operator, a constant, a label, a function or a `ret` has the wrong number of values. |
+| `too_many_values(word)` | A list has over 16 values, counting a branch's condition. |
+| `misplaced(word)` | A statement is outside any function, or follows its block's `jump` or `ret`. |
+| `unended_block`, `no_function`, `no_room` | As above. |
 
 ## The machine
 Values are signed 64-bit numbers, and arithmetic wraps.
@@ -80,7 +128,7 @@ Values are signed 64-bit numbers, and arithmetic wraps.
 No stored value is ever shifted. Which result is at each age is known before a program runs, so `load` gives each result a slot, where it stays until it drops off, and turns ages into slots. Branches, calls and returns copy the values that they list to the belt that receives them. For speed, a branch pads its list to 4, 8 or 16, into slots that are then empty. A run keeps no log, as a history is worked out after the trap. bench/main.stet measures about a billion instructions a second, and loads a million in a tenth of a second.
 
 ## What's proved, and what's tested
-reference.stet writes down the machine above as a plain definition, with no slots and none of the package's code, and format.stet does the same for its bytes. The claims in belt.stet tie the package to them, for all bytes, arguments and limits.
+reference.stet writes down the machine above as a plain definition, with no slots and none of the package's code, and format.stet does the same for its bytes. meaning.stet says what text does once it has been read and its names have become numbers. The claims in belt.stet tie the package to them, for all bytes, text, arguments and limits.
 
 Proved:
 - **`encode` writes the bytes above, and `decode` undoes it.** If `decode` accepts any other bytes, it lists exactly the instructions that they stand for, with their offsets. If it refuses them, it names the first offset that has no whole instruction.
@@ -88,13 +136,17 @@ Proved:
 - **A trap's history is what happened** in that machine: the belt and its sources, what dropped off, what's in flight, the branch or call that began the belt, what that branch left behind, and the waiting calls.
 - **The reference machine keeps the rules** (proved.stet). Position n is the nth newest result, and no value is overwritten. Results that finish together join in the order that they started, and no cycle loses or repeats one. A callee starts with just its arguments and an empty scratchpad, can't see its callers' values, and changes its caller's belt only by what it returns. A branch leaves exactly the values that it lists, and traps unless they're as many as its label takes. Referring to an empty position traps.
 - **`load` accepts exactly the valid programs,** among the bytes that `decode` accepts.
-- **Nothing panics:** not encoding, decoding, loading, running, explaining a trap or printing one. That includes there always being a free slot.
-- **Decoding, loading and running come to an end.** For a run that only means something if you set `max_jumps`, since without it the proof counts down from 2^63 - 1 jumps.
+- **Bytes made from text always load,** and `line_of` gives each of their instructions its line from `lines`.
+- **A run of those bytes does what the statements mean,** given the right number of arguments. It returns the same results, or traps with the same fault on the line of the same statement. So each operand gets the value that it was given, whatever came between, and the only traps are a division by zero and the two limits. Reading the text, and finding which definition a name refers to, are only tested.
+- **Nothing panics:** not assembling, encoding, decoding, loading, running, explaining a trap or printing one. That includes there always being a free slot.
+- **Assembling, decoding, loading and running come to an end.** For a run that only means something if you set `max_jumps`, since without it the proof counts down from 2^63 - 1 jumps.
 
 Where the proofs stop:
 - **The reason in a refusal is only tested,** as is its offset when the bytes decode but aren't a program.
+- **Which text is accepted is only tested,** as is the line of a refusal. That includes there being room for 256 values. That no needed value has been lost is checked on every call, so a bug in choosing spills would give a `no_room` refusal and not wrong bytes.
+- **Which instructions are added to text is only tested,** as are the lines of those that can't trap. tests/generated_text.tests compares hundreds of generated and damaged texts with a plain model that works from their words, on results, traps, lines, room and added instructions.
 - **The wording** of instructions, refusals and traps is only tested.
-- **The proofs assume that memory doesn't run out,** and say nothing about speed. `max_depth` is what bounds a run's memory. test/large.stet runs programs with a million instructions, labels and functions, and endless recursion.
-- **Nothing proves that reference.stet and format.stet say what this page does.** The tests check that from outside. They have bytes written by hand for every opcode and worked examples for each rule, and compare results and whole traps with a second plain machine that really shifts its belt (tests/model.tests), on thousands of generated and damaged programs.
+- **The proofs assume that memory doesn't run out,** and say nothing about speed. `max_depth` is what bounds a run's memory. test/large.stet runs programs with a million instructions, labels and functions, and endless recursion, and test/large_text.stet assembles texts of up to a million lines.
+- **Nothing proves that reference.stet, format.stet and meaning.stet say what this page does.** The tests check that from outside. They have bytes written by hand for every opcode and worked examples for each rule, and compare results and whole traps with a second plain machine that really shifts its belt (tests/model.tests), on thousands of generated and damaged programs.
 
-The proof is in proofs/. To follow it, start from `Loaded.matches` in matching.stet, which says when a real run and the reference machine are in the same state, and then read in_step.stet. A change to what the machine does has to be made in reference.stet and tests/model.tests too, and a change to its bytes in format.stet.
+The proof is in proofs/. To follow it, start from `Loaded.matches` in matching.stet, which says when a real run and the reference machine are in the same state, and then read in_step.stet. For text, start from `Known.next` in following.stet, which says what may be written next, and then read as_written.stet. A change to what the machine does has to be made in reference.stet and tests/model.tests too, a change to its bytes in format.stet, and a change to what text means in meaning.stet and tests/text_model.tests.
