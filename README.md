@@ -79,7 +79,7 @@ line 8: the run has reached its max_jumps
 - **Form.** Each line has one statement, with spaces or tabs between words, and `#` begins a comment. A name is ASCII letters, digits and underscores, and doesn't begin with a digit. No word is reserved. The other statements are `x = constant -7`, `x = add a b` (likewise every operator), and `x y = call f a b`, or `call f a b` if there are no results. The first function is the one that runs. Each `function` or `label` begins a block, whose last statement is its only `jump` or `ret`.
 - **Names.** Functions, labels and values are named separately. Functions, and labels within their function, may be used before they're defined. A value is usable from the next statement to the end of its block. A function's parameters, and values that its first block defines before any branch, are usable in all of its blocks. A name can't be defined where it's already usable.
 - **Meaning.** Statements act in order, as if each finished at once, so even an unused division by zero traps. Each becomes one instruction, and only waits, spills and fills are added. A block that shares no value with another, and loses none off the belt before its last use, gets just the waits that an unfinished operand needs. In other blocks a value is spilled before it could drop off, or before the first branch if it's shared, and filled when it's needed. So there's never a `renew`.
-- **Room.** A function is refused if more than 256 of its values are still needed between two statements. One that another block uses is needed until the function's end. Length is no limit: a million lines take about a second, or about twelve seconds and 4 GB if each passes and receives 16 values that have to be spilled.
+- **Room.** A function is refused if more than 256 of its values are still needed between two statements. One that another block uses is needed until the function's end. Length is no limit: a million lines take about a second, or about 13 seconds and 4 GB if each passes and receives 16 values that have to be spilled.
 - **Lines.** `assembly.lines` has each instruction's line, counted from 1, in the order that `decode` lists them. `assembly.line_of(site)` finds it for any `Site` in a trap or its history.
 - **Refusals.** A `Refusal` prints as, for instance, ``line 5: there's no value `q` here``. Its `line` is the first unreadable one, or else the first at fault. Its `reason` is one of these:
 
