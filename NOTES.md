@@ -1,10 +1,7 @@
 # Notes
 
 ## Open questions
-The ticket on text is silent on these, so they were decided here.
-
-- **Is text refused as soon as it needs 257 values?** Yes, though a few more might have fitted on the belt, so that a writer can tell what will be accepted. The line is the one that defines the 257th.
-- **Which comes first, a lack of room or a later fault in the same function?** The other fault, since what a function needs isn't known until its names are right. A fault in a later function comes after both.
+- **May a block use a first block's value if a branch can reach it with the definition skipped?** The ticket makes every such value usable in later blocks, but here there would be no value to give, which breaks rule 7, 8 or 10. So that use is refused, as an unknown name. Every way to the block counts, through any other blocks, and each `jump_if` is taken to go either way, whatever its condition.
 
 ## Rules that must always hold
 1. Position n is always the nth newest result, with the value that it had when it joined. Only the oldest value ever drops off.
@@ -16,6 +13,7 @@ The ticket on text is silent on these, so they were decided here.
 7. In text, a name always gives the value that it was given, however long ago, and whatever calls, branches or unfinished results came between.
 8. Bytes made from text always load. Run with the right number of arguments, they never trap on an empty position, an empty cell or a wrong count.
 9. No text crashes the program that imports this package.
+10. Statements act in the order that I wrote them, and one that a branch skips never acts.
 
 ## Other rules
 ### The machine
@@ -37,7 +35,11 @@ The ticket on text is silent on these, so they were decided here.
 - A number that's too large and a list that's too long are readable, so an earlier fault is reported before them.
 - A line with the word `=` defines values, whatever its first word is. An operator or a constant with no name before it is unreadable, and one with too many names has a wrong number of values.
 - A constant is digits, with or without a `-`, and has to fit in a signed 64-bit number.
-- A call isn't a branch, so values that the first block defines after one are still usable everywhere.
+- A call isn't a branch, so a later block can't define a name for itself just because the first block defines it after a call.
+- A block that no chain of branches from the first block leads to may use all of the first block's values, and its branches take none away from other blocks.
+- A statement that follows its block's `jump` or `ret` is misplaced, and makes no name unknown, either by branching or by defining it.
+- Text is refused as soon as it needs 257 values, though a few more might have fitted on the belt. The line is the one that defines the 257th.
+- A lack of room is reported after any other fault in the same function, even on a later line, and before a fault in a later function.
 - A name that's defined twice is at fault the second time, and an earlier use of it means the first.
 - A block that doesn't end is at fault at its last statement. Text with statements but no function is refused for the first of them, as misplaced. With none at all it has no function, at line 1.
 - An added instruction has the line of the statement that it comes before.
