@@ -228,6 +228,20 @@ test "four hundred texts agree with the model, and end in every way" {
   expect endings.size == 6 and endings.all((_, count) => count >= 5)
 }
 
+// The number was recorded before later blocks could use values that come after a branch.
+test "text that has always been accepted keeps its bytes and its lines" {
+  set_time_limit(120s)
+  var checksum = 0
+  for seed in 0..200 {
+    assembly = belt.assemble(generate(seed)) catch _ { continue }
+    for number in assembly.bytes.map(byte => Int(byte)) + assembly.lines {
+      checksum = checksum *% 1_000_003 +% number
+    }
+  }
+
+  expect checksum == 1397227790694712677
+}
+
 test "damaged text is refused, or else agrees with the model" (seed: Int) {
   set_time_limit(120s)
   lines = generate(seed).lines().map(line => line.words().map(word => copy word))

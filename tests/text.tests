@@ -81,6 +81,16 @@ test "a shared result is finished and saved before the first branch, which would
   expect run(text, [17, 5]) == [2, 3] and run(text, [0, 5]) == [0, 5]
 }
 
+test "a later block can have its own value of a name that the first defines after a branch" {
+  text = "function f a -> 1 / jump_if a other / x = constant 5 / y = add x x / jump last y"
+    + " / label other / x = constant 6 / ret x / label last x / ret x"
+  expect run(text, [0]) == [10] and run(text, [1]) == [6]
+  expect assemble(text).lines == [1, 2, 3, 4, 5, 6, 7, 8, 9, 10]
+  expect listing(text)
+    == "function 1 -> 1, jump_if b0 L0 [], constant 5, add b0 b0, jump L1 [b0], "
+      + "label takes 0, constant 6, ret [b0], label takes 1, ret [b0]"
+}
+
 // Defines v1 = x + x, v2 = v1 + x, and so on.
 fn chain(length: Size) -> Text {
   "function f x -> 1 / v1 = add x x"
