@@ -58,6 +58,11 @@ pub type Action =
 
 pub fn Action.is_branch(self) -> Bool { self is :jump(_) | :jump_if(_) }
 
+// Where a branch goes.
+pub fn Action.label(self) -> Size? {
+  if self is :jump(label) | :jump_if(label) { Size(label) } else { none }
+}
+
 pub fn Action.ends_block(self) -> Bool { self is :jump(_) | :ret }
 
 pub spec fn Action.takes(self, operands: Int) -> Bool {
