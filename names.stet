@@ -78,7 +78,7 @@ fn resolve_function(sources: [syntax.Function], functions: Map<Str, Size>, numbe
   labels = first_positions(source.blocks[1..].map(block => block.name))
   var scope = Scope { sources, functions, source, results, labels }
 
-  first = scope.block(source.blocks[0])
+  first = scope.block(source.blocks[0], is_first: true)
 
   // Every block can use the values that come before the first branch.
   lasting =
@@ -101,7 +101,7 @@ fn resolve_function(sources: [syntax.Function], functions: Map<Str, Size>, numbe
     }
 
     scope.forget_values_from(lasting)
-    blocks.push(scope.block(block))
+    blocks.push(scope.block(block, is_first: false))
   }
 
   prove blocks[1..].map(label => Int(label.parameters.count())) == scope.label_counts()
@@ -132,7 +132,7 @@ spec fn Scope.accepts(self, block: Block) -> Bool {
   block.is_well_formed() and every step in block.steps { @has_counts(step) }
 }
 
-fn Scope.block(edit self, block: syntax.Block) -> Block fails Refusal {
+fn Scope.block(edit self, block: syntax.Block, is_first: Bool) -> Block fails Refusal {
   from block
 
   // The block's values are numbered from the next free number, and never go down.
@@ -173,7 +173,7 @@ fn Scope.block(edit self, block: syntax.Block) -> Block fails Refusal {
     fail Refusal { line: steps.last()?.line else block.line, reason: :unended_block }
   }
 
-  Block { line: block.line, parameters, steps }
+  Block { line: block.line, is_first, parameters, steps }
 }
 
 fn Scope.step(edit self, statement: Statement) -> Step fails Reason {

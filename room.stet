@@ -12,9 +12,12 @@ pub data Home { value: Value, cell: Cell }
 type Life { last_use: Int = 0, cell: Cell? = none }
 
 pub type Room {
-  shared: Set<Value>,      // The first block's values that another block uses.
-  free: List<Cell>,        // The lowest is last, since a call's memory depends on its highest cell.
-  lives: List<Life> = [],  // One for each value that the current block could use.
+  shared: Set<Value>,  // The first block's values that another block uses.
+  shared_cells: Map<Value, Cell> = Map(),
+  free: List<Cell>,  // The lowest is last, since a call's memory depends on its highest cell.
+  is_in_first_block: Bool = true,
+  first_own: Value = 0,    // The first value that the current block defines.
+  lives: List<Life> = [],  // One for each value from there on.
 }
 
 pub fn Room.new(function: Function) -> Room {
@@ -32,11 +35,15 @@ pub fn Room.new(function: Function) -> Room {
 
 // Finds cells for the values of the function's next block.
 pub fn Room.enter(edit self, block: Block) fails Refusal {
-  @lives.truncate(block.parameters.first)
-  @lives.grow_to(block.parameters.end, Life {})
+  @is_in_first_block = block.is_first
+  @first_own = block.parameters.first
+  @lives.clear()
+  @lives.grow_by(block.parameters.count(), Life {})
   for step in block.steps {
-    @lives.grow_to(step.results.end, Life {})
-    for value in step.operands { @lives[value].last_use = step.line }
+    @lives.grow_by(step.results.count(), Life {})
+    for value in step.operands {
+      if edit @life(value) is some(life) { life.last_use = step.line }
+    }
   }
 
   @reserve(block.parameters, block.line)
@@ -50,25 +57,34 @@ pub fn Room.enter(edit self, block: Block) fails Refusal {
 }
 
 fn Room.reserve(edit self, values: Span, line: Int) fails Refusal {
-  proved require values.end <= @lives.size
-
   for value in values.first..values.end {
     if @is_needed_after(value, line) {
-      @lives[value].cell = @free.pop() else fail Refusal { line, reason: :no_room }
+      cell = @free.pop() else fail Refusal { line, reason: :no_room }
+      if @is_shared(value) {
+        @shared_cells[value] = cell
+      } else if edit @life(value) is some(life) {
+        life.cell = cell
+      }
     }
   }
 }
 
-pub fn Room.is_shared(self, value: Value) -> Bool { @shared.has(value) }
+// Returns none for a value that's another block's.
+fn Room.life(self, value: Value) -> edit Life? { @lives.get(value - @first_own) }
+
+// A later block's own value can have the number of a shared one that the block can't use.
+pub fn Room.is_shared(self, value: Value) -> Bool {
+  (@is_in_first_block or value < @first_own) and @shared.has(value)
+}
 
 pub fn Room.is_needed_after(self, value: Value, line: Int) -> Bool {
-  (@lives.get(value) is some(life) and life.last_use > line) or @is_shared(value)
+  (@life(value) is some(life) and life.last_use > line) or @is_shared(value)
 }
 
 // Every value that the current block needs has one.
-pub fn Room.cell(self, value: Value) -> Cell? { try @lives.get(value)?.cell }
+pub fn Room.cell(self, value: Value) -> Cell? {
+  if @is_shared(value) { @shared_cells.get(value) } else { try @life(value)?.cell }
+}
 
 // These are known once the first block has been entered.
-pub fn Room.homes(self) -> List<Home> {
-  @shared.filter_map(value => Home { value, cell: try @cell(value) })
-}
+pub fn Room.homes(self) -> List<Home> { @shared_cells.map((value, cell) => Home { value, cell }) }

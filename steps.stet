@@ -24,7 +24,13 @@ pub fn Function.header(self, block: Size) -> Instruction {
 }
 
 // The values before its parameters are the first block's.
-pub data Block { line: Int, parameters: Span, steps: List<Step> }
+pub data Block { line: Int, is_first: Bool, parameters: Span, steps: List<Step> }
+
+// How many of the values at one of a block's steps are the first block's, and so can outlast a
+// branch.
+pub fn Block.lasting_at(self, step: Step) -> Size {
+  if @is_first { step.results.first } else { @parameters.first }
+}
 
 pub type Step {
   pub readonly line: Int,

@@ -119,6 +119,11 @@ pub fn Writer.fill(edit self, cell: Cell) fails Lost {
   end_cycle(edit @timeline)
 }
 
+// Whether each shared value before `end` is in its cell.
+fn Writer.has_saved(self, end: Value) -> Bool {
+  @homes.all(home => home.value >= end or @cells[home.cell] == home.value)
+}
+
 // Writes the next step's own instruction.
 pub fn Writer.perform(edit self) fails Lost {
   proved require @has_next()
@@ -127,7 +132,7 @@ pub fn Writer.perform(edit self) fails Lost {
   step = @block.steps[@done]
   lost = Lost { line: step.line }
   ages = step.operands.map(value => @age_of(value) else fail lost)
-  if step.action.is_branch() and @homes.any(home => @cells[home.cell] != home.value) { fail lost }
+  if step.action.is_branch() and not @has_saved(@block.lasting_at(step)) { fail lost }
 
   @code.push(Written { instruction: instruction_for(step.action, ages), line: step.line })
   @done += 1

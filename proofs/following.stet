@@ -59,7 +59,7 @@ pub spec fn Known.next(self, block: Block, homes: [Home], written: Written) -> K
     :fill(cell) => Known { ..self, record: @record.start(1, try @cells[cell]).end_cycle() }
     else => {
       if not @performs(step, written.instruction) { return none }
-      if step.action.is_branch() and not @has_saved(homes) { return none }
+      if step.action.is_branch() and not @has_saved(homes, block.lasting_at(step)) { return none }
       Known { ..self, record: record_after(@record, step), done: @done + 1 }
     }
   }
@@ -73,8 +73,8 @@ pub spec fn Known.value_at(self, age: Int) -> Value? {
   }
 }
 
-pub spec fn Known.has_saved(self, homes: [Home]) -> Bool {
-  every home in homes { @cells[home.cell] == home.value }
+pub spec fn Known.has_saved(self, homes: [Home], end: Value) -> Bool {
+  every home in homes { home.value >= end or @cells[home.cell] == home.value }
 }
 
 // Whether an instruction does a step's action, to the ages at which its operands are.
