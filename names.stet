@@ -1,8 +1,9 @@
 // Turns names into numbers, and finds the first line at fault.
 
 import ./instructions { Count, Target, belt_size }
+import ./paths
 import ./refusals { NameKind, Reason, Refusal }
-import ./steps { Action, Block, Function, Signature, Span, Step, Values, is_well_formed }
+import ./steps { Action, Block, Function, Signature, Span, Step, Value, Values, is_well_formed }
 import ./syntax { Statement }
 
 // The functions that come before the first fault, and that fault if there is one.
@@ -47,6 +48,40 @@ fn first_positions(names: [Str]) -> Map<Str, Size> {
   positions
 }
 
+// The first block's values, as a later block sees them.
+type Outer {
+  names: Set<Str> = Set(),  // A value's number is its position here.
+  early: Size = 0,  // How many come before the first branch. No block can reuse their names.
+  lasting: Size = 0,  // How many have been defined, however the block is reached.
+  hidden: Set<Value> = Set(),  // Those whose names the block defines for itself.
+}
+
+fn Outer.new(first: Block, take names: Set<Str>) -> Outer {
+  early = first.steps.first_where(step => step.action.is_branch())?.results.first else names.size
+  Outer { names, early }
+}
+
+fn Outer.enter(edit self, block: syntax.Block, lasting: Size) {
+  @lasting = lasting
+  @hidden = Set()
+
+  // A parameter needs no hiding, as nothing comes before it.
+  for statement in block.body() {
+    for name in statement.results {
+      if @find(name) is some(value) and value >= @early { @hidden.add(value) }
+    }
+  }
+}
+
+fn Outer.find(self, name: Str) -> Value? {
+  value = Size(try @names.position(name))
+  if value < @lasting and not @hidden.has(value) { value } else { none }
+}
+
+fn Outer.is_early(self, name: Str) -> Bool {
+  @names.position(name) is some(value) and value < @early
+}
+
 // What the names in one function may refer to.
 type Scope {
   sources: [syntax.Function],
@@ -54,7 +89,8 @@ type Scope {
   source: read syntax.Function,
   results: Count,
   labels: Map<Str, Size>,
-  values: Set<Str> = Set(),  // A value's number is its position here.
+  outer: Outer = Outer {},
+  own: Set<Str> = Set(),  // The current block's values, whose numbers follow the lasting ones.
 }
   claim every _, number in @functions { number < @sources.size }
   claim every _, label in @labels { label + 1 < @source.blocks.size }
@@ -79,28 +115,25 @@ fn resolve_function(sources: [syntax.Function], functions: Map<Str, Size>, numbe
   var scope = Scope { sources, functions, source, results, labels }
 
   first = scope.block(source.blocks[0], is_first: true)
+  scope.outer = Outer(first, replace(edit scope.own, Set()))
+  onward = source.blocks[1..].map(block => scope.destinations(block))
+  lasting = paths.count_lasting(first, onward, scope.outer.names.size)
 
-  // Every block can use the values that come before the first branch.
-  lasting =
-    first.steps.first_where(step => step.action.is_branch())?.results.first else scope.values.size
   var blocks: List<Block> = [first]
   for label, block in source.blocks[1..] {
-    // Each later block starts from the lasting values, which are all defined at every branch.
-    invariant blocks.size == label + 1 and lasting <= scope.values.size
+    invariant blocks.size == label + 1
     invariant every at, done in blocks {
       scope.accepts(done)
         and done.parameters.count() == source.blocks[at].parameters.size
-        and done.parameters.first == (if at == 0 { 0 } else { lasting })
-        and every step in done.steps {
-          not step.action.is_branch() or lasting <= step.results.first
-        }
+        and done.parameters.first == (if at == 0 { 0 } else { lasting[at - 1] })
     }
 
     if scope.labels.get(block.name) != label {
       fail Refusal { line: block.line, reason: :already_defined(:label, block.name) }
     }
 
-    scope.forget_values_from(lasting)
+    scope.outer.enter(block, lasting[label])
+    scope.own = Set()
     blocks.push(scope.block(block, is_first: false))
   }
 
@@ -111,14 +144,12 @@ fn resolve_function(sources: [syntax.Function], functions: Map<Str, Size>, numbe
 // A number of results that's beyond 64 bits is too many, like any other above 16.
 fn result_count(source: syntax.Function) -> Int { source.results.to_int() else Int.max_value() }
 
-fn Scope.forget_values_from(edit self, first: Size) {
-  claim @values.size == min(old @values.size, first)
-
-  for position in reverse first..@values.size {
-    name = @values.key_at(position)
-    @values.swap_remove(name)
-  }
+// The labels that a block branches to. An unknown one is left to be refused when its line comes.
+fn Scope.destinations(self, block: syntax.Block) -> List<Size> {
+  block.body().filter_map(statement => @labels.get(try statement.verb.label()))
 }
+
+fn Scope.next_value(self) -> Value { @outer.lasting + @own.size }
 
 spec fn Scope.label_counts(self) -> [Int] {
   @source.blocks[1..].map(label => Int(label.parameters.size))
@@ -138,11 +169,11 @@ fn Scope.block(edit self, block: syntax.Block, is_first: Bool) -> Block fails Re
   // The block's values are numbered from the next free number, and never go down.
   claim if succeeds {
     @accepts(result)
-      and result.parameters.first == old @values.size
+      and result.parameters.first == (old self).next_value()
       and result.parameters.count() == block.parameters.size
-      and result.parameters.end <= @values.size
+      and result.parameters.end <= @next_value()
       and (every step in result.steps {
-        result.parameters.end <= step.results.first <= @values.size
+        result.parameters.end <= step.results.first <= @next_value()
       })
       and every later, step in result.steps {
         every earlier in result.steps[..later] { earlier.results.first <= step.results.first }
@@ -152,13 +183,13 @@ fn Scope.block(edit self, block: syntax.Block, is_first: Bool) -> Block fails Re
   parameters = @define(block.parameters) catch reason { fail Refusal { line: block.line, reason } }
   var steps = List<Step>()
   for statement in block.statements {
-    invariant @values.size == (steps.last()?.results.end else parameters.end)
-      and parameters.end <= @values.size
+    invariant @next_value() == (steps.last()?.results.end else parameters.end)
+      and parameters.end <= @next_value()
     invariant every at, step in steps {
       @has_counts(step)
         and (at + 1 == steps.size or not step.action.ends_block())
         and step.results.first == (if at == 0 { parameters.end } else { steps[at - 1].results.end })
-        and parameters.end <= step.results.first <= @values.size
+        and parameters.end <= step.results.first <= @next_value()
         and every earlier in steps[..at] { earlier.results.first <= step.results.first }
     }
 
@@ -179,7 +210,8 @@ fn Scope.block(edit self, block: syntax.Block, is_first: Bool) -> Block fails Re
 fn Scope.step(edit self, statement: Statement) -> Step fails Reason {
   from statement
   claim if succeeds {
-    @has_counts(result) and result.results == Span { first: old @values.size, end: @values.size }
+    @has_counts(result)
+      and result.results == Span { first: (old self).next_value(), end: @next_value() }
   }
 
   operands = @look_up(statement.operands)
@@ -233,19 +265,24 @@ fn check_count(word: Str, expected: Int, given: Int) fails Reason {
 
 fn Scope.look_up(self, names: [Str]) -> Values fails Reason {
   check_length(names)
-  names.map(name => Size(@values.position(name) else fail Reason.unknown_name(:value, name)))
+  names.map(name => @find(name) else fail Reason.unknown_name(:value, name))
+}
+
+fn Scope.find(self, name: Str) -> Value? {
+  position = @own.position(name) else return @outer.find(name)
+  @outer.lasting + position
 }
 
 fn Scope.define(edit self, names: [Str]) -> Span fails Reason {
   from names
 
   check_length(names)
-  first = @values.size
+  first = @next_value()
   for name in names {
-    if not @values.add(name) { fail :already_defined(:value, name) }
+    if @outer.is_early(name) or not @own.add(name) { fail :already_defined(:value, name) }
   }
 
-  Span { first, end: @values.size }
+  Span { first, end: @next_value() }
 }
 
 fn check_length(names: [Str]) fails Reason {

@@ -24,7 +24,7 @@ test "values are numbered in order, and each later block starts again after the 
   ]
 }
 
-test "a value is usable from the next statement, in its block or if it comes before any branch" {
+test "a value is usable from the next statement, in its block or if no branch can skip it" {
   start = "function f a -> 0 / b = add a a / jump_if a l / c = add a a / jump l / label l"
   expect refusal("{start} / c = add a b / ret") == "accepted"
   expect refusal("{start} / d = add a c / ret") == "line 7: there's no value `c` here"
@@ -34,6 +34,53 @@ test "a value is usable from the next statement, in its block or if it comes bef
   expect refusal("{start} / ret / label m p / ret / label n / jump m p")
     == "line 11: there's no value `p` here"
   expect refusal("{start} / ret / function g -> 1 / ret a") == "line 9: there's no value `a` here"
+}
+
+// `x` is defined on the way to `late`, and not on the way to `early`. The next line is the fifth.
+const forked = "function f a -> 1 / jump_if a early / x = add a a / jump late"
+
+fn unknown_x(line: Int) -> Text { "line {line}: there's no value `x` here" }
+
+test "a value is unknown in a block that can be reached without it, by any number of branches" {
+  expect refusal("{forked} / label late / ret x / label early / ret a") == "accepted"
+  expect refusal("{forked} / label late / ret x / label early / ret x") == unknown_x(8)
+
+  way = each("jump late", "jump_if a late / ret a", "jump via / label via / jump late")
+  expect refusal("{forked} / label late / ret x / label early / {way}") == unknown_x(6)
+}
+
+test "a block that nothing leads to can use any value, and takes none from another" {
+  blocks = "label late / ret x / label early / ret a / label dead / jump_if x late / jump early"
+  expect refusal("{forked} / {blocks}") == "accepted"
+}
+
+test "a block's own name hides the first block's, from its start and in no other block" {
+  start = "{forked} / label early / ret a / label late"
+  expect refusal("{start} / x = add x a / ret x") == unknown_x(8)
+  expect refusal("{start} / y = add x a / q x = div y y / ret q") == unknown_x(8)
+  expect refusal("{start} / x = add a a / jump next / label next / ret x") == "accepted"
+  expect refusal("{start} / x = add a a / x = add a a / ret x")
+    == "line 9: the value `x` is already defined"
+  expect refusal("{start} / jump next x / label next x / x = add x x / ret x")
+    == "line 10: the value `x` is already defined"
+}
+
+test "a skipped value is reported before a later fault, and after an earlier one" {
+  start = "{forked} / label late / ret x / label early"
+  expect refusal("{start} / {each("jump late a", "jump_if q late", "call g / jump late")}")
+    == unknown_x(6)
+  expect refusal("{start} / jump nowhere") == "line 8: there's no label `nowhere` here"
+  expect refusal("{forked} / label early / call g / jump late / label late / ret x")
+    == "line 6: there's no function `g` here"
+}
+
+test "a misplaced statement makes no name unknown" {
+  blocks = each(
+    "label late / ret x / label early / ret a / jump late",
+    "label early / ret a / label late / ret x / x = constant 1",
+  )
+
+  expect resolved("{forked} / {blocks}").refusal is some(Refusal { line: 9, reason: :misplaced(_) })
 }
 
 test refusal {

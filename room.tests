@@ -42,3 +42,14 @@ test "a shared value is needed from its definition to the function's end" {
   expect room_of(text).homes().size == 256
   expect room_of("{text} / label m p / jump m p") fails Refusal { line: 1029, reason: :no_room }
 }
+
+test "a shared value takes room even in a block that can't use it, whose own values are freed" {
+  text = "function f a -> 0 / jump_if a out{constants("s", 255)} / jump l"
+    + " / label l{uses("s", 255)} / ret / label out"
+  one_by_one = "{constants("v", 1)}{uses("v", 1)}{constants("s", 1)}{uses("s", 1)}"
+  expect room_of("{text}{one_by_one} / ret").free.size == 1
+  expect room_of("{text}{constants("v", 2)}{uses("v", 2)} / ret") fails Refusal {
+    line: 518,
+    reason: :no_room,
+  }
+}

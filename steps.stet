@@ -2,8 +2,8 @@
 
 import ./instructions { Count, Instruction, Operator, Target, belt_size }
 
-// A value's position among those that are usable, in the order that they were defined. So every
-// block after the first numbers its own values from the same place.
+// A value's position among those that a block is sure to have, in the order that they were defined.
+// So a later block numbers its own values after those that it has from the first.
 pub type Value = Size
 pub type Values = List<Value> where it.size <= belt_size
 

@@ -11,6 +11,12 @@ pub data Function { name: Str, results: Numeral, blocks: List<Block> } where blo
 // A function's first block has the function's line, name and parameters.
 pub data Block { line: Int, name: Str, parameters: List<Str>, statements: List<Statement> = [] }
 
+// Leaves out any statements that are misplaced after the block's jump or ret.
+pub fn Block.body(self) -> [Statement] {
+  last = @statements.find_where(each => each.verb is :jump(_) | :ret) else return @statements
+  @statements[..last + 1]
+}
+
 // The first operand of a jump_if is its condition.
 pub data Statement { line: Int, results: List<Str> = [], verb: Verb, operands: List<Str> = [] }
   where match verb {
@@ -31,6 +37,11 @@ pub fn Verb.word(self) -> Str {
     :constant(_) => "constant"
     :compute(operator) => operator.name
   }
+}
+
+// Where a branch goes.
+pub fn Verb.label(self) -> Str? {
+  if self is :jump(name) | :jump_if(name) { name } else { none }
 }
 
 type Line = function(Function) | label(Block) | statement(Statement)

@@ -81,6 +81,71 @@ test "a shared result is finished and saved before the first branch, which would
   expect run(text, [17, 5]) == [2, 3] and run(text, [0, 5]) == [0, 5]
 }
 
+test "a later block can use a quotient that a branch guards" {
+  text = """
+    function share total people -> 1
+      zero = constant 0
+      none = equal people zero
+      jump_if none nobody
+      each rest = div total people
+      jump_if rest round_up
+      ret each
+    label round_up
+      one = constant 1
+      more = add each one
+      ret more
+    label nobody
+      ret zero
+    """
+  expect run(text, [7, 2]) == [4] and run(text, [6, 2]) == [3] and run(text, [7, 0]) == [0]
+}
+
+test "a loop can use a value that comes after a branch, and no jump is added" {
+  text = "function triangle n -> 1 / zero = constant 0 / low = less n zero / jump_if low negative"
+    + " / one = constant 1 / jump test zero n"
+    + " / label test sum left / jump_if left step sum left / ret sum"
+    + " / label step sum left / next = add sum left / fewer = sub left one / jump test next fewer"
+    + " / label negative / ret zero"
+  expect run(text, [4]) == [10] and run(text, [-3]) == [0]
+  expect run(text, [4], Limits { max_jumps: 9 }) == [10]
+
+  found = trap(text, [4], Limits { max_jumps: 8 })
+  expect found.fault == :too_many_jumps and assemble(text).line_of(found.site) == 13
+}
+
+test "a result that comes after one branch is finished and saved before the next" {
+  text = "function f a b -> 1 / jump_if b skip / p = mul a a / jump use"
+    + " / label use / ret p / label skip / ret b"
+  expect run(text, [5, 0]) == [25] and run(text, [5, 2]) == [2]
+  expect listing(text)
+    == "function 2 -> 1, spill s1 b1, jump_if b1 L1 [], "
+      + "mul b0 b0, wait, wait, spill s0 b0, jump L0 [], "
+      + "label takes 0, fill s0, ret [b0], label takes 0, fill s1, ret [b0]"
+}
+
+test "a value that a branch may have skipped is refused" {
+  text = "function f a -> 1 / jump_if a on / x = constant 5 / jump on / label on / ret x"
+  expect assemble(text) fails Refusal { line: 6, reason: :unknown_name(:value, "x") }
+}
+
+test "a name that a block defines for itself is unknown there until then" {
+  start = "function f a -> 1 / jump_if a out / x = constant 5 / jump on / label on / y = add x x"
+  expect run("{start} / z = add y y / ret z / label out / ret a", [0]) == [20]
+  expect assemble("{start} / x = add y y / ret x / label out / ret a") fails Refusal {
+    line: 6,
+    reason: :unknown_name(:value, "x"),
+  }
+}
+
+test "a value that a later block defines stays in that block" {
+  text = "function f a -> 1 / jump one / label one / x = add a a / jump two / label two / ret x"
+  expect assemble(text) fails Refusal { line: 7, reason: :unknown_name(:value, "x") }
+
+  hiding = "function f a -> 2 / jump_if a out / x = constant 5 / jump one / label out / ret a a"
+    + " / label one / x = constant 6 / jump two x / label two y / ret x y"
+  expect run(hiding, [0]) == [5, 6]
+}
+
 test "a later block can have its own value of a name that the first defines after a branch" {
   text = "function f a -> 1 / jump_if a other / x = constant 5 / y = add x x / jump last y"
     + " / label other / x = constant 6 / ret x / label last x / ret x"
@@ -97,15 +162,29 @@ fn chain(length: Size) -> Text {
     + List.filled_by(length - 1, n => " / v{n + 2} = add v{n + 1} x").join("")
 }
 
-fn chain_and_sum(length: Size) -> Text {
+fn sum(length: Size) -> Text {
   sums = List.filled_by(length - 2, n => " / s{n + 3} = add s{n + 2} v{n + 3}").join("")
-  "{chain(length)} / s2 = add v1 v2{sums} / ret s{length}"
+  "s2 = add v1 v2{sums} / ret s{length}"
+}
+
+fn chain_and_sum(length: Size) -> Text { "{chain(length)} / {sum(length)}" }
+
+fn guarded_chain_and_sum(length: Size) -> Text {
+  start = chain(length).replace("-> 1", "-> 1 / z = sub x x / jump_if z out")
+  "{start} / jump total / label total / {sum(length)} / label out / ret z"
 }
 
 test "250 values can wait to be used, and 300 can't" {
   expect run(chain_and_sum(250), [1]) == [31625]
   expect run(chain_and_sum(256), [1]) == [33152]
   expect assemble(chain_and_sum(300)) fails Refusal { line: 257, reason: :no_room }
+}
+
+test "250 values that come after a branch can be shared, and 300 can't" {
+  expect run(guarded_chain_and_sum(250), [1]) == [31625]
+
+  // With x and z, v255 is the 257th.
+  expect assemble(guarded_chain_and_sum(300)) fails Refusal { line: 258, reason: :no_room }
 }
 
 test "length is no limit" {
