@@ -142,6 +142,49 @@ fn generate(seed: Int) -> Text {
   author.lines.join("\n")
 }
 
+// Puts a branch somewhere before the first, so that the values after it are skipped on the way to a
+// new block. That block has its own values of some of the same names.
+fn with_early_exit(text: Str, seed: Int) -> Text {
+  var rng = random.new(seed), lines = text.lines().map(line => copy line)
+  function = text_model.parse(text)[0]
+  first_exit = function[0].first_where(line => line.verb is "jump" | "jump_if" | "ret") else never
+  (at, end) = (1 + rng.below(first_exit.number - 1), function[0].size)
+  own = ["given"] + function[0][at..].flat_map(line => line.defines).first_items(rng.below(30))
+  results = lines[0].words().last()?.to_int() else never
+  exit = ["label exit given"]
+    + List.filled_by(own.size - 1, n => "{own[n + 1]} = add given {own[n]}")
+    + ["ret {List.filled_by(results, n => own[n % own.size]).join(" ")}"]
+  guard: List<Text> = ["leaves = constant {Int(rng.chance(0.2))}", "jump_if leaves exit leaves"]
+  (lines[..at] + guard + lines[at..end] + exit + lines[end..]).join("\n")
+}
+
+// A short function with few names and many branches, whose only faults are in its values' names.
+fn tangle(seed: Int) -> Text {
+  var rng = random.new(seed), lines: List<Text> = ["function f a b -> 1", "c = less a b"]
+  names = ["c", "a", "x", "y", "z"]
+  labels = 2 + rng.below(4)
+  for at in 2..names.size {
+    if rng.chance(0.5) {
+      lines.push("jump_if {names[rng.below(at)]} l{rng.below(labels)} b")
+    }
+
+    lines.push("{names[at]} = {["less", "mul", "sub"][rng.below(3)]} b {names[at - 1]}")
+  }
+
+  for label in 0..labels {
+    lines.push(if rng.chance(0.6) { "jump l{rng.below(labels)} a" } else { "ret a" })
+    lines.push("label l{label} {if rng.chance(0.1) { names[3 + rng.below(2)] } else { "p" }}")
+    lines.push("q = sub {names[rng.below(5)]} b")
+    if rng.chance(0.15) { lines.push("{names[3 + rng.below(2)]} = mul q a") }
+    if rng.chance(0.3) { lines.push("jump_if c l{rng.below(labels)} q") }
+    if rng.chance(0.5) {
+      lines.push("jump_if {names[rng.below(5)]} done {names[rng.below(5)]} q")
+    }
+  }
+
+  lines.join("\n") + "\nret q\nlabel done p q\nr = sub p q\nret r"
+}
+
 fn ages_of(instruction: Instruction) -> (Text, List<Int>) {
   ages: List<u8> = match instruction {
     :jump(_, listed) | :call(_, listed) | :ret(listed) => listed
@@ -201,6 +244,7 @@ fn check_run(functions: [Function], assembly: Assembly) -> Outcome {
 // Returns how some good text ended.
 fn compare(text: Str) -> Text {
   functions = text_model.parse(text)
+  expect functions.all(function => text_model.first_bad_name(function) is none)
   needs = functions.flat_map(function => text_model.needs(function))
   crowded = needs.first_where(((_, count)) => count > 256)?.0
   assembly = belt.assemble(text) catch refusal {
@@ -226,6 +270,32 @@ test "four hundred texts agree with the model, and end in every way" {
   var endings = Map<Text, Int>()
   for seed in 0..400 { endings.increment(compare(generate(seed))) }
   expect endings.size == 6 and endings.all((_, count) => count >= 5)
+}
+
+test "four hundred texts with an early exit agree with the model, and end in every way" {
+  set_time_limit(120s)
+  var endings = Map<Text, Int>()
+  for seed in 0..400 {
+    endings.increment(compare(with_early_exit(generate(seed), seed)))
+  }
+
+  expect endings.size == 6 and endings.all((_, count) => count >= 5)
+}
+
+test "tangled branches are refused just where the model says, and otherwise agree with it" {
+  set_time_limit(120s)
+  var endings = Map<Text, Int>()
+  for seed in 0..5000 {
+    text = tangle(seed)
+    if text_model.first_bad_name(text_model.parse(text)[0]) is some(expected) {
+      expect (belt.assemble(text).bytes.utf8_lossy() catch refusal { "{refusal}" }) == "{expected}"
+      endings.increment(if expected.reason is :unknown_name(_, _) { "unknown" } else { "defined" })
+    } else {
+      endings.increment(compare(text))
+    }
+  }
+
+  expect endings.size == 4 and endings.all((_, count) => count >= 50)
 }
 
 // The number was recorded before later blocks could use values that come after a branch.

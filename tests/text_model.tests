@@ -1,7 +1,7 @@
-// What README.md says of good text, worked out from its words alone. It uses the package's types
-// and none of its code, so keep it that way.
+// What README.md says of text and its names, worked out from its words alone. It uses the package's
+// types and none of its code, so keep it that way.
 
-import belt { Fault, Limits, Operator }
+import belt { Fault, Limits, Operator, Refusal }
 import ./model
 
 // `target` is a label, a function or a constant's digits.
@@ -41,6 +41,55 @@ fn parse_line(number: Int, words: [Text]) -> Line {
   }
 }
 
+fn Line.is_branch(self) -> Bool { @verb is "jump" | "jump_if" }
+
+fn destination(function: Function, branch: Line) -> Int {
+  1 + (function[1..].find_where(block => block[0].target == branch.target) else never)
+}
+
+// Whether one of these lines begins a chain of branches that ends at a block.
+fn leads_to(function: Function, lines: [Line], block: Int) -> Bool {
+  var passed = copy lines, reached = Set<Int>()
+  while passed.pop() is some(line) {
+    if line.is_branch() and reached.add(destination(function, line)) {
+      passed.extend(function[destination(function, line)])
+    }
+  }
+
+  reached.has(block)
+}
+
+fn defines(lines: [Line], name: Text) -> Bool { lines.any(line => line.defines.has(name)) }
+
+// Whether a name in a later block means the first block's value.
+fn can_borrow(function: Function, block: Int, name: Text) -> Bool {
+  at = function[0].find_where(line => line.defines.has(name)) else return false
+  not defines(function[block], name) and not leads_to(function, function[0][..at], block)
+}
+
+// The first name of a value that's unknown or already defined, in a function with no other fault.
+pub fn first_bad_name(function: Function) -> Refusal? {
+  early = function[0].split_where(line => line.is_branch()).first() else never
+  for number, block in function {
+    var usable = Set.of(if number == 0 { [] } else { early.flat_map(line => line.defines) })
+    for line in block {
+      for name in line.uses {
+        if not usable.has(name) and not can_borrow(function, number, name) {
+          return Refusal { line: line.number, reason: :unknown_name(:value, name) }
+        }
+      }
+
+      for name in line.defines {
+        if not usable.add(name) {
+          return Refusal { line: line.number, reason: :already_defined(:value, name) }
+        }
+      }
+    }
+  }
+
+  none
+}
+
 data Runner { functions: [Function], limits: Limits, jumps: Int = 0 }
 
 pub fn run(functions: [Function], arguments: [Int], limits: Limits) -> List<Int> fails Stop {
@@ -50,7 +99,7 @@ pub fn run(functions: [Function], arguments: [Int], limits: Limits) -> List<Int>
 
 fn Runner.call(edit self, number: Int, arguments: [Int], depth: Int) -> List<Int> fails Stop {
   blocks = @functions[number]
-  var values = Map<Text, Int>(), block = 0, at = 0
+  var values = Map<Text, Int>(), first_values = Map<Text, Int>(), block = 0, at = 0
   assign(edit values, blocks[0][0], arguments)
   loop {
     at += 1
@@ -61,7 +110,8 @@ fn Runner.call(edit self, number: Int, arguments: [Int], depth: Int) -> List<Int
       "jump_if" if operands[0] == 0 => {}
       "jump" | "jump_if" => {
         @count_jump(line)
-        block = 1 + (blocks[1..].find_where(each => each[0].target == line.target) else never)
+        if block == 0 { first_values = values } else { values = first_values }
+        block = destination(blocks, line)
         at = 0
         assign(edit values, blocks[block][0], operands[Int(line.verb == "jump_if")..])
       }
@@ -106,10 +156,13 @@ fn shared(function: Function) -> Set<Text> {
 // How many values are still needed after each line, by its number.
 pub fn needs(function: Function) -> List<(Int, Int)> {
   var counts = List<(Int, Int)>()
-  for block in function {
-    var needed = shared(function)
+  for number, block in function {
+    var needed = if number == 0 { shared(function) } else { borrowed(block) }
+
+    // The other shared values are needed too, even if this block has its own of the same names.
+    elsewhere = shared(function).size - needed.size
     for line in reverse block {
-      counts.push((line.number, needed.size))
+      counts.push((line.number, needed.size + elsewhere))
       for name in line.defines { needed.swap_remove(name) }
       needed.extend(line.uses)
     }
