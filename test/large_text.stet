@@ -36,6 +36,23 @@ fn many_labels() -> Text {
   "function f x -> 1\n{start}\njump l0 x\n{labels}\nlabel l{size / 3} a\nret a"
 }
 
+// Each branch has one more value than the last. The blocks take turns to have few and many.
+fn many_exits() -> Text {
+  count = size / 4
+  exits = lines(count, n => "v{n + 1} = add v{n} x\njump_if v0 l{n + 1}")
+  labels = lines(count / 2, n => "label l{n + 1}\nret v1\nlabel l{count - n}\nret v{count / 2}")
+  "function f x -> 1\nv0 = sub x x\n{exits}\njump l{count}\n{labels}"
+}
+
+// Every label has a branch from the first block, and leads back through all those before it.
+fn backward_labels() -> Text {
+  count = size / 4
+  exits = lines(count, n => "v{n + 1} = add v{n} x\njump_if v0 l{count - n}")
+  labels = lines(count, n => "label l{n + 1}\njump l{n}")
+  "function f x -> 1\nv0 = sub x x\njump_if v0 out\n{exits}\njump l{count}"
+    + "\nlabel out\nret x\nlabel l0\nret v1\n{labels}"
+}
+
 fn many_functions() -> Text {
   functions = lines(size / 3, n => "function f{n} a -> 1\nb = call f{n + 1} a\nret b")
   "{functions}\nfunction f{size / 3} a -> 1\nret a"
@@ -58,6 +75,8 @@ fn main() -> u8 {
     check("crowded block", crowded_block(), 2),
     check("wide calls", wide_calls(size / 4), 1),  // Its lines are ten times as long.
     check("many labels", many_labels(), 1 + size / 3 * 2),
+    check("many exits", many_exits(), size / 8),
+    check("backward labels", backward_labels(), 1),
     check("many functions", many_functions(), 1),
   ]
 
