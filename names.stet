@@ -55,6 +55,7 @@ type Outer {
   lasting: Size = 0,  // How many have been defined, however the block is reached.
   hidden: Set<Value> = Set(),  // Those whose names the block defines for itself.
 }
+  claim @lasting <= @names.size
 
 fn Outer.new(first: Block, take names: Set<Str>) -> Outer {
   early = first.steps.first_where(step => step.action.is_branch())?.results.first else names.size
@@ -62,6 +63,9 @@ fn Outer.new(first: Block, take names: Set<Str>) -> Outer {
 }
 
 fn Outer.enter(edit self, block: syntax.Block, lasting: Size) {
+  proved require lasting <= @names.size
+  claim @lasting == lasting
+
   @lasting = lasting
   @hidden = Set()
 
@@ -121,11 +125,18 @@ fn resolve_function(sources: [syntax.Function], functions: Map<Str, Size>, numbe
 
   var blocks: List<Block> = [first]
   for label, block in source.blocks[1..] {
+    // Each later block starts from its lasting values, which every branch to it has.
     invariant blocks.size == label + 1
     invariant every at, done in blocks {
       scope.accepts(done)
         and done.parameters.count() == source.blocks[at].parameters.size
+        and done.is_first == (at == 0)
         and done.parameters.first == (if at == 0 { 0 } else { lasting[at - 1] })
+        and every step in done.steps {
+          if step.action.label() is some(to) {
+            to < lasting.size and lasting[to] <= done.lasting_at(step) <= step.results.first
+          }
+        }
     }
 
     if scope.labels.get(block.name) != label {
@@ -146,7 +157,11 @@ fn result_count(source: syntax.Function) -> Int { source.results.to_int() else I
 
 // The labels that a block branches to. An unknown one is left to be refused when its line comes.
 fn Scope.destinations(self, block: syntax.Block) -> List<Size> {
-  block.body().filter_map(statement => @labels.get(try statement.verb.label()))
+  block.body().filter_map(statement => @destination(statement.verb))
+}
+
+fn Scope.destination(self, verb: syntax.Verb) -> Size? {
+  if verb is :jump(name) | :jump_if(name) { @labels.get(name) } else { none }
 }
 
 fn Scope.next_value(self) -> Value { @outer.lasting + @own.size }
@@ -157,6 +172,10 @@ spec fn Scope.label_counts(self) -> [Int] {
 
 spec fn Scope.has_counts(self, step: Step) -> Bool {
   step.has_counts(@sources.map(signature_of), @label_counts(), @results)
+}
+
+spec fn Scope.goes_the_same_way(self, verb: syntax.Verb, action: Action) -> Bool {
+  action.ends_block() == (verb is :jump(_) | :ret) and action.label() == @destination(verb)
 }
 
 spec fn Scope.accepts(self, block: Block) -> Bool {
@@ -170,19 +189,22 @@ fn Scope.block(edit self, block: syntax.Block, is_first: Bool) -> Block fails Re
   claim if succeeds {
     @accepts(result)
       and result.parameters.first == (old self).next_value()
+      and result.is_first == is_first
       and result.parameters.count() == block.parameters.size
       and result.parameters.end <= @next_value()
       and (every step in result.steps {
         result.parameters.end <= step.results.first <= @next_value()
       })
-      and every later, step in result.steps {
-        every earlier in result.steps[..later] { earlier.results.first <= step.results.first }
+      and result.steps.size == block.statements.size
+      and every at, step in result.steps {
+        @goes_the_same_way(block.statements[at].verb, step.action)
       }
   }
 
   parameters = @define(block.parameters) catch reason { fail Refusal { line: block.line, reason } }
   var steps = List<Step>()
-  for statement in block.statements {
+  for done, statement in block.statements {
+    invariant steps.size == done
     invariant @next_value() == (steps.last()?.results.end else parameters.end)
       and parameters.end <= @next_value()
     invariant every at, step in steps {
@@ -190,7 +212,7 @@ fn Scope.block(edit self, block: syntax.Block, is_first: Bool) -> Block fails Re
         and (at + 1 == steps.size or not step.action.ends_block())
         and step.results.first == (if at == 0 { parameters.end } else { steps[at - 1].results.end })
         and parameters.end <= step.results.first <= @next_value()
-        and every earlier in steps[..at] { earlier.results.first <= step.results.first }
+        and @goes_the_same_way(block.statements[at].verb, step.action)
     }
 
     if steps.last() is some(last) and last.action.ends_block() {
@@ -211,6 +233,7 @@ fn Scope.step(edit self, statement: Statement) -> Step fails Reason {
   from statement
   claim if succeeds {
     @has_counts(result)
+      and @goes_the_same_way(statement.verb, result.action)
       and result.results == Span { first: (old self).next_value(), end: @next_value() }
   }
 

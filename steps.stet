@@ -97,8 +97,8 @@ pub fn Step.distinct_operands(self) -> List<Value> {
   values
 }
 
-// Whether each block ends and numbers its values in order, and each list is as long as it should
-// be.
+// Whether each block ends and numbers its values in order, each list is as long as it should be,
+// and no branch skips a value that's usable after it.
 pub spec fn is_well_formed(functions: [Function]) -> Bool {
   every function in functions {
     function.is_well_formed(functions.map(each => each.signature()))
@@ -112,17 +112,22 @@ pub spec fn Function.signature(self) -> Signature {
 }
 
 pub spec fn Function.is_well_formed(self, signatures: [Signature]) -> Bool {
-  @blocks[0].parameters.first == 0 and every block in @blocks {
-    block.is_well_formed() and every step in block.steps {
+  @blocks[0].parameters.first == 0 and every at, block in @blocks {
+    block.is_first == (at == 0) and block.is_well_formed() and every step in block.steps {
       step.has_counts(
         signatures,
         @blocks[1..].map(label => Int(label.parameters.count())),
         @results,
-      )
-        and (not step.action.is_branch()
-          or every label in @blocks[1..] { label.parameters.first <= step.results.first })
+      ) and @supplies(block, step)
     }
   }
+}
+
+// Whether a branch has all of the first block's values that its label's block can use.
+pub spec fn Function.supplies(self, block: Block, step: Step) -> Bool {
+  label = step.action.label() else return true
+  @blocks.get(label + 1) is some(target)
+    and target.parameters.first <= block.lasting_at(step) <= step.results.first
 }
 
 pub spec fn Block.is_well_formed(self) -> Bool {

@@ -39,11 +39,6 @@ pub fn Verb.word(self) -> Str {
   }
 }
 
-// Where a branch goes.
-pub fn Verb.label(self) -> Str? {
-  if self is :jump(name) | :jump_if(name) { name } else { none }
-}
-
 type Line = function(Function) | label(Block) | statement(Statement)
 
 const blank = ascii_set(" \t")
