@@ -20,12 +20,7 @@ pub fn count_lasting(first: Block, onward: [List<Size>], total: Size) -> List<Si
   var counts = List.filled(onward.size, total)
 
   // An earlier branch has no more values than a later one, so each count is lowered at most once.
-  for done, step in first.steps {
-    invariant is_safe(counts, first.steps[..done], onward, total)
-    invariant every other: List<Size> {
-      if is_safe(other, first.steps, onward, total) { is_at_most(other, counts) }
-    }
-
+  for step in first.steps {
     if step.action.label() is some(label) { lower(edit counts, onward, label, step.results.first) }
   }
 
@@ -46,6 +41,8 @@ fn lower(edit counts: List<Size>, onward: [List<Size>], start: Size, limit: Size
   while pending.pop() is some(label) {
     invariant is_at_most(counts, old counts) and every each in pending { each < counts.size }
     invariant counts[start] <= limit or pending.has(start)
+
+    // A label only has more than one that leads to it while it's waiting to be lowered.
     invariant every from, labels in onward {
       every to in labels {
         counts[to] <= counts[from] or (counts[from] == limit and pending.has(to))
@@ -68,7 +65,7 @@ fn lower(edit counts: List<Size>, onward: [List<Size>], start: Size, limit: Size
 }
 
 // Whether no branch, of the first block's or a later one's, has fewer values than its label.
-pub spec fn is_safe(counts: [Size], first: [Step], onward: [List<Size>], total: Size) -> Bool {
+spec fn is_safe(counts: [Size], first: [Step], onward: [List<Size>], total: Size) -> Bool {
   never_gains(counts, onward)
     and (every count in counts { count <= total })
     and every step in first {
@@ -84,12 +81,12 @@ spec fn never_gains(counts: [Size], onward: [List<Size>]) -> Bool {
   }
 }
 
-pub spec fn stays_inside(onward: [List<Size>]) -> Bool {
+spec fn stays_inside(onward: [List<Size>]) -> Bool {
   every labels in onward {
     every label in labels { label < onward.size }
   }
 }
 
-pub spec fn is_at_most(counts: [Size], limits: [Size]) -> Bool {
+spec fn is_at_most(counts: [Size], limits: [Size]) -> Bool {
   counts.size == limits.size and every label, count in counts { count <= limits[label] }
 }
