@@ -77,8 +77,9 @@ line 8: the run has reached its max_jumps
 ```
 
 - **Form.** Each line has one statement, with spaces or tabs between words, and `#` begins a comment. A name is ASCII letters, digits and underscores, and doesn't begin with a digit. No word is reserved. The other statements are `x = constant -7`, `x = add a b` (likewise every operator), and `x y = call f a b`, or `call f a b` if there are no results. The first function is the one that runs. Each `function` or `label` begins a block, whose last statement is its only `jump` or `ret`.
-- **Names.** Functions, labels and values are named separately. Functions, and labels within their function, may be used before they're defined. A value is usable from the next statement to the end of its block. A function's parameters, and values that its first block defines before any branch, are usable in all of its blocks. A name can't be defined where it's already usable.
-- **Meaning.** Statements act in order, as if each finished at once, so even an unused division by zero traps. Each becomes one instruction, and only waits, spills and fills are added. A block that shares no value with another, and loses none off the belt before its last use, gets just the waits that an unfinished operand needs. In other blocks a value is spilled before it could drop off, or before the first branch if it's shared, and filled when it's needed. So there's never a `renew`.
+- **Names.** Functions, labels and values are named separately. Functions, and labels within their function, may be used before they're defined. A value is usable from the next statement to the end of its block. A function's parameters, and the values that its first block defines, are usable in its later blocks too, unless a branch can skip the definition: a value is unknown in any block that an earlier `jump_if` leads to, directly or through other blocks.
+- **Reusing a name.** A name can't be defined twice in a block, or again if the first block defines it before any branch. A later block may define any other name for itself. There it means only the block's own value, and is unknown before its definition.
+- **Meaning.** Statements act in order, as if each finished at once, so even an unused division by zero traps. Each becomes one instruction, and only waits, spills and fills are added. A block that shares no value with another, and loses none off the belt before its last use, gets just the waits that an unfinished operand needs. In other blocks a value is spilled before it could drop off, or before the next branch if it's shared, and filled when it's needed. So there's never a `renew`.
 - **Room.** A function is refused if more than 256 of its values are still needed between two statements. One that another block uses is needed until the function's end. Length is no limit: a million lines take about a second, or about 13 seconds and 4 GB if each passes and receives 16 values that have to be spilled.
 - **Lines.** `assembly.lines` has each instruction's line, counted from 1, in the order that `decode` lists them. `assembly.line_of(site)` finds it for any `Site` in a trap or its history.
 - **Refusals.** A `Refusal` prints as, for instance, ``line 5: there's no value `q` here``. Its `line` is the first unreadable one, or else the first at fault. Its `reason` is one of these:
@@ -138,13 +139,14 @@ Proved:
 - **`load` accepts exactly the valid programs,** among the bytes that `decode` accepts.
 - **Bytes made from text always load,** and `line_of` gives each of their instructions its line from `lines`.
 - **A run of those bytes does what the statements mean,** given the right number of arguments. It returns the same results, or traps with the same fault on the line of the same statement. So each operand gets the value that it was given, whatever came between, and the only traps are a division by zero and the two limits. Reading the text, and finding which definition a name refers to, are only tested.
+- **No branch skips a value that's used after it.** In accepted text, each of the first block's values that a later block can use has been defined, however that block is reached.
 - **Nothing panics:** not assembling, encoding, decoding, loading, running, explaining a trap or printing one. That includes there always being a free slot.
 - **Assembling, decoding, loading and running come to an end.** For a run that only means something if you set `max_jumps`, since without it the proof counts down from 2^63 - 1 jumps.
 
 Where the proofs stop:
 - **The reason in a refusal is only tested,** as is its offset when the bytes decode but aren't a program.
-- **Which text is accepted is only tested,** as is the line of a refusal. That includes there being room for 256 values. That no needed value has been lost is checked on every call, so a bug in choosing spills would give a `no_room` refusal and not wrong bytes.
-- **Which instructions are added to text is only tested,** as are the lines of those that can't trap. tests/generated_text.tests compares hundreds of generated and damaged texts with a plain model that works from their words, on results, traps, lines, room and added instructions.
+- **Which text is accepted is only tested,** as is the line of a refusal. That includes there being room for 256 values, and a first block's value being usable wherever it can't have been skipped. That no needed value has been lost is checked on every call, so a bug in choosing spills would give a `no_room` refusal and not wrong bytes.
+- **Which instructions are added to text is only tested,** as are the lines of those that can't trap. tests/generated_text.tests compares hundreds of generated and damaged texts with a plain model that works from their words, on results, traps, lines, room and added instructions, and thousands with tangled branches on which names are refused too. A checksum there keeps the bytes and lines of generated texts from changing.
 - **The wording** of instructions, refusals and traps is only tested.
 - **The proofs assume that memory doesn't run out,** and say nothing about speed. `max_depth` is what bounds a run's memory. test/large.stet runs programs with a million instructions, labels and functions, and endless recursion, and test/large_text.stet assembles texts of up to a million lines.
 - **Nothing proves that reference.stet, format.stet and meaning.stet say what this page does.** The tests check that from outside. They have bytes written by hand for every opcode and worked examples for each rule, and compare results and whole traps with a second plain machine that really shifts its belt (tests/model.tests), on thousands of generated and damaged programs.

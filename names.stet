@@ -185,7 +185,7 @@ spec fn Scope.accepts(self, block: Block) -> Bool {
 fn Scope.block(edit self, block: syntax.Block, is_first: Bool) -> Block fails Refusal {
   from block
 
-  // The block's values are numbered from the next free number, and never go down.
+  // The block's values are numbered from the next free number, and each statement is one step.
   claim if succeeds {
     @accepts(result)
       and result.parameters.first == (old self).next_value()
