@@ -134,19 +134,20 @@ reference.stet writes down the machine above as a plain definition, with no slot
 Proved:
 - **`encode` writes the bytes above, and `decode` undoes it.** If `decode` accepts any other bytes, it lists exactly the instructions that they stand for, with their offsets. If it refuses them, it names the first offset that has no whole instruction.
 - **A run does what the reference machine does** with the decoded instructions. It returns the same results, or traps at the same instruction with the same fault. That covers arithmetic, timing, branches, calls, the scratchpad, both limits and a wrong number of arguments.
-- **A trap's history is what happened** in that machine: the belt and its sources, what dropped off, what's in flight, the branch or call that began the belt, what that branch left behind, and the waiting calls.
-- **The reference machine keeps the rules** (proved.stet). Position n is the nth newest result, and no value is overwritten. Results that finish together join in the order that they started, and no cycle loses or repeats one. A callee starts with just its arguments and an empty scratchpad, can't see its callers' values, and changes its caller's belt only by what it returns. A branch leaves exactly the values that it lists, and traps unless they're as many as its label takes. Referring to an empty position traps.
+- **A trap's history is what happened** in that machine: the belt and its sources, the last 240 values that dropped off, what's in flight, the branch or call that began the belt, the finished values that the branch left behind, and the waiting calls.
+- **The reference machine keeps the rules** (proved.stet). Position n is the nth newest result, and no value is overwritten. Results that finish together join in the order that they started, and no cycle loses or repeats one. A callee starts with just its arguments and an empty scratchpad, can't see its callers' values, and changes its caller's belt only by what it returns. A branch that's taken leaves exactly the values that it lists, and traps unless they're as many as its label takes. Referring to an empty position traps.
 - **`load` accepts exactly the valid programs,** among the bytes that `decode` accepts.
 - **Bytes made from text always load,** and `line_of` gives each of their instructions its line from `lines`.
-- **A run of those bytes does what the statements mean,** given the right number of arguments. It returns the same results, or traps with the same fault on the line of the same statement. So each operand gets the value that it was given, whatever came between, and the only traps are a division by zero and the two limits. Reading the text, and finding which definition a name refers to, are only tested.
-- **No branch skips a value that's used after it.** In accepted text, each of the first block's values that a later block can use has been defined, however that block is reached.
+- **A run of those bytes does what the statements mean,** given the right number of arguments. It returns the same results, or traps with the same fault on the line of the same statement. So a value stays the same whatever comes between its definition and its use, and the only traps are a division by zero and the two limits.
+- **Text never reads a value that hasn't been defined,** whichever branches a run takes.
 - **Nothing panics:** not assembling, encoding, decoding, loading, running, explaining a trap or printing one. That includes there always being a free slot.
 - **Assembling, decoding, loading and running come to an end.** For a run that only means something if you set `max_jumps`, since without it the proof counts down from 2^63 - 1 jumps.
 
 Where the proofs stop:
-- **The reason in a refusal is only tested,** as is its offset when the bytes decode but aren't a program.
-- **Which text is accepted is only tested,** as is the line of a refusal. That includes there being room for 256 values, and a first block's value being usable wherever it can't have been skipped. That no needed value has been lost is checked on every call, so a bug in choosing spills would give a `no_room` refusal and not wrong bytes.
-- **Which instructions are added to text is only tested,** as are the lines of those that can't trap. tests/generated_text.tests compares hundreds of generated and damaged texts with a plain model that works from their words, on results, traps, lines, room and added instructions, and thousands with tangled branches on which names are refused too. A checksum there keeps the bytes and lines of generated texts from changing.
+- **Reading text, and matching each name to its definition, are only tested.** The proofs about text begin after that, so they'd still hold if a name were matched to the wrong value.
+- **Which text is accepted is only tested.** That includes there being room for 256 values, and a first block's value being refused just where a branch can skip it. Each call of `assemble` checks that no needed value has been lost, so a bug in choosing spills would give a `no_room` refusal and not wrong bytes.
+- **The reason and the line in a refusal are only tested.** So is the reason for invalid bytes, and their offset if they decode but aren't a program.
+- **Which instructions are added to text is only tested,** as are the lines of those that can't trap. tests/generated_text.tests compares hundreds of generated and damaged texts with a plain model that works from their words, on results, traps, lines, room and added instructions. It also compares which names are refused, on thousands of texts with tangled branches. A checksum there keeps the bytes and lines of generated texts from changing.
 - **The wording** of instructions, refusals and traps is only tested.
 - **The proofs assume that memory doesn't run out,** and say nothing about speed. `max_depth` is what bounds a run's memory. test/large.stet runs programs with a million instructions, labels and functions, and endless recursion, and test/large_text.stet assembles texts of up to a million lines.
 - **Nothing proves that reference.stet, format.stet and meaning.stet say what this page does.** The tests check that from outside. They have bytes written by hand for every opcode and worked examples for each rule, and compare results and whole traps with a second plain machine that really shifts its belt (tests/model.tests), on thousands of generated and damaged programs.
