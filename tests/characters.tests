@@ -1,0 +1,38 @@
+// Characters that can't be seen, or that editors disagree about.
+
+import belt { Refusal }
+
+fn refusal(text: Str) -> Refusal? {
+  _ = belt.assemble(text) catch found { return found }
+  none
+}
+
+fn unreadable(line: Int, take word: Text?) -> Refusal {
+  Refusal { line, reason: :unreadable(word) }
+}
+
+// Some editors break a line at each of these, and others don't.
+const breaks: List<Text> = ["\r", "\u{b}", "\u{c}", "\u{85}", "\u{2028}", "\u{2029}"]
+
+test "a comment can't hide a statement" {
+  hidden = each(breaks)
+  expect refusal("function f x -> 1\ny = add x x\n# early{hidden}ret y\nret x")
+    == unreadable(3, hidden)
+  expect refusal("# doubles\rfunction f x -> 1\ry = add x x\rret y\r") == unreadable(1, "\r")
+}
+
+test "a comment can end with CR LF, and needn't be ASCII" {
+  text = "# café\r\nfunction f x -> 1\r\ny = add x x # twice\r\nret y\r\n"
+  expect belt.run(belt.assemble(text).bytes, [1]) == [2]
+}
+
+test "a line that's unreadable before its comment is refused for that" {
+  expect refusal("function f x -> 1\nret 7 # a\rb") == unreadable(2, "7")
+  expect refusal("function f x -> 1\njump # a\rb") == unreadable(2, none)
+}
+
+test "a comment's break takes its turn among unreadable lines, and comes before other faults" {
+  expect refusal("function f -> 0\n# \rb\nret 7") == unreadable(2, "\r")
+  expect refusal("function f -> 0\nret 7\n# \rb") == unreadable(2, "7")
+  expect refusal("{each("function f -> 1", "ret")}\nret q\n# \rb") == unreadable(3, "\r")
+}
