@@ -1,6 +1,7 @@
 // Characters that can't be seen, or that editors disagree about.
 
 import belt { Refusal }
+import ./text_model
 
 fn refusal(text: Str) -> Refusal? {
   _ = belt.assemble(text) catch found { return found }
@@ -35,4 +36,30 @@ test "a comment's break takes its turn among unreadable lines, and comes before 
   expect refusal("function f -> 0\n# \rb\nret 7") == unreadable(2, "\r")
   expect refusal("function f -> 0\nret 7\n# \rb") == unreadable(2, "7")
   expect refusal("{each("function f -> 1", "ret")}\nret q\n# \rb") == unreadable(3, "\r")
+}
+
+test "accepted text is the same program, on the same lines, wherever an editor breaks it" {
+  text = "# doubles\nfunction f x -> 1\r\ny = add x x # ret y\n\nret x #"
+  pieces = breaks + ["\n", "#", " ", "é"]
+  var accepted = 0
+  for at in 0..=text.size {
+    for added in pieces.flat_map(first => pieces.map(second => first + second)) + pieces {
+      written = "{text[..at]}{added}{text[at..]}"
+      assembly = belt.assemble(written) catch _ { continue }
+      accepted += 1
+      for ending in breaks {
+        shown = belt.assemble(written.replace("\r\n", "\n").replace(ending, "\n"))
+        expect shown.bytes == assembly.bytes and shown.lines == assembly.lines
+      }
+    }
+  }
+
+  expect accepted >= 200
+}
+
+test "every short comment is refused just where the model says" {
+  // The others are next to a break in Unicode, or share some of its bytes.
+  pieces = breaks + ["", "#", "\n#", "\t", "\u{e}", "\u{84}", "\u{86}", "Å", "\u{2027}", "\u{202a}"]
+  text = "function f -> 0\nret #{each(pieces)}{each(pieces)}{each(pieces)}"
+  expect refusal(text) == text_model.first_bad_comment(text)
 }

@@ -13,6 +13,29 @@ pub type Function = List<Block>
 
 pub data Stop { fault: Fault, line: Int }
 
+// The first character in a comment at which only some editors break a line, in text that's
+// otherwise readable.
+pub fn first_bad_comment(text: Str) -> Refusal? {
+  chars = text.char_list()
+  var line = 1, is_comment = false
+  for at, char in chars {
+    match char {
+      '#' => is_comment = true
+      '\n' => {
+        line += 1
+        is_comment = false
+      }
+      '\r' if chars.get(at + 1) == '\n' => {}
+      '\r' | '\u{b}' | '\u{c}' | '\u{85}' | '\u{2028}' | '\u{2029}' if is_comment => {
+        return Refusal { line, reason: :unreadable("{char}") }
+      }
+      else => {}
+    }
+  }
+
+  none
+}
+
 pub fn parse(text: Str) -> List<Function> {
   var functions = List<Function>()
   for index, content in text.lines() {
