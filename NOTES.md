@@ -43,4 +43,4 @@
 - A name that's defined twice is at fault the second time, and an earlier use of it means the first.
 - A block that doesn't end is at fault at its last statement. Text with statements but no function is refused for the first of them, as misplaced. With none at all it has no function, at line 1.
 - An added instruction has the line of the statement that it comes before.
-- A line may end with CR LF, and a byte order mark at the start is skipped.
+- A byte order mark at the start is skipped.

@@ -77,6 +77,7 @@ line 8: the run has reached its max_jumps
 ```
 
 - **Form.** Each line has one statement, with spaces or tabs between words, and `#` begins a comment. A name is ASCII letters, digits and underscores, and doesn't begin with a digit. No word is reserved. The other statements are `x = constant -7`, `x = add a b` (likewise every operator), and `x y = call f a b`, or `call f a b` if there are no results. The first function is the one that runs. Each `function` or `label` begins a block, whose last statement is its only `jump` or `ret`.
+- **Line breaks.** A line ends only at LF or CR LF. Some editors also break lines at a lone CR, U+000B, U+000C, U+0085, U+2028 and U+2029, so a comment can't have any of those. Its line is unreadable, and the word at fault is the first such character, unless the line is already unreadable before its comment.
 - **Names.** Functions, labels and values are named separately. Functions, and labels within their function, may be used before they're defined. A value is usable from the next statement to the end of its block. A function's parameters, and the values that its first block defines, are usable in its later blocks too, unless a branch can skip the definition: a value is unknown in any block that an earlier `jump_if` leads to, directly or through other blocks.
 - **Reusing a name.** A name can't be defined twice in a block, or again if the first block defines it before any branch. A later block may define any other name for itself. There it means only the block's own value, and is unknown before its definition.
 - **Meaning.** Statements act in order, as if each finished at once, so even an unused division by zero traps. Each becomes one instruction, and only waits, spills and fills are added. A block that shares no value with another, and loses none off the belt before its last use, gets just the waits that an unfinished operand needs. In other blocks a value is spilled before it could drop off, or before the next branch if it's shared, and filled when it's needed. So there's never a `renew`.
@@ -86,7 +87,7 @@ line 8: the run has reached its max_jumps
 
 | Reason | When |
 |-|-|
-| `unreadable(word)` | The line isn't a statement. The word is none if the line ends too soon. |
+| `unreadable(word)` | The line isn't a statement, or its comment has a line break. The word is none if the line ends too soon. |
 | `constant_too_large(word)` | A constant doesn't fit in a signed 64-bit number. |
 | `unknown_name(kind, word)`, `already_defined(kind, word)` | The kind is `function`, `label` or `value`. |
 | `wrong_count(word, expected, given)` | An operator, a constant, a label, a function or a `ret` has the wrong number of values. |

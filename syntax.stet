@@ -39,9 +39,10 @@ pub fn Verb.word(self) -> Str {
   }
 }
 
-type Line = function(Function) | label(Block) | statement(Statement)
+type Line = empty | function(Function) | label(Block) | statement(Statement)
 
 const blank = ascii_set(" \t")
+const plain = ascii_set_where(byte => byte is ' '..='~')
 
 pub fn read_functions(text: Str) -> List<Function> fails Refusal {
   claim never panics
@@ -52,11 +53,9 @@ pub fn read_functions(text: Str) -> List<Function> fails Refusal {
   var functions = List<Function>(), stray: Refusal? = none
   for index, content in text.lines() {
     line = index + 1
-    words = content.cut('#').0.split_in(blank).filter(word => not word.is_empty())
-    if words.is_empty() { continue }
-
-    found = read_line(words, line) catch reason { fail Refusal { line, reason } }
+    found = read_line(content, line) catch reason { fail Refusal { line, reason } }
     match take found {
+      :empty => {}
       :function(function) => functions.push(function)
       :label(block) => if edit functions.last() is some(function) {
         function.blocks.push(block)
@@ -76,7 +75,29 @@ pub fn read_functions(text: Str) -> List<Function> fails Refusal {
   functions
 }
 
-fn read_line(words: [Str], line: Int) -> Line fails Reason {
+fn read_line(content: Str, line: Int) -> Line fails Reason {
+  (code, comment) = content.cut('#')
+  words = code.split_in(blank).filter(word => not word.is_empty())
+  found = read_words(words, line)
+  if comment is some(text) { check_comment(text) }
+  found
+}
+
+// Some editors break a line at these characters, and would show what follows as a statement.
+fn check_comment(comment: Str) fails Reason {
+  // Most comments are plain, and this is much faster than decoding them.
+  if comment.bytes.skip(0, plain) == comment.size { return }
+
+  for char in comment.chars {
+    if char is '\r' | '\u{b}' | '\u{c}' | '\u{85}' | '\u{2028}' | '\u{2029}' {
+      fail :unreadable("{char}")
+    }
+  }
+}
+
+fn read_words(words: [Str], line: Int) -> Line fails Reason {
+  if words.is_empty() { return :empty }
+
   // No word is reserved, so only the = can tell `ret = add a b` from a ret.
   if words.find("=") is some(equals) and equals > 0 {
     return :statement(read_definition(names(words[..equals]), words[equals + 1..], line))
