@@ -1,5 +1,5 @@
 import belt { Fault, Instruction, Limits }
-import ./helpers { trap }
+import ./helpers { results, trap }
 
 test "a history shows what a branch left behind, and what hasn't finished" {
   program: List<Instruction> = [
@@ -114,4 +114,53 @@ test "the calls that are printed are the innermost, in order" {
 
   text = "{trap(program + [:function(0, 0), :ret([0])])}"
   expect text.lines()[2..].join("\n") == expected.join("\n")
+}
+
+test "a history names the product that a branch didn't wait for" {
+  start: List<Instruction> = [:function(1, 1), :constant(0), :compute(:mul, 1, 1), :wait]
+  rest: List<Instruction> = [
+    :jump(0, [0]),
+    :label(1),
+    :compute(:div, 0, 0),
+    :wait,
+    :wait,
+    :wait,
+    :ret([0]),
+  ]
+  expect results(start + [:wait] + rest, [5]) == [1]
+  expect "{trap(start + rest, [5])}" == """
+    `div b0 b0` at byte 15: division by zero
+      b0 = 0, from `label takes 1` at byte 13
+      the belt began at `label takes 1` at byte 13, reached by `jump L0 [b0]` at byte 9
+      that branch left behind its b1, from `function 1 -> 1` at byte 0
+      that branch discarded a result of `mul b1 b1` at byte 5, which needed 1 more cycle
+    """
+}
+
+test "each discarded result has a line, in the order that they started, before the waiting calls" {
+  program: List<Instruction> = [
+    :function(1, 0),
+    :call(1, [0]),
+    :ret([]),
+    :function(1, 0),
+    :compute(:mul, 0, 0),
+    :compute(:div, 0, 0),
+    :jump(0, []),
+    :label(0),
+    :constant(3),
+    :compute(:mul, 0, 0),
+    :ret([1]),
+  ]
+
+  expect "{trap(program, [6])}" == """
+    `ret [b1]` at byte 28: b1 is empty
+      a result of `mul b0 b0` at byte 25 needs 2 more cycles
+      b0 = 3, from `constant 3` at byte 23
+      the belt began at `label takes 0` at byte 21, reached by `jump L0 []` at byte 18
+      that branch left behind its b0, from `function 1 -> 0` at byte 9
+      that branch discarded a result of `mul b0 b0` at byte 12, which needed 1 more cycle
+      that branch discarded a result of `div b0 b0` at byte 15, which needed 3 more cycles
+      that branch discarded a result of `div b0 b0` at byte 15, which needed 3 more cycles
+      inside `call F1 [b0]` at byte 3
+    """
 }
