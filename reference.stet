@@ -3,7 +3,7 @@
 
 import ./instructions { Age, Ages, Cell, Instruction, Operator, Site }
 import ./machine { Limits }
-import ./traps { Fault, History, LeftBehind, Trap }
+import ./traps { Fault, History, LeftBehind, Trap, Unfinished }
 
 // A value, and the index of the instruction that it came from.
 pub data Result { value: Int, source: Size }
@@ -283,8 +283,11 @@ pub spec fn reports(trap: Trap, machine: Machine, sites: [Site]) -> Bool {
       history.entered_by == sites.get(call.branch)
         and history.entered_by?.instruction is some(:jump(_, ages) | :jump_if(_, _, ages))
         and reports_left_behind(history.left_behind, call.belt_at_branch, ages, sites)
+        and reports_in_flight(history.discarded, call.belt_at_branch, sites)
     } else {
-      history.entered_by == history.callers.first() and history.left_behind.is_empty()
+      history.entered_by == history.callers.first()
+        and history.left_behind.is_empty()
+        and history.discarded.is_empty()
     }
 }
 
@@ -298,11 +301,14 @@ pub spec fn reports_belt(history: History, belt: Belt, sites: [Site]) -> Bool {
       sites.get(belt.get(16 + age).source) == lost.source
         and sites.get(belt.get(age).source) == lost.pushed_off_by
     })
-    and history.in_flight.size == belt.in_flight.size
-    and every at, each in history.in_flight {
-      sites.get(belt.in_flight[at].result.source) == each.source
-        and belt.in_flight[at].cycles_left == each.cycles_left
-    }
+    and reports_in_flight(history.in_flight, belt, sites)
+}
+
+pub spec fn reports_in_flight(found: [Unfinished], belt: Belt, sites: [Site]) -> Bool {
+  found.size == belt.in_flight.size and every at, each in found {
+    sites.get(belt.in_flight[at].result.source) == each.source
+      and belt.in_flight[at].cycles_left == each.cycles_left
+  }
 }
 
 pub spec fn reports_left_behind(

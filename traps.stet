@@ -17,6 +17,7 @@ pub data History {
   began: Site,  // The function or label at which this belt began.
   entered_by: Site? = none,  // The branch or call that went there, or none if the run began there.
   left_behind: List<LeftBehind> = [],  // What that branch could have carried, and didn't.
+  discarded: List<Unfinished> = [],  // What was in flight when that branch was taken.
   belt: List<Held> = [],  // The values at b0, b1 and so on.
   dropped: List<Dropped> = [],  // Those that would be at b16 to b255, if the belt were that long.
   in_flight: List<Unfinished> = [],  // In the order that they were started.

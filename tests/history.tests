@@ -1,4 +1,4 @@
-import belt { Fault, Instruction, Limits }
+import belt { Fault, Instruction, Limits, Unfinished }
 import ./helpers { results, trap }
 
 test "a history shows what a branch left behind, and what hasn't finished" {
@@ -163,4 +163,38 @@ test "each discarded result has a line, in the order that they started, before t
       that branch discarded a result of `div b0 b0` at byte 15, which needed 3 more cycles
       inside `call F1 [b0]` at byte 3
     """
+}
+
+fn offsets_and_cycles(found: [Unfinished]) -> List<(Int, Int)> {
+  found.map(each => (Int(each.source.offset), Int(each.cycles_left)))
+}
+
+test "results are discarded if their branch is taken, and still in flight if it isn't" {
+  program: List<Instruction> = [
+    :function(2, 1),
+    :compute(:div, 0, 1),
+    :compute(:mul, 0, 1),
+    :jump_if(0, 0, [0, 1]),
+    :ret([2]),
+    :label(2),
+    :ret([2]),
+  ]
+
+  taken = trap(program, [7, 2])
+  expect taken.site.offset == 20 and taken.history.in_flight.is_empty()
+  expect offsets_and_cycles(taken.history.discarded) == [(3, 2), (3, 2), (6, 2)]
+
+  passed = trap(program, [0, 2])
+  expect passed.site.offset == 15 and passed.history.discarded.is_empty()
+  expect offsets_and_cycles(passed.history.in_flight) == [(3, 2), (3, 2), (6, 2)]
+}
+
+test "what an earlier branch discarded isn't listed, and nor is what waits out a call" {
+  (rest, offset) = each<(List<Instruction>, Int)>(
+    ([:jump(0, [0]), :label(1), :jump(1, [0]), :label(1), :ret([1])], 18),
+    ([:call(1, [0]), :ret([0]), :function(1, 1), :ret([1])], 16),
+  )
+
+  found = trap([:function(1, 1), :compute(:mul, 0, 0)] + rest, [5])
+  expect found.site.offset == offset and found.history.discarded.is_empty()
 }

@@ -36,10 +36,7 @@ fn Model.call(edit self, function: Int, arguments: [Int], callers: [Site]) -> Li
   loop {
     call.at += 1
     step = @step(edit call) catch Fault(fault) {
-      call.history.in_flight = call.pending.map(each => {
-        Unfinished { source: each.held.source, cycles_left: u8(each.due - call.cycle) }
-      })
-
+      call.history.in_flight = call.unfinished()
       fail Trap { fault, site: @sites[call.at], history: call.history }
     }
 
@@ -122,12 +119,17 @@ fn Model.jump(edit self, edit call: Call, label: u32, ages: [u8]) fails Fault {
     began: @sites[target],
     entered_by: @sites[call.at],
     left_behind,
+    discarded: call.unfinished(),
     callers: call.history.callers,
   }
 
   call.pending.clear()
   call.join(values, @sites[target])
   call.at = target
+}
+
+fn Call.unfinished(self) -> List<Unfinished> {
+  @pending.map(each => Unfinished { source: each.held.source, cycles_left: u8(each.due - @cycle) })
 }
 
 fn Call.get(self, age: u8) -> Int fails Fault {
