@@ -8,7 +8,7 @@
 2. Results that finish together always join in the same order: that in which their instructions started.
 3. A call changes my belt only by the values that it returns, and can't see or touch my other values or my scratchpad.
 4. After a branch, the belt holds exactly the values that I listed, in that order. Carrying the wrong number traps.
-5. Referring to an empty position traps, and never gives me a stale or made-up value. The trap's history is what really happened.
+5. Referring to an empty position traps, and never gives me a stale or made-up value. The trap's history is what really happened, including each result that the branch which began its belt discarded.
 6. No bytes, however damaged, crash the program that imports this package, so long as it has the memory that its limits allow.
 7. In text, a name always gives the value that it was given, however long ago, and whatever calls, branches or unfinished results came between.
 8. Bytes made from text always load. Run with the right number of arguments, they never trap on an empty position, an empty cell or a wrong count.
@@ -24,7 +24,6 @@
 - There's no main memory.
 - The default limits let honest programs run long and recurse deeply, so they aren't safe for untrusted bytes. With no `max_jumps`, an 11-byte loop never returns, and at the default `max_depth` a 12-byte recursion takes 250 MB.
 - Carrying more than 16 values is refused as invalid before anything runs, even if it would never be reached. Any other wrong count traps.
-- A history lists only the finished values that a branch could have carried, and not the results in flight that it discarded.
 - An instruction with several faults reports the first of: an empty position (in operand order), a wrong count, `max_jumps`, `max_depth`.
 - Dividing the lowest number by -1 wraps to itself, with a remainder of 0. A remainder has the dividend's sign.
 - Instructions after a `jump` or a `ret`, before the next label, never run. They're checked like any others, so the last of them has to be a `jump` or a `ret` too.

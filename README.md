@@ -123,7 +123,7 @@ Values are signed 64-bit numbers, and arithmetic wraps.
 - **Order.** The first value in any list ends up at `b0`. Results that finish in the same cycle join in the order that their instructions started, so the last to start is in front.
 - **Time.** An instruction reads its operands as it starts, and the next starts one cycle later. So a `mul`'s result arrives after two more instructions, and until then the belt is without it. Those of 0 cycles don't count: a result in flight waits out a call, and is discarded by a taken branch or a `ret`.
 - **The scratchpad** has 256 cells. Each call has its own, which starts empty and lasts across branches.
-- **Traps.** A run traps when it refers to an empty position (`b16` and up always are) or an empty cell, gives a label, a function or a `ret` the wrong number of values, divides by zero, or reaches a limit. A trap's `history` has each value on the belt and its source, what dropped off and what pushed it, what's in flight, the branch or call that began this belt, what that branch left behind, and the waiting calls.
+- **Traps.** A run traps when it refers to an empty position (`b16` and up always are) or an empty cell, gives a label, a function or a `ret` the wrong number of values, divides by zero, or reaches a limit. A trap's `history` has each value on the belt and its source, what dropped off and what pushed it, what's in flight, the branch or call that began this belt, what that branch left behind, the results in flight that it `discarded`, and the waiting calls.
 - **Invalid bytes** are refused before anything runs. A program has to begin with a function, end each block with `jump` or `ret`, name only labels and functions that exist, and have no count or list above 16.
 
 ## How it runs
@@ -135,7 +135,7 @@ reference.stet writes down the machine above as a plain definition, with no slot
 Proved:
 - **`encode` writes the bytes above, and `decode` undoes it.** If `decode` accepts any other bytes, it lists exactly the instructions that they stand for, with their offsets. If it refuses them, it names the first offset that has no whole instruction.
 - **A run does what the reference machine does** with the decoded instructions. It returns the same results, or traps at the same instruction with the same fault. That covers arithmetic, timing, branches, calls, the scratchpad, both limits and a wrong number of arguments.
-- **A trap's history is what happened** in that machine: the belt and its sources, the last 240 values that dropped off, what's in flight, the branch or call that began the belt, the finished values that the branch left behind, and the waiting calls.
+- **A trap's history is what happened** in that machine: the belt and its sources, the last 240 values that dropped off, what's in flight, the branch or call that began the belt, the finished values that the branch left behind, the unfinished ones that it discarded, and the waiting calls.
 - **The reference machine keeps the rules** (proved.stet). Position n is the nth newest result, and no value is overwritten. Results that finish together join in the order that they started, and no cycle loses or repeats one. A callee starts with just its arguments and an empty scratchpad, can't see its callers' values, and changes its caller's belt only by what it returns. A branch that's taken leaves exactly the values that it lists, and traps unless they're as many as its label takes. Referring to an empty position traps.
 - **`load` accepts exactly the valid programs,** among the bytes that `decode` accepts.
 - **Bytes made from text always load,** and `line_of` gives each of their instructions its line from `lines`.

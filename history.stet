@@ -7,11 +7,11 @@ import ./instructions { Site, belt_size }
 import ./machine { Slots, Stopped }
 import ./outline { Function }
 import ./proofs/holding { has_sources, holds }
-import ./proofs/layout { is_outlined_program }
 import ./proofs/matching { Loaded }
 import ./proofs/tracing { has_sources_below, has_stopped, is_shown }
-import ./proofs/translation { record_before }
-import ./reference { Belt, Machine, not_carried, reports, reports_belt, reports_left_behind }
+import ./reference {
+  Belt, Machine, not_carried, reports, reports_belt, reports_in_flight, reports_left_behind,
+}
 import ./timeline { Timeline }
 import ./translate { Code, timeline_before }
 import ./traps { Dropped, Held, History, LeftBehind, Trap, Unfinished }
@@ -39,7 +39,10 @@ pub fn explain(
 
   if history.began.instruction is :label(_) {
     history.entered_by = sites[branch]
-    history.left_behind = left_behind(branch, sites, functions)
+    at_branch = timeline_before(branch, sites, functions)
+    proof tracing.sources_exist(sites, branch)
+    history.left_behind = left_behind(sites[branch], at_branch, sites)
+    history.discarded = unfinished(at_branch, sites)
   } else {
     history.entered_by = callers.first()
   }
@@ -92,29 +95,35 @@ fn add_belt(edit history: History, timeline: Timeline, slots: Slots, sites: [Sit
     }
   }
 
-  history.in_flight = timeline.in_flight.map(each => {
+  history.in_flight = unfinished(timeline, sites)
+}
+
+fn unfinished(timeline: Timeline, sites: [Site]) -> List<Unfinished> {
+  proved require has_sources_below(timeline.record(), sites.size)
+  claim every belt: Belt {
+    if has_sources(timeline.record(), belt) { reports_in_flight(result, belt, sites) }
+  }
+
+  timeline.in_flight.map(each => {
     Unfinished { source: sites[each.value.source], cycles_left: each.cycles_left }
   })
 }
 
-fn left_behind(branch: Size, sites: [Site], functions: [Function]) -> List<LeftBehind> {
-  spec record = record_before(sites, branch)
-  proved require is_outlined_program(sites, functions) and branch < sites.size
-  proved require sites[branch].instruction is :jump(_, _) | :jump_if(_, _, _)
+fn left_behind(branch: Site, timeline: Timeline, sites: [Site]) -> List<LeftBehind> {
+  spec record = timeline.record()
+  proved require has_sources_below(record, sites.size)
+  proved require branch.instruction is :jump(_, _) | :jump_if(_, _, _)
   claim every belt: Belt {
-    if has_sources(record, belt)
-        and sites[branch].instruction is :jump(_, ages) | :jump_if(_, _, ages) {
+    if has_sources(record, belt) and branch.instruction is :jump(_, ages) | :jump_if(_, _, ages) {
       reports_left_behind(result, belt, ages, sites)
     }
   }
 
-  carried = match sites[branch].instruction {
+  carried = match branch.instruction {
     :jump(_, ages) | :jump_if(_, _, ages) => ages
     else => never
   }
 
-  proof tracing.sources_exist(sites, branch)
-  timeline = timeline_before(branch, sites, functions)
   var found = List<LeftBehind>()
   for age in u8(0)..belt_size {
     invariant found.map(each => Int(each.age)) == not_carried(min(age, record.size()), carried)

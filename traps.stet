@@ -62,7 +62,7 @@ Trap is Shown {
 fn History.lines(self) -> List<Text> {
   var lines = List<Text>()
   for each in @in_flight {
-    lines.push("a result of {each.source} needs {Int(each.cycles_left).with_noun("more cycle")}")
+    lines.push("a result of {each.source} needs {each.time_left()}")
   }
 
   for age, held in @belt { lines.push("b{age} = {held.value}, from {held.source}") }
@@ -75,6 +75,10 @@ fn History.lines(self) -> List<Text> {
     lines.push("that branch left behind its b{each.age}, from {each.source}")
   }
 
+  for each in @discarded {
+    lines.push("that branch discarded a result of {each.source}, which needed {each.time_left()}")
+  }
+
   for caller in @callers.first_items(callers_shown) { lines.push("inside {caller}") }
   if @callers.size > callers_shown {
     lines.push("inside {(@callers.size - callers_shown).with_noun("more call")}")
@@ -82,3 +86,5 @@ fn History.lines(self) -> List<Text> {
 
   lines
 }
+
+fn Unfinished.time_left(self) -> Text { Int(@cycles_left).with_noun("more cycle") }

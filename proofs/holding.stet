@@ -19,9 +19,15 @@ pub spec fn holds(slots: Words, record: Record, belt: Belt) -> Bool {
     and belt.in_flight == record.in_flight.map(each => pending(slots, each))
 }
 
+// Whether a record says where each of a belt's results came from, and when it finishes.
 pub spec fn has_sources(record: Record, belt: Belt) -> Bool {
   belt.joined.size == record.joined.size
     and every at in 0..belt.joined.size { belt.joined[at].source == record.joined[at].source }
+    and belt.in_flight.size == record.in_flight.size
+    and every at, each in belt.in_flight {
+      each.result.source == record.in_flight[at].value.source
+        and each.cycles_left == record.in_flight[at].cycles_left
+    }
 }
 
 pub spec fn result_in(slots: Words, value: Value) -> Result {
