@@ -28,6 +28,11 @@ fn trap(text: Str, arguments: [Int], limits: Limits = Limits {}) -> Trap {
   panic("the program returned {values}")
 }
 
+fn refusal_text(text: Str) -> Text {
+  _ = assemble(text) catch refusal { return "{refusal}" }
+  panic("the text was accepted")
+}
+
 fn names(prefix: Str, count: Size) -> List<Text> { List.filled_by(count, n => "{prefix}{n + 1}") }
 
 test "Euclid's algorithm waits for its remainder" {
@@ -123,9 +128,19 @@ test "a result that comes after one branch is finished and saved before the next
       + "label takes 0, fill s0, ret [b0], label takes 0, fill s1, ret [b0]"
 }
 
-test "a value that a branch may have skipped is refused" {
-  text = "function f a -> 1 / jump_if a on / x = constant 5 / jump on / label on / ret x"
-  expect assemble(text) fails Refusal { line: 6, reason: :unknown_name(:value, "x") }
+test "a value that a branch may have skipped is refused, and not as a misspelled one is" {
+  start = "function f a -> 1 / jump_if a on / x = constant 5 / jump on / label on"
+  expect refusal_text("{start} / ret x")
+    == "line 6: the branch at line 2 can skip the definition of `x`"
+  expect refusal_text("{start} / ret z") == "line 6: there's no value `z` here"
+  expect refusal_text("{start} / x = add x a / ret x") == "line 6: there's no value `x` here"
+}
+
+test "the branch that's named is the earliest that leads to the use" {
+  (onward, branch) = each(("use", 3), ("out", 4))
+  text = "function f a b c -> 1 / jump_if a out / jump_if b via / jump_if c use / x = constant 5"
+    + " / jump use / label use / ret x / label via / jump {onward} / label out / ret a"
+  expect refusal_text(text) == "line 8: the branch at line {branch} can skip the definition of `x`"
 }
 
 test "a name that a block defines for itself is unknown there until then" {
@@ -284,5 +299,5 @@ test "a refusal can be read by a person" {
     ),
   )
 
-  expect (assemble(text).bytes.utf8_lossy() catch refusal { "{refusal}" }) == message
+  expect refusal_text(text) == message
 }
