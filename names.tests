@@ -27,7 +27,8 @@ test "values are numbered in order, and each later block starts again after the 
 test "a value is usable from the next statement, in its block or if no branch can skip it" {
   start = "function f a -> 0 / b = add a a / jump_if a l / c = add a a / jump l / label l"
   expect refusal("{start} / c = add a b / ret") == "accepted"
-  expect refusal("{start} / d = add a c / ret") == "line 7: there's no value `c` here"
+  expect refusal("{start} / d = add a c / ret")
+    == "line 7: the branch at line 3 can skip the definition of `c`"
   expect refusal("{start} / d = add d d / ret") == "line 7: there's no value `d` here"
   expect refusal("{start} / b = add a a / ret") == "line 7: the value `b` is already defined"
   expect refusal("{start} / ret / label m b / ret") == "line 8: the value `b` is already defined"
@@ -41,12 +42,16 @@ const forked = "function f a -> 1 / jump_if a early / x = add a a / jump late"
 
 fn unknown_x(line: Int) -> Text { "line {line}: there's no value `x` here" }
 
-test "a value is unknown in a block that can be reached without it, by any number of branches" {
+fn skipped_x(line: Int) -> Text {
+  "line {line}: the branch at line 2 can skip the definition of `x`"
+}
+
+test "a value is refused in a block that can be reached without it, by any number of branches" {
   expect refusal("{forked} / label late / ret x / label early / ret a") == "accepted"
-  expect refusal("{forked} / label late / ret x / label early / ret x") == unknown_x(8)
+  expect refusal("{forked} / label late / ret x / label early / ret x") == skipped_x(8)
 
   way = each("jump late", "jump_if a late / ret a", "jump via / label via / jump late")
-  expect refusal("{forked} / label late / ret x / label early / {way}") == unknown_x(6)
+  expect refusal("{forked} / label late / ret x / label early / {way}") == skipped_x(6)
 }
 
 test "a block that nothing leads to can use any value, and takes none from another" {
@@ -65,10 +70,17 @@ test "a block's own name hides the first block's, from its start and in no other
     == "line 10: the value `x` is already defined"
 }
 
+test "a skipped name is just unknown in a block that defines it, unless that's misplaced" {
+  start = "{forked} / label late / x = add a a / ret x / label early"
+  expect refusal("{start} / y = add x a / q x = div y y / ret q") == unknown_x(9)
+  expect refusal("{start} / ret x / x = constant 1") == skipped_x(9)
+  expect resolved("{start} / ret x").refusal?.reason == :skipped_definition("x", 2)
+}
+
 test "a skipped value is reported before a later fault, and after an earlier one" {
   start = "{forked} / label late / ret x / label early"
   expect refusal("{start} / {each("jump late a", "jump_if q late", "call g / jump late")}")
-    == unknown_x(6)
+    == skipped_x(6)
   expect refusal("{start} / jump nowhere") == "line 8: there's no label `nowhere` here"
   expect refusal("{forked} / label early / call g / jump late / label late / ret x")
     == "line 6: there's no function `g` here"

@@ -10,6 +10,7 @@ pub type Reason =
   | unreadable(Text?)  // There's no word if the line ends too soon.
   | constant_too_large(Text)
   | unknown_name(NameKind, Text)
+  | skipped_definition(Text, Int)  // With the line of the earliest branch that can skip it.
   | already_defined(NameKind, Text)
   | wrong_count(Text, Int, Int)  // How many values were expected, and how many were given.
   | too_many_values(Text)  // The first value that doesn't fit, or a function's number of results.
@@ -27,6 +28,8 @@ Reason is Shown {
       :unreadable(none) => "the line ends too soon"
       :constant_too_large(word) => "`{word}` doesn't fit in a signed 64-bit number"
       :unknown_name(kind, word) => "there's no {kind.name} `{word}` here"
+      :skipped_definition(word, branch) =>
+        "the branch at line {branch} can skip the definition of `{word}`"
       :already_defined(kind, word) => "the {kind.name} `{word}` is already defined"
       :wrong_count(word, expected, given) =>
         "expected {expected.with_noun("value")} for `{word}`, but got {given}"

@@ -164,7 +164,7 @@ fn tangle(seed: Int) -> Text {
   names = ["c", "a", "x", "y", "z"]
   labels = 2 + rng.below(4)
   for at in 2..names.size {
-    if rng.chance(0.5) {
+    while rng.chance(0.5) {
       lines.push("jump_if {names[rng.below(at)]} l{rng.below(labels)} b")
     }
 
@@ -289,13 +289,17 @@ test "tangled branches are refused just where the model says, and otherwise agre
     text = tangle(seed)
     if text_model.first_bad_name(text_model.parse(text)[0]) is some(expected) {
       expect (belt.assemble(text).bytes.utf8_lossy() catch refusal { "{refusal}" }) == "{expected}"
-      endings.increment(if expected.reason is :unknown_name(_, _) { "unknown" } else { "defined" })
+      endings.increment(match expected.reason {
+        :unknown_name(_, _) => "unknown"
+        :skipped_definition(_, _) => "skipped"
+        else => "defined"
+      })
     } else {
       endings.increment(compare(text))
     }
   }
 
-  expect endings.size == 4 and endings.all((_, count) => count >= 50)
+  expect endings.size == 5 and endings.all((_, count) => count >= 50)
 }
 
 // The number was recorded before later blocks could use values that come after a branch.

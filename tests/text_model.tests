@@ -1,7 +1,7 @@
 // What README.md says of text and its names, worked out from its words alone. It uses the package's
 // types and none of its code, so keep it that way.
 
-import belt { Fault, Limits, Operator, Refusal }
+import belt { Fault, Limits, Operator, Reason, Refusal }
 import ./model
 
 // `target` is a label, a function or a constant's digits.
@@ -84,21 +84,25 @@ fn leads_to(function: Function, lines: [Line], block: Int) -> Bool {
 
 fn defines(lines: [Line], name: Text) -> Bool { lines.any(line => line.defines.has(name)) }
 
-// Whether a name in a later block means the first block's value.
-fn can_borrow(function: Function, block: Int, name: Text) -> Bool {
-  at = function[0].find_where(line => line.defines.has(name)) else return false
-  not defines(function[block], name) and not leads_to(function, function[0][..at], block)
+// Why a name in a block doesn't mean the first block's value, or none if it does.
+fn cannot_borrow(function: Function, block: Int, name: Text) -> Reason? {
+  unknown = Reason.unknown_name(:value, name)
+  at = function[0].find_where(line => line.defines.has(name)) else return unknown
+  if defines(function[block], name) { return unknown }
+  branch = try function[0][..at].first_where(line => leads_to(function, [line], block))
+  :skipped_definition(name, branch.number)
 }
 
-// The first name of a value that's unknown or already defined, in a function with no other fault.
+// The first name of a value that's unknown, skipped or already defined, in a function with no other
+// fault.
 pub fn first_bad_name(function: Function) -> Refusal? {
   early = function[0].split_where(line => line.is_branch()).first() else never
   for number, block in function {
     var usable = Set.of(if number == 0 { [] } else { early.flat_map(line => line.defines) })
     for line in block {
       for name in line.uses {
-        if not usable.has(name) and not can_borrow(function, number, name) {
-          return Refusal { line: line.number, reason: :unknown_name(:value, name) }
+        if not usable.has(name) and cannot_borrow(function, number, name) is some(reason) {
+          return Refusal { line: line.number, reason }
         }
       }
 
