@@ -121,7 +121,8 @@ fn resolve_function(sources: [syntax.Function], functions: Map<Str, Size>, numbe
   first = scope.block(source.blocks[0], is_first: true)
   scope.outer = Outer(first, replace(edit scope.own, Set()))
   onward = source.blocks[1..].map(block => scope.destinations(block))
-  lasting = paths.count_lasting(first, onward, scope.outer.names.size)
+  exits = paths.find_exits(first, onward)
+  lasting = exits.map(exit => first.steps[exit].results.first)
 
   var blocks: List<Block> = [first]
   for label, block in source.blocks[1..] {

@@ -1,25 +1,24 @@
 import ./names
 import ./syntax
 
-// The first block has 1 value at its branch to label 0, 2 at that to label 1, and 3 in all.
-fn counts(onward: [List<Size>]) -> List<Size> {
+// The first block's step 0 is a branch to label 0, step 2 is one to label 1, and step 4 is its
+// last.
+fn exits_with(onward: [List<Size>]) -> List<Size> {
   text = "function f a -> 0 / jump_if a l0 / b = add a a / jump_if a l1 / c = add a a"
     + " / jump l0 / label l0 / ret / label l1 / ret"
   resolved = names.resolve(syntax.read_functions(text.replace(" / ", "\n")))
-  count_lasting(resolved.functions[0].blocks[0], onward, 3)
+  find_exits(resolved.functions[0].blocks[0], onward)
 }
 
-test "a label has the values that come before the earliest branch to it" {
-  expect counts([[], []]) == [1, 2]
+test "a label's exit is the earliest branch to it" { expect exits_with([[], []]) == [0, 2] }
+
+test "a label's exit is no later than that of any that leads to it, forward or back" {
+  expect exits_with([[], [2], [3], [0]]) == [0, 2, 2, 2]
+  expect exits_with([[3], [], [1], [2]]) == [0, 0, 0, 0]
 }
 
-test "a label has no more values than any that leads to it, forward or back" {
-  expect counts([[], [2], [3], [0]]) == [1, 2, 2, 2]
-  expect counts([[3], [], [1], [2]]) == [1, 1, 1, 1]
-}
+test "a loop makes no exit earlier" { expect exits_with([[0], [1, 2], [1]]) == [0, 2, 2] }
 
-test "a loop loses no values" { expect counts([[0], [1, 2], [1]]) == [1, 2, 2] }
-
-test "a label that nothing leads to has every value, and takes none from another" {
-  expect counts([[], [], [1, 3], [2]]) == [1, 2, 3, 3]
+test "a label that nothing leads to has the last step, and changes no other's exit" {
+  expect exits_with([[], [], [1, 3], [2]]) == [0, 2, 4, 4]
 }
