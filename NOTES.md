@@ -1,7 +1,7 @@
 # Notes
 
 ## Open questions
-- **May a block use a first block's value if a branch can reach it with the definition skipped?** The ticket makes every such value usable in later blocks, but here there would be no value to give, which breaks rule 7, 8 or 10. So that use is refused, as an unknown name. Every way to the block counts, through any other blocks, and each `jump_if` is taken to go either way, whatever its condition.
+None.
 
 ## Rules that must always hold
 1. Position n is always the nth newest result, with the value that it had when it joined. Only the oldest value ever drops off.
@@ -35,8 +35,9 @@
 - A line with the word `=` defines values, whatever its first word is. An operator or a constant with no name before it is unreadable, and one with too many names has a wrong number of values.
 - A constant is digits, with or without a `-`, and has to fit in a signed 64-bit number.
 - A call isn't a branch, so a later block can't define a name for itself just because the first block defines it after a call.
+- In deciding whether a definition can be skipped, each `jump_if` is taken to go either way, whatever its condition.
 - A block that no chain of branches from the first block leads to may use all of the first block's values, and its branches take none away from other blocks.
-- A statement that follows its block's `jump` or `ret` is misplaced, and makes no name unknown, either by branching or by defining it.
+- A statement that follows its block's `jump` or `ret` is misplaced, and makes no name skipped or unknown, either by branching or by defining it.
 - Text is refused as soon as it needs 257 values, though a few more might have fitted on the belt. The line is the one that defines the 257th.
 - A lack of room is reported after any other fault in the same function, even on a later line, and before a fault in a later function.
 - A name that's defined twice is at fault the second time, and an earlier use of it means the first.

@@ -78,7 +78,7 @@ line 8: the run has reached its max_jumps
 
 - **Form.** Each line has one statement, with spaces or tabs between words, and `#` begins a comment. A name is ASCII letters, digits and underscores, and doesn't begin with a digit. No word is reserved. The other statements are `x = constant -7`, `x = add a b` (likewise every operator), and `x y = call f a b`, or `call f a b` if there are no results. The first function is the one that runs. Each `function` or `label` begins a block, whose last statement is its only `jump` or `ret`.
 - **Line breaks.** A line ends only at LF or CR LF. Some editors also break lines at a lone CR, U+000B, U+000C, U+0085, U+2028 and U+2029, so a comment can't have any of those. Its line is unreadable, and the word at fault is the first such character, unless the line is already unreadable before its comment.
-- **Names.** Functions, labels and values are named separately. Functions, and labels within their function, may be used before they're defined. A value is usable from the next statement to the end of its block. A function's parameters, and the values that its first block defines, are usable in its later blocks too, unless a branch can skip the definition: a value is unknown in any block that an earlier `jump_if` leads to, directly or through other blocks.
+- **Names.** Functions, labels and values are named separately. Functions, and labels within their function, may be used before they're defined. A value is usable from the next statement to the end of its block. A function's parameters, and the values that its first block defines, are usable in its later blocks too, unless a branch can skip the definition: a value is refused in any block that an earlier `jump_if` leads to, directly or through other blocks.
 - **Reusing a name.** A name can't be defined twice in a block, or again if the first block defines it before any branch. A later block may define any other name for itself. There it means only the block's own value, and is unknown before its definition.
 - **Meaning.** Statements act in order, as if each finished at once, so even an unused division by zero traps. Each becomes one instruction, and only waits, spills and fills are added. A block that shares no value with another, and loses none off the belt before its last use, gets just the waits that an unfinished operand needs. In other blocks a value is spilled before it could drop off, or before the next branch if it's shared, and filled when it's needed. So there's never a `renew`.
 - **Room.** A function is refused if more than 256 of its values are still needed between two statements. One that another block uses is needed until the function's end. Length is no limit: a million lines take about a second, or about 13 seconds and 4 GB if each passes and receives 16 values that have to be spilled.
@@ -90,6 +90,7 @@ line 8: the run has reached its max_jumps
 | `unreadable(word)` | The line isn't a statement, or its comment has a line break. The word is none if the line ends too soon. |
 | `constant_too_large(word)` | A constant doesn't fit in a signed 64-bit number. |
 | `unknown_name(kind, word)`, `already_defined(kind, word)` | The kind is `function`, `label` or `value`. |
+| `skipped_definition(word, branch)` | A branch can skip a value's definition on the way to its use. `branch` is the line of the first block's earliest `jump_if` that leads to the using block. |
 | `wrong_count(word, expected, given)` | An operator, a constant, a label, a function or a `ret` has the wrong number of values. |
 | `too_many_values(word)` | A list has over 16 values, counting a branch's condition. |
 | `misplaced(word)` | A statement is outside any function, or follows its block's `jump` or `ret`. |
@@ -148,7 +149,7 @@ Where the proofs stop:
 - **Reading text, and matching each name to its definition, are only tested.** The proofs about text begin after that, so they'd still hold if a name were matched to the wrong value.
 - **Which text is accepted is only tested.** That includes there being room for 256 values, and a first block's value being refused just where a branch can skip it. Each call of `assemble` checks that no needed value has been lost, so a bug in choosing spills would give a `no_room` refusal and not wrong bytes.
 - **The reason and the line in a refusal are only tested.** So is the reason for invalid bytes, and their offset if they decode but aren't a program.
-- **Which instructions are added to text is only tested,** as are the lines of those that can't trap. tests/generated_text.tests compares hundreds of generated and damaged texts with a plain model that works from their words, on results, traps, lines, room and added instructions. It also compares which names are refused, on thousands of texts with tangled branches. A checksum there keeps the bytes and lines of generated texts from changing.
+- **Which instructions are added to text is only tested,** as are the lines of those that can't trap. tests/generated_text.tests compares hundreds of generated and damaged texts with a plain model that works from their words, on results, traps, lines, room and added instructions. It also compares which names are refused, and which branch is said to skip one, on thousands of texts with tangled branches. A checksum there keeps the bytes and lines of generated texts from changing.
 - **The wording** of instructions, refusals and traps is only tested.
 - **The proofs assume that memory doesn't run out,** and say nothing about speed. `max_depth` is what bounds a run's memory. test/large.stet runs programs with a million instructions, labels and functions, and endless recursion, and test/large_text.stet assembles texts of up to a million lines.
 - **Nothing proves that reference.stet, format.stet and meaning.stet say what this page does.** The tests check that from outside. They have bytes written by hand for every opcode and worked examples for each rule, and compare results and whole traps with a second plain machine that really shifts its belt (tests/model.tests), on thousands of generated and damaged programs.

@@ -53,6 +53,7 @@ type Outer {
   names: Set<Str> = Set(),  // A value's number is its position here.
   early: Size = 0,  // How many come before the first branch. No block can reuse their names.
   lasting: Size = 0,  // How many have been defined, however the block is reached.
+  exit_line: Int = 0,  // The line of the earliest branch that skips the rest, if there are any.
   hidden: Set<Value> = Set(),  // Those whose names the block defines for itself.
 }
   claim @lasting <= @names.size
@@ -62,24 +63,27 @@ fn Outer.new(first: Block, take names: Set<Str>) -> Outer {
   Outer { names, early }
 }
 
-fn Outer.enter(edit self, block: syntax.Block, lasting: Size) {
-  proved require lasting <= @names.size
-  claim @lasting == lasting
+fn Outer.enter(edit self, block: syntax.Block, exit: Step) {
+  proved require exit.results.first <= @names.size
+  claim @lasting == exit.results.first
 
-  @lasting = lasting
+  @lasting = exit.results.first
+  @exit_line = exit.line
   @hidden = Set()
 
   // A parameter needs no hiding, as nothing comes before it.
   for statement in block.body() {
     for name in statement.results {
-      if @find(name) is some(value) and value >= @early { @hidden.add(value) }
+      if @names.position(name) is some(value) and value >= @early { @hidden.add(value) }
     }
   }
 }
 
-fn Outer.find(self, name: Str) -> Value? {
-  value = Size(try @names.position(name))
-  if value < @lasting and not @hidden.has(value) { value } else { none }
+fn Outer.find(self, name: Str) -> Value fails Reason {
+  value = Size(@names.position(name) else fail :unknown_name(:value, name))
+  if @hidden.has(value) { fail :unknown_name(:value, name) }
+  if value >= @lasting { fail :skipped_definition(name, @exit_line) }
+  value
 }
 
 fn Outer.is_early(self, name: Str) -> Bool {
@@ -122,7 +126,7 @@ fn resolve_function(sources: [syntax.Function], functions: Map<Str, Size>, numbe
   scope.outer = Outer(first, replace(edit scope.own, Set()))
   onward = source.blocks[1..].map(block => scope.destinations(block))
   exits = paths.find_exits(first, onward)
-  lasting = exits.map(exit => first.steps[exit].results.first)
+  spec lasting = exits.map(exit => first.steps[exit].results.first)
 
   var blocks: List<Block> = [first]
   for label, block in source.blocks[1..] {
@@ -144,7 +148,7 @@ fn resolve_function(sources: [syntax.Function], functions: Map<Str, Size>, numbe
       fail Refusal { line: block.line, reason: :already_defined(:label, block.name) }
     }
 
-    scope.outer.enter(block, lasting[label])
+    scope.outer.enter(block, first.steps[exits[label]])
     scope.own = Set()
     blocks.push(scope.block(block, is_first: false))
   }
@@ -289,10 +293,10 @@ fn check_count(word: Str, expected: Int, given: Int) fails Reason {
 
 fn Scope.look_up(self, names: [Str]) -> Values fails Reason {
   check_length(names)
-  names.map(name => @find(name) else fail Reason.unknown_name(:value, name))
+  names.map(name => @find(name))
 }
 
-fn Scope.find(self, name: Str) -> Value? {
+fn Scope.find(self, name: Str) -> Value fails Reason {
   position = @own.position(name) else return @outer.find(name)
   @outer.lasting + position
 }
