@@ -63,3 +63,29 @@ test "every short comment is refused just where the model says" {
   text = "function f -> 0\nret #{each(pieces)}{each(pieces)}{each(pieces)}"
   expect refusal(text) == text_model.first_bad_comment(text)
 }
+
+fn message(text: Str) -> Text { refusal(text).map(found => "{found}") else "accepted" }
+
+test "a refusal shows a byte order mark, and its reason has the mark itself" {
+  text = "\u{feff}function f x -> 1\nret x\n\u{feff}function g -> 0\nret"
+  expect refusal(text) == unreadable(3, "\u{feff}function")
+  expect message(text) == "line 3: can't read `\\u\{feff}function` here"
+}
+
+test "a refusal spells out each character that isn't printable ASCII" {
+  (line, shown) = each(
+    ("ret\u{a0}x", `ret\u{a0}x`),
+    ("ret \u{1b}[2Jx", `\u{1b}[2Jx`),
+    ("ret é", `\u{e9}`),
+    ("ret a,", "a,"),
+    ("ret \u{0}\u{1f}!\\~\u{7f}\u{10ffff}", `\u{0}\u{1f}!\~\u{7f}\u{10ffff}`),
+    ("# early\rret x", `\u{d}`),
+    ("# early\u{b}ret x", `\u{b}`),
+    ("# early\u{c}ret x", `\u{c}`),
+    ("# early\u{85}ret x", `\u{85}`),
+    ("# early\u{2028}ret x", `\u{2028}`),
+    ("# early\u{2029}ret x", `\u{2029}`),
+  )
+
+  expect message("function f x -> 1\n{line}") == "line 2: can't read `{shown}` here"
+}
