@@ -23,6 +23,8 @@ pub type NameKind = function | label | value
 
 Reason is Shown {
   fn text(self) -> Text {
+    claim is_printable(result)
+
     match self {
       :unreadable(some(word)) => "can't read `{word}` here"
       :unreadable(none) => "the line ends too soon"
@@ -43,5 +45,14 @@ Reason is Shown {
 }
 
 Refusal is Shown {
-  fn text(self) -> Text { "line {@line}: {@reason}" }
+  fn text(self) -> Text {
+    claim is_printable(result)
+
+    "line {@line}: {@reason}"
+  }
+}
+
+// Whether some text is one line of printable ASCII.
+spec fn is_printable(text: [u8]) -> Bool {
+  every byte in text { 0x20 <= byte <= 0x7e }
 }
