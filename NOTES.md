@@ -14,6 +14,7 @@ None.
 8. Bytes made from text always load. Run with the right number of arguments, they never trap on an empty position, an empty cell or a wrong count.
 9. No text crashes the program that imports this package.
 10. Statements act in the order that I wrote them, and one that a branch skips never acts.
+11. A refusal's text is always one line of printable ASCII.
 
 ## Other rules
 ### The machine
@@ -43,4 +44,5 @@ None.
 - A name that's defined twice is at fault the second time, and an earlier use of it means the first.
 - A block that doesn't end is at fault at its last statement. Text with statements but no function is refused for the first of them, as misplaced. With none at all it has no function, at line 1.
 - An added instruction has the line of the statement that it comes before.
+- A refusal prints a backslash as it is, so only its reason can tell a byte order mark from the letters `\u{feff}`.
 - A byte order mark at the start is skipped.

@@ -83,7 +83,7 @@ line 8: the run has reached its max_jumps
 - **Meaning.** Statements act in order, as if each finished at once, so even an unused division by zero traps. Each becomes one instruction, and only waits, spills and fills are added. A block that shares no value with another, and loses none off the belt before its last use, gets just the waits that an unfinished operand needs. In other blocks a value is spilled before it could drop off, or before the next branch if it's shared, and filled when it's needed. So there's never a `renew`.
 - **Room.** A function is refused if more than 256 of its values are still needed between two statements. One that another block uses is needed until the function's end. Length is no limit: a million lines take about a second, or about 13 seconds and 4 GB if each passes and receives 16 values that have to be spilled.
 - **Lines.** `assembly.lines` has each instruction's line, counted from 1, in the order that `decode` lists them. `assembly.line_of(site)` finds it for any `Site` in a trap or its history.
-- **Refusals.** A `Refusal` prints as, for instance, ``line 5: there's no value `q` here``. Its `line` is the first unreadable one, or else the first at fault. Its `reason` is one of these:
+- **Refusals.** A `Refusal` prints as, for instance, ``line 5: there's no value `q` here``. Each character outside U+0020 to U+007E is printed in hex, as in `\u{feff}`, though the reason holds the word as it was written. Its `line` is the first unreadable one, or else the first at fault. Its `reason` is one of these:
 
 | Reason | When |
 |-|-|
@@ -142,12 +142,13 @@ Proved:
 - **Bytes made from text always load,** and `line_of` gives each of their instructions its line from `lines`.
 - **A run of those bytes does what the statements mean,** given the right number of arguments. It returns the same results, or traps with the same fault on the line of the same statement. So a value stays the same whatever comes between its definition and its use, and the only traps are a division by zero and the two limits.
 - **Text never reads a value that hasn't been defined,** whichever branches a run takes.
+- **A refusal's text is one line of printable ASCII,** and so is its reason's.
 - **Nothing panics:** not assembling, encoding, decoding, loading, running, explaining a trap or printing one. That includes there always being a free slot.
 - **Assembling, decoding, loading and running come to an end.** For a run that only means something if you set `max_jumps`, since without it the proof counts down from 2^63 - 1 jumps.
 
 Where the proofs stop:
 - **Reading text, and matching each name to its definition, are only tested.** The proofs about text begin after that, so they'd still hold if a name were matched to the wrong value.
-- **Which text is accepted is only tested.** That includes there being room for 256 values, and a first block's value being refused just where a branch can skip it. Each call of `assemble` checks that no needed value has been lost, so a bug in choosing spills would give a `no_room` refusal and not wrong bytes.
+- **Which text is accepted is only tested.** That includes a comment never hiding a statement, there being room for 256 values, and a first block's value being refused just where a branch can skip it. Each call of `assemble` checks that no needed value has been lost, so a bug in choosing spills would give a `no_room` refusal and not wrong bytes.
 - **The reason and the line in a refusal are only tested.** So is the reason for invalid bytes, and their offset if they decode but aren't a program.
 - **Which instructions are added to text is only tested,** as are the lines of those that can't trap. tests/generated_text.tests compares hundreds of generated and damaged texts with a plain model that works from their words, on results, traps, lines, room and added instructions. It also compares which names are refused, and which branch is said to skip one, on thousands of texts with tangled branches. A checksum there keeps the bytes and lines of generated texts from changing.
 - **The wording** of instructions, refusals and traps is only tested.

@@ -25,7 +25,7 @@ Reason is Shown {
   fn text(self) -> Text {
     claim is_printable(result)
 
-    match self {
+    message = match self {
       :unreadable(some(word)) => "can't read `{word}` here"
       :unreadable(none) => "the line ends too soon"
       :constant_too_large(word) => "`{word}` doesn't fit in a signed 64-bit number"
@@ -41,6 +41,8 @@ Reason is Shown {
       :no_function => "there's no function"
       :no_room => "there's no room, as a function can only keep 256 values at once"
     }
+
+    escaped(message)
   }
 }
 
@@ -50,6 +52,18 @@ Refusal is Shown {
 
     "line {@line}: {@reason}"
   }
+}
+
+// Spells out each character that might be invisible, or act on a terminal.
+fn escaped(text: Str) -> Text {
+  claim is_printable(result)
+
+  var shown = ""
+  for char in text.chars {
+    if char is ' '..='~' { shown.push_char(char) } else { shown.add("\\u\{{Int(char).hex(1)}}") }
+  }
+
+  shown
 }
 
 // Whether some text is one line of printable ASCII.
