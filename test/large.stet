@@ -17,6 +17,14 @@ fn long_block() -> Bool {
     and history.dropped[0].source.instruction == :constant(size - 17)
 }
 
+// A branch that discards a result at the end of such a block.
+fn late_branch() -> Bool {
+  products = List.filled(size, Instruction.compute(:mul, 0, 0))
+  history =
+    trap_of([:function(1, 1)] + products + [:jump(0, []), :label(0), :ret([0])], Limits {}).history
+  history.discarded.map(each => Int(each.cycles_left)) == [1, 2]
+}
+
 // Each label or function adds one to a value, and passes it to the next.
 fn long_chain(is_of_calls: Bool) -> Bool {
   var program: List<Instruction> = [:function(1, 1)]
@@ -42,6 +50,7 @@ fn runaway() -> Bool {
 fn main() -> u8 {
   checks = [
     ("long block", long_block()),
+    ("late branch", late_branch()),
     ("many labels", long_chain(false)),
     ("many functions", long_chain(true)),
     ("runaway recursion", runaway()),

@@ -53,6 +53,12 @@ fn backward_labels() -> Text {
     + "\nlabel out\nret x\nlabel l0\nret v1\n{labels}"
 }
 
+// The branch on line 2 only comes to the use on line 6 through every other block.
+fn distant_skip() -> Text {
+  labels = lines(size / 2, n => "label l{n + 1}\njump l{n}")
+  "function f a -> 1\njump_if a l{size / 2}\nx = add a a\njump l0\nlabel l0\nret x\n{labels}"
+}
+
 fn many_functions() -> Text {
   functions = lines(size / 3, n => "function f{n} a -> 1\nb = call f{n + 1} a\nret b")
   "{functions}\nfunction f{size / 3} a -> 1\nret a"
@@ -62,9 +68,18 @@ fn check(name: Str, text: Str, expected: Int) -> Bool {
   start = Clock.monotonic()
   bytes = belt.assemble(text).bytes
   elapsed = Clock.monotonic() - start
+  report(name, belt.run(bytes, [1], Limits { max_depth: size }) == [expected], elapsed)
+}
 
+fn check_refusal(name: Str, text: Str, expected: Str) -> Bool {
+  start = Clock.monotonic()
+  message = belt.assemble(text).bytes.utf8_lossy() catch refusal { "{refusal}" }
+  report(name, message == expected, Clock.monotonic() - start)
+}
+
+fn report(name: Str, is_right: Bool, elapsed: Duration) -> Bool {
   // A slow machine passes this, and anything quadratic fails it.
-  passed = belt.run(bytes, [1], Limits { max_depth: size }) == [expected] and elapsed < 60s
+  passed = is_right and elapsed < 60s
   Console.print("{name}: {if passed { "ok" } else { "FAILED" }} in {elapsed.ms()} ms")
   passed
 }
@@ -78,6 +93,17 @@ fn main() -> u8 {
     check("many exits", many_exits(), size / 8),
     check("backward labels", backward_labels(), 1),
     check("many functions", many_functions(), 1),
+    check("many comments", "function f x -> 1\n{"# café\n".repeat(size)}ret x", 1),
+    check_refusal(
+      "distant skip",
+      distant_skip(),
+      "line 6: the branch at line 2 can skip the definition of `x`",
+    ),
+    check_refusal(
+      "long word",
+      "é".repeat(size),
+      "line 1: can't read `{"\\u\{e9}".repeat(size)}` here",
+    ),
   ]
 
   if checks.has(false) { 1 } else { 0 }
