@@ -126,12 +126,13 @@ fn resolve_function(sources: [syntax.Function], functions: Map<Str, Size>, numbe
   scope.outer = Outer(first, replace(edit scope.own, Set()))
   onward = source.blocks[1..].map(block => scope.destinations(block))
   exits = paths.find_exits(first, onward)
-  spec lasting = exits.map(exit => first.steps[exit].results.first)
+  spec first_steps = first.steps
+  spec lasting = exits.map(exit => first_steps[exit].results.first)
 
   var blocks: List<Block> = [first]
   for label, block in source.blocks[1..] {
     // Each later block starts from its lasting values, which every branch to it has.
-    invariant blocks.size == label + 1
+    invariant blocks.size == label + 1 and blocks[0].steps == first_steps
     invariant every at, done in blocks {
       scope.accepts(done)
         and done.parameters.count() == source.blocks[at].parameters.size
@@ -148,7 +149,8 @@ fn resolve_function(sources: [syntax.Function], functions: Map<Str, Size>, numbe
       fail Refusal { line: block.line, reason: :already_defined(:label, block.name) }
     }
 
-    scope.outer.enter(block, first.steps[exits[label]])
+    // Naming `first` here would make `blocks` start with a copy of it.
+    scope.outer.enter(block, blocks[0].steps[exits[label]])
     scope.own = Set()
     blocks.push(scope.block(block, is_first: false))
   }
