@@ -1,11 +1,5 @@
-// In these tests, " / " stands for a line break.
-fn resolved(text: Str) -> Resolved { resolve(syntax.read_functions(text.replace(" / ", "\n"))) }
-
-fn refusal(text: Str) -> Text {
-  resolved(text).refusal.map(found => "{found}") else "accepted"
-}
-
-fn many(count: Size) -> Text { List.filled_by(count, n => "v{n + 1}").join(" ") }
+import ./helpers { resolved }
+import ./tests/texts { numbered, refusal, refusal_text }
 
 test "values are numbered in order, and each later block starts again after the lasting ones" {
   text = "function f a -> 1 / b = call f a / jump_if b two a / c = add a b / jump one c"
@@ -26,15 +20,17 @@ test "values are numbered in order, and each later block starts again after the 
 
 test "a value is usable from the next statement, in its block or if no branch can skip it" {
   start = "function f a -> 0 / b = add a a / jump_if a l / c = add a a / jump l / label l"
-  expect refusal("{start} / c = add a b / ret") == "accepted"
-  expect refusal("{start} / d = add a c / ret")
+  expect refusal_text("{start} / c = add a b / ret") == "accepted"
+  expect refusal_text("{start} / d = add a c / ret")
     == "line 7: the branch at line 3 can skip the definition of `c`"
-  expect refusal("{start} / d = add d d / ret") == "line 7: there's no value `d` here"
-  expect refusal("{start} / b = add a a / ret") == "line 7: the value `b` is already defined"
-  expect refusal("{start} / ret / label m b / ret") == "line 8: the value `b` is already defined"
-  expect refusal("{start} / ret / label m p / ret / label n / jump m p")
+  expect refusal_text("{start} / d = add d d / ret") == "line 7: there's no value `d` here"
+  expect refusal_text("{start} / b = add a a / ret") == "line 7: the value `b` is already defined"
+  expect refusal_text("{start} / ret / label m b / ret")
+    == "line 8: the value `b` is already defined"
+  expect refusal_text("{start} / ret / label m p / ret / label n / jump m p")
     == "line 11: there's no value `p` here"
-  expect refusal("{start} / ret / function g -> 1 / ret a") == "line 9: there's no value `a` here"
+  expect refusal_text("{start} / ret / function g -> 1 / ret a")
+    == "line 9: there's no value `a` here"
 }
 
 // `x` is defined on the way to `late`, and not on the way to `early`. The next line is the fifth.
@@ -47,42 +43,42 @@ fn skipped_x(line: Int) -> Text {
 }
 
 test "a value is refused in a block that can be reached without it, by any number of branches" {
-  expect refusal("{forked} / label late / ret x / label early / ret a") == "accepted"
-  expect refusal("{forked} / label late / ret x / label early / ret x") == skipped_x(8)
+  expect refusal_text("{forked} / label late / ret x / label early / ret a") == "accepted"
+  expect refusal_text("{forked} / label late / ret x / label early / ret x") == skipped_x(8)
 
   way = each("jump late", "jump_if a late / ret a", "jump via / label via / jump late")
-  expect refusal("{forked} / label late / ret x / label early / {way}") == skipped_x(6)
+  expect refusal_text("{forked} / label late / ret x / label early / {way}") == skipped_x(6)
 }
 
 test "a block that nothing leads to can use any value, and takes none from another" {
   blocks = "label late / ret x / label early / ret a / label dead / jump_if x late / jump early"
-  expect refusal("{forked} / {blocks}") == "accepted"
+  expect refusal_text("{forked} / {blocks}") == "accepted"
 }
 
 test "a block's own name hides the first block's, from its start and in no other block" {
   start = "{forked} / label early / ret a / label late"
-  expect refusal("{start} / x = add x a / ret x") == unknown_x(8)
-  expect refusal("{start} / y = add x a / q x = div y y / ret q") == unknown_x(8)
-  expect refusal("{start} / x = add a a / jump next / label next / ret x") == "accepted"
-  expect refusal("{start} / x = add a a / x = add a a / ret x")
+  expect refusal_text("{start} / x = add x a / ret x") == unknown_x(8)
+  expect refusal_text("{start} / y = add x a / q x = div y y / ret q") == unknown_x(8)
+  expect refusal_text("{start} / x = add a a / jump next / label next / ret x") == "accepted"
+  expect refusal_text("{start} / x = add a a / x = add a a / ret x")
     == "line 9: the value `x` is already defined"
-  expect refusal("{start} / jump next x / label next x / x = add x x / ret x")
+  expect refusal_text("{start} / jump next x / label next x / x = add x x / ret x")
     == "line 10: the value `x` is already defined"
 }
 
 test "a skipped name is just unknown in a block that defines it, unless that's misplaced" {
   start = "{forked} / label late / x = add a a / ret x / label early"
-  expect refusal("{start} / y = add x a / q x = div y y / ret q") == unknown_x(9)
-  expect refusal("{start} / ret x / x = constant 1") == skipped_x(9)
-  expect resolved("{start} / ret x").refusal?.reason == :skipped_definition("x", 2)
+  expect refusal_text("{start} / y = add x a / q x = div y y / ret q") == unknown_x(9)
+  expect refusal_text("{start} / ret x / x = constant 1") == skipped_x(9)
+  expect refusal("{start} / ret x")?.reason == :skipped_definition("x", 2)
 }
 
 test "a skipped value is reported before a later fault, and after an earlier one" {
   start = "{forked} / label late / ret x / label early"
-  expect refusal("{start} / {each("jump late a", "jump_if q late", "call g / jump late")}")
+  expect refusal_text("{start} / {each("jump late a", "jump_if q late", "call g / jump late")}")
     == skipped_x(6)
-  expect refusal("{start} / jump nowhere") == "line 8: there's no label `nowhere` here"
-  expect refusal("{forked} / label early / call g / jump late / label late / ret x")
+  expect refusal_text("{start} / jump nowhere") == "line 8: there's no label `nowhere` here"
+  expect refusal_text("{forked} / label early / call g / jump late / label late / ret x")
     == "line 6: there's no function `g` here"
 }
 
@@ -92,10 +88,10 @@ test "a misplaced statement makes no name unknown" {
     "label early / ret a / label late / ret x / x = constant 1",
   )
 
-  expect resolved("{forked} / {blocks}").refusal is some(Refusal { line: 9, reason: :misplaced(_) })
+  expect refusal("{forked} / {blocks}") is some(Refusal { line: 9, reason: :misplaced(_) })
 }
 
-test refusal {
+test refusal_text {
   "function x x -> 0 / jump x / label x / call x x / ret"            => "accepted"
   "function f -> 1 / x = constant 1 / ret x / label l / ret x"       => "accepted"
   "function f -> 0 / jump f"                                         => "line 2: there's no label `f` here"
@@ -126,36 +122,43 @@ test "a wrong number of values is refused anywhere" {
   )
 
   text = "function f a -> 1 / {statement} / ret a / label l b c / ret b / function g -> 3"
-  expect resolved(text).refusal == Refusal { line: 2, reason }
+  expect refusal(text) == Refusal { line: 2, reason }
 }
 
 test "a list holds 16 values, counting a branch's condition" {
-  start = "function f {many(16)} -> 0"
+  (full, long) = (numbered("v", 16).join(" "), numbered("v", 17).join(" "))
+  start = "function f {full} -> 0"
   too_many = "`v17` takes a list beyond 16 values"
-  expect refusal("function f {many(17)} -> 0 / ret") == "line 1: {too_many}"
-  expect refusal("function f -> 0 / ret / label l {many(17)} / ret") == "line 3: {too_many}"
-  expect refusal("function f -> 0 / {many(17)} = call f / ret") == "line 2: {too_many}"
-  expect refusal("{start} / v17 = constant 0 / {each("ret", "call f", "jump l")} {many(17)}")
+  expect refusal_text("function f {long} -> 0 / ret") == "line 1: {too_many}"
+  expect refusal_text("function f -> 0 / ret / label l {long} / ret") == "line 3: {too_many}"
+  expect refusal_text("function f -> 0 / {long} = call f / ret") == "line 2: {too_many}"
+  expect refusal_text("{start} / v17 = constant 0 / {each("ret", "call f", "jump l")} {long}")
     == "line 3: {too_many}"
-  expect refusal("{start} / jump_if v1 l {many(16)}")
+  expect refusal_text("{start} / jump_if v1 l {full}")
     == "line 2: `v16` takes a list beyond 16 values"
 
   results = each("17", "256", "99999999999999999999")
-  expect refusal("function f -> {results}") == "line 1: `{results}` takes a list beyond 16 values"
+  expect refusal_text("function f -> {results}")
+    == "line 1: `{results}` takes a list beyond 16 values"
 }
 
 test "a constant has to fit in 64 bits" {
   fits = each("9223372036854775807", "-9223372036854775808", "-0", "000000000000000000000007")
-  expect refusal("function f -> 0 / x = constant {fits} / ret") == "accepted"
+  expect refusal_text("function f -> 0 / x = constant {fits} / ret") == "accepted"
 
   large = each("9223372036854775808", "-9223372036854775809")
-  expect refusal("function f -> 0 / x = constant {large} / ret")
+  expect refusal_text("function f -> 0 / x = constant {large} / ret")
     == "line 2: `{large}` doesn't fit in a signed 64-bit number"
 }
 
 test "the first line at fault is reported, whatever is wrong with later ones" {
-  later =
-    each("x = constant 99999999999999999999", "label l {many(17)}", "function f -> 17", "ret / ret")
+  later = each(
+    "x = constant 99999999999999999999",
+    "label l {numbered("v", 17).join(" ")}",
+    "function f -> 17",
+    "ret / ret",
+  )
 
-  expect refusal("function f -> 0 / call g / {later}") == "line 2: there's no function `g` here"
+  expect refusal_text("function f -> 0 / call g / {later}")
+    == "line 2: there's no function `g` here"
 }

@@ -1,13 +1,11 @@
-import ./names
-import ./syntax
+import ./helpers { resolved }
 
 // The first block's step 0 is a branch to label 0, step 2 is one to label 1, and step 4 is its
 // last.
 fn exits_with(onward: [List<Size>]) -> List<Size> {
   text = "function f a -> 0 / jump_if a l0 / b = add a a / jump_if a l1 / c = add a a"
     + " / jump l0 / label l0 / ret / label l1 / ret"
-  resolved = names.resolve(syntax.read_functions(text.replace(" / ", "\n")))
-  find_exits(resolved.functions[0].blocks[0], onward)
+  find_exits(resolved(text).functions[0].blocks[0], onward)
 }
 
 test "a label's exit is the earliest branch to it" { expect exits_with([[], []]) == [0, 2] }

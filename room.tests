@@ -1,11 +1,10 @@
-import ./names
-import ./syntax
+import ./helpers { resolved }
 
 // Returns the room of some text's first function, once it has entered all of its blocks.
 fn room_of(text: Str) -> Room {
-  resolved = names.resolve(syntax.read_functions(text.replace(" / ", "\n")))
-  var room = Room(resolved.functions[0])
-  for block in resolved.functions[0].blocks { room.enter(block) }
+  function = resolved(text).functions[0]
+  var room = Room(function)
+  for block in function.blocks { room.enter(block) }
   room
 }
 

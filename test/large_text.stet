@@ -1,6 +1,7 @@
 // Assembles texts of a million lines, in the shapes that are likeliest to be slow.
 
 import belt { Limits }
+import ../tests/texts { numbered, refusal_text }
 
 const size = 1_000_000
 
@@ -8,7 +9,7 @@ fn lines(count: Int, line: fn(Int) -> Text) -> Text {
   List.filled_by(count, n => line(n)).join("\n")
 }
 
-fn sixteen(prefix: Str) -> Text { List.filled_by(16, n => "{prefix}_{n}").join(" ") }
+fn sixteen(prefix: Str) -> Text { numbered("{prefix}_", 16).join(" ") }
 
 // One block that needs nothing added, until its last line.
 fn long_block() -> Text {
@@ -26,7 +27,7 @@ fn wide_calls(count: Int) -> Text {
   start = lines(8, n => "{sixteen("v{n}")} = call same {"x ".repeat(16)}")
   calls = lines(count, n => "{sixteen("v{n + 8}")} = call same {sixteen("v{n}")}")
   same = "function same {sixteen("p")} -> 16\nret {sixteen("p")}"
-  "function f x -> 1\n{start}\n{calls}\nret v{count}_0\n{same}"
+  "function f x -> 1\n{start}\n{calls}\nret v{count}_1\n{same}"
 }
 
 // Short blocks that share 255 values.
@@ -73,7 +74,7 @@ fn check(name: Str, text: Str, expected: Int) -> Bool {
 
 fn check_refusal(name: Str, text: Str, expected: Str) -> Bool {
   start = Clock.monotonic()
-  message = belt.assemble(text).bytes.utf8_lossy() catch refusal { "{refusal}" }
+  message = refusal_text(text)
   report(name, message == expected, Clock.monotonic() - start)
 }
 

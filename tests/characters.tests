@@ -2,11 +2,7 @@
 
 import belt { Refusal }
 import ./text_model
-
-fn refusal(text: Str) -> Refusal? {
-  _ = belt.assemble(text) catch found { return found }
-  none
-}
+import ./texts { refusal, refusal_text }
 
 fn unreadable(line: Int, take word: Text?) -> Refusal {
   Refusal { line, reason: :unreadable(word) }
@@ -64,12 +60,10 @@ test "every short comment is refused just where the model says" {
   expect refusal(text) == text_model.first_bad_comment(text)
 }
 
-fn message(text: Str) -> Text { refusal(text).map(found => "{found}") else "accepted" }
-
 test "a refusal shows a byte order mark, and its reason has the mark itself" {
   text = "\u{feff}function f x -> 1\nret x\n\u{feff}function g -> 0\nret"
   expect refusal(text) == unreadable(3, "\u{feff}function")
-  expect message(text) == "line 3: can't read `\\u\{feff}function` here"
+  expect refusal_text(text) == "line 3: can't read `\\u\{feff}function` here"
 }
 
 test "a refusal spells out each character that isn't printable ASCII" {
@@ -87,5 +81,5 @@ test "a refusal spells out each character that isn't printable ASCII" {
     ("# early\u{2029}ret x", `\u{2029}`),
   )
 
-  expect message("function f x -> 1\n{line}") == "line 2: can't read `{shown}` here"
+  expect refusal_text("function f x -> 1\n{line}") == "line 2: can't read `{shown}` here"
 }

@@ -3,6 +3,7 @@
 import belt { Assembly, Instruction, Limits, Operator, Refusal, Trap }
 import random { Rng }
 import ./text_model { Function, Stop }
+import ./texts
 
 const limits = Limits { max_jumps: 400, max_depth: 3 }
 
@@ -288,7 +289,7 @@ test "tangled branches are refused just where the model says, and otherwise agre
   for seed in 0..5000 {
     text = tangle(seed)
     if text_model.first_bad_name(text_model.parse(text)[0]) is some(expected) {
-      expect (belt.assemble(text).bytes.utf8_lossy() catch refusal { "{refusal}" }) == "{expected}"
+      expect texts.refusal(text) == expected
       endings.increment(match expected.reason {
         :unknown_name(_, _) => "unknown"
         :skipped_definition(_, _) => "skipped"

@@ -1,6 +1,7 @@
 // Programs written as text. In these, " / " stands for a line break.
 
 import belt { Assembly, Limits, Refusal, Site, Trap }
+import ./texts { numbered, refusal, refusal_text, with_line_breaks }
 
 const gcd = """
   function gcd x y -> 1
@@ -13,7 +14,7 @@ const gcd = """
     jump test b r
   """
 
-fn assemble(text: Str) -> Assembly { belt.assemble(text.replace(" / ", "\n")) }
+fn assemble(text: Str) -> Assembly { belt.assemble(with_line_breaks(text)) }
 
 fn run(text: Str, arguments: [Int], limits: Limits = Limits {}) -> List<Int> {
   belt.run(assemble(text).bytes, arguments, limits)
@@ -27,13 +28,6 @@ fn trap(text: Str, arguments: [Int], limits: Limits = Limits {}) -> Trap {
   values = run(text, arguments, limits) catch Trap(found) { return found }
   panic("the program returned {values}")
 }
-
-fn refusal_text(text: Str) -> Text {
-  _ = assemble(text) catch refusal { return "{refusal}" }
-  panic("the text was accepted")
-}
-
-fn names(prefix: Str, count: Size) -> List<Text> { List.filled_by(count, n => "{prefix}{n + 1}") }
 
 test "Euclid's algorithm waits for its remainder" {
   expect run(gcd, [1071, 462]) == [21]
@@ -59,7 +53,7 @@ test "a result in flight waits out a call" {
 }
 
 test "a value at b15 is used where it is, though a result is about to push it off" {
-  text = "function f {names("v", 16).join(" ")} -> 2 / p = mul v1 v2 / z = constant 0"
+  text = "function f {numbered("v", 16).join(" ")} -> 2 / p = mul v1 v2 / z = constant 0"
     + " / s = add v15 z / ret p s"
   expect listing(text) == "function 16 -> 2, mul b0 b1, constant 0, add b15 b0, ret [b1 b0]"
 }
@@ -220,15 +214,16 @@ test "a lack of room comes before a fault in a later function, but not in its ow
 }
 
 test "sixteen unused results don't lose sixteen parameters" {
-  (list, backward) = (names("p", 16).join(" "), names("p", 16).reversed().join(" "))
-  text = "function f {list} -> 16 / {names("r", 16).join(" ")} = call same {list} / ret {backward}"
-    + " / function same {list} -> 16 / ret {list}"
+  (list, backward) = (numbered("p", 16).join(" "), numbered("p", 16).reversed().join(" "))
+  text =
+    "function f {list} -> 16 / {numbered("r", 16).join(" ")} = call same {list} / ret {backward}"
+      + " / function same {list} -> 16 / ret {list}"
   arguments = List.filled_by(16, n => n + 1)
   expect run(text, arguments) == arguments.reversed()
 }
 
 test "results in flight don't push off a call's sixteen, or sixteen fills" {
-  (list, results) = (names("p", 16).join(" "), names("r", 16).join(" "))
+  (list, results) = (numbered("p", 16).join(" "), numbered("r", 16).join(" "))
   text = "function f {list} -> 16 / _ _2 = div p1 p2 / {results} = call same {list}"
     + " / q r = div r1 r2 / m = mul r3 r4 / ret {results}"
     + " / function same {list} -> 16 / ret {list}"
@@ -237,7 +232,7 @@ test "results in flight don't push off a call's sixteen, or sixteen fills" {
 }
 
 test "an unused product doesn't push off the last of a call's sixteen results" {
-  results = names("r", 16).join(" ")
+  results = numbered("r", 16).join(" ")
   text = "function f a -> 16 / unused = mul a a / y = constant 0 / {results} = call sevens"
     + " / z = constant 0 / ret {results} / function sevens -> 16 / s = constant 7 / ret{" s".repeat(16)}"
   expect run(text, [3]) == List.filled(16, 7)
@@ -264,7 +259,7 @@ test "a trap's history can be traced to the text" {
 }
 
 test "a slip in Euclid's algorithm is refused at its line" {
-  (right, wrong, refusal) = each<(Str, Str, Refusal)>(
+  (right, wrong, expected) = each<(Str, Str, Refusal)>(
     ("jump test b r", "jump test b", Refusal { line: 8, reason: :wrong_count("test", 2, 1) }),
     ("ret a", "ret q", Refusal { line: 5, reason: :unknown_name(:value, "q") }),
     ("q r =", "q x =", Refusal { line: 7, reason: :already_defined(:value, "x") }),
@@ -272,12 +267,7 @@ test "a slip in Euclid's algorithm is refused at its line" {
     ("\n  jump test b r", "", Refusal { line: 7, reason: :unended_block }),
   )
 
-  _ = assemble(gcd.replace(right, wrong)) catch found {
-    expect found == refusal
-    return
-  }
-
-  panic("the text was accepted")
+  expect refusal(gcd.replace(right, wrong)) == expected
 }
 
 test "an unreadable line is reported before an earlier fault" {
