@@ -303,8 +303,10 @@ test "tangled branches are refused just where the model says, and otherwise agre
   expect endings.size == 5 and endings.all((_, count) => count >= 50)
 }
 
-// The number was recorded before later blocks could use values that come after a branch.
-test "text that has always been accepted keeps its bytes and its lines" {
+// If this fails, some text now gets other bytes or lines, or has changed between being accepted and
+// refused. Users would see that even if its results are still right, as when a spill moves. Record
+// a new number only if that's meant, or if `generate` has changed.
+test "generated text keeps its bytes and its lines" {
   set_time_limit(120s)
   var checksum = 0
   for seed in 0..200 {

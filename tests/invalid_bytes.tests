@@ -1,3 +1,5 @@
+// Bytes that decode, but that `load` refuses as `Invalid`.
+
 import belt { Flaw, Instruction, Invalid }
 import ./helpers { results }
 
