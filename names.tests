@@ -82,6 +82,30 @@ test "a skipped value is reported before a later fault, and after an earlier one
     == "line 6: there's no function `g` here"
 }
 
+test "a call isn't a branch, so no block can reuse a name that's defined after one" {
+  text = "function f a -> 1 / b = call g a / c = add b b / jump l / label l / c = add a a / ret c"
+    + " / function g n -> 1 / ret n"
+  expect refusal_text(text) == "line 6: the value `c` is already defined"
+}
+
+test "a branch that's never taken can still skip a definition" {
+  text = "function f -> 1 / z = constant 0 / jump_if z on / x = constant 5 / jump on"
+    + " / label on / ret x"
+  expect refusal_text(text) == "line 7: the branch at line 3 can skip the definition of `x`"
+}
+
+test "a statement's faults come in order: each operand, its results and its counts" {
+  (statement, expected) = each<(Str, Text)>(
+    ("y = add x q", skipped_x(6)),
+    ("a = add x", skipped_x(6)),
+    ("y = add q x", "line 6: there's no value `q` here"),
+    ("a = add a", "line 6: the value `a` is already defined"),
+  )
+
+  start = "function f a -> 1 / jump_if a on / x = constant 5 / jump on / label on"
+  expect refusal_text("{start} / {statement} / ret a") == expected
+}
+
 test "a misplaced statement makes no name unknown" {
   blocks = each(
     "label late / ret x / label early / ret a / jump late",

@@ -1,4 +1,4 @@
-import belt { Ages, Count, Instruction, Invalid, Limits }
+import belt { Ages, Count, Fault, Instruction, Invalid, Limits }
 import ./helpers { results, trap }
 
 // Returns n, after n calls that each wait for the next.
@@ -76,4 +76,16 @@ test "max_depth allows exactly that many calls" {
 test "calls count toward max_jumps" {
   expect results(count_down, [3], Limits { max_jumps: 6 }) == [3]
   expect trap(count_down, [3], Limits { max_jumps: 5 }).fault == :too_many_jumps
+}
+
+test "a call's faults come in order: an empty position, its count, max_jumps and max_depth" {
+  (ages, max_jumps, fault) = each<(Ages, Size, Fault)>(
+    ([0, 1], 0, :empty_position(1)),
+    ([0, 0], 0, :wrong_count(1, 2)),
+    ([0], 0, :too_many_jumps),
+    ([0], 1, :too_deep),
+  )
+
+  found = trap([:function(1, 0), :call(0, ages), :ret([])], [5], Limits { max_jumps, max_depth: 0 })
+  expect found.fault == fault and found.site.offset == 3
 }

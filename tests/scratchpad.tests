@@ -1,4 +1,4 @@
-import belt { Instruction }
+import belt { Instruction, Limits, Site, Trap }
 import ./helpers { results, trap }
 
 test "a saved value outlasts the belt and a branch, and can be read twice" {
@@ -76,4 +76,27 @@ test "a call can't read what its caller or an earlier call saved" {
   ]
 
   expect trap(program, [1]).fault is :empty_cell(_)
+}
+
+test "a run can't read what an earlier run of the same program saved" {
+  program = belt.load(belt.encode([
+    :function(1, 1),
+    :jump_if(0, 0, [0]),
+    :fill(0),
+    :ret([0]),
+    :label(1),
+    :spill(0, 0),
+    :fill(0),
+    :ret([0]),
+  ]))
+
+  limits = Limits { max_jumps: 1 }
+  expect program.run([7], limits) == [7]
+  expect program.run([0], limits) fails Trap {
+    fault: :empty_cell(0),
+    site: Site { offset: 8, .. },
+    ..,
+  }
+
+  expect program.run([9], limits) == [9]
 }

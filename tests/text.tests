@@ -122,6 +122,18 @@ test "a result that comes after one branch is finished and saved before the next
       + "label takes 0, fill s0, ret [b0], label takes 0, fill s1, ret [b0]"
 }
 
+test "a block's own value isn't taken for a shared one that the block can't use" {
+  text = "function f a b -> 1 / jump_if b out / x = mul a a / jump use / label use / ret x"
+    + " / label out / x = add a b / y = mul x a / ret y"
+  expect run(text, [5, 0]) == [25] and run(text, [5, 2]) == [35]
+  expect listing(text)
+    == "function 2 -> 1, spill s0 b0, spill s1 b1, jump_if b1 L1 [], "
+      + "mul b0 b0, wait, wait, spill s2 b0, jump L0 [], "
+      + "label takes 0, fill s2, ret [b0], "
+      + "label takes 0, fill s0, fill s1, add b1 b0, mul b0 b2, wait, wait, ret [b0]"
+  expect assemble(text).lines == [1, 2, 2, 2, 3, 4, 4, 4, 4, 5, 6, 6, 7, 8, 8, 8, 9, 10, 10, 10]
+}
+
 test "a value that a branch may have skipped is refused, and not as a misspelled one is" {
   start = "function f a -> 1 / jump_if a on / x = constant 5 / jump on / label on"
   expect refusal_text("{start} / ret x")
@@ -268,6 +280,12 @@ test "a slip in Euclid's algorithm is refused at its line" {
   )
 
   expect refusal(gcd.replace(right, wrong)) == expected
+}
+
+test "the first line before any function is refused by its verb" {
+  (statement, verb) = each(("q r = div a b", "div"), ("call f", "call"))
+  expect refusal_text("{statement} / label l / function f -> 0 / ret")
+    == "line 1: `{verb}` has to be in a function, and before its block's jump or ret"
 }
 
 test "an unreadable line is reported before an earlier fault" {
