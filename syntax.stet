@@ -39,7 +39,23 @@ pub fn Verb.word(self) -> Str {
   }
 }
 
-type Line = empty | function(Function) | label(Block) | statement(Statement)
+type Line = empty | function(Function) | member(Member)
+
+// A line that belongs to the function above it.
+type Member = label(Block) | statement(Statement)
+
+fn Member.word(self) -> Str {
+  if self is :statement(statement) { statement.verb.word() } else { "label" }
+}
+
+fn Function.add(edit self, take member: Member) {
+  from member
+
+  match take member {
+    :label(block) => @blocks.push(block)
+    :statement(statement) => @blocks[@blocks.size - 1].statements.push(statement)
+  }
+}
 
 const blank = ascii_set(" \t")
 const plain = ascii_set_where(byte => byte is ' '..='~')
@@ -57,15 +73,10 @@ pub fn read_functions(text: Str) -> List<Function> fails Refusal {
     match take found {
       :empty => {}
       :function(function) => functions.push(function)
-      :label(block) => if edit functions.last() is some(function) {
-        function.blocks.push(block)
+      :member(member) => if edit functions.last() is some(function) {
+        function.add(member)
       } else if stray is none {
-        stray = Refusal { line, reason: :misplaced("label") }
-      }
-      :statement(statement) => if edit functions.last() is some(function) {
-        function.blocks[function.blocks.size - 1].statements.push(statement)
-      } else if stray is none {
-        stray = Refusal { line, reason: :misplaced(statement.verb.word()) }
+        stray = Refusal { line, reason: :misplaced(member.word()) }
       }
     }
   }
@@ -96,30 +107,18 @@ fn check_comment(comment: Str) fails Reason {
 }
 
 fn read_words(words: [Str], line: Int) -> Line fails Reason {
-  if words.is_empty() { return :empty }
+  first = words.first() else return :empty
 
   // No word is reserved, so only the = can tell `ret = add a b` from a ret.
   if words.find("=") is some(equals) and equals > 0 {
-    return :statement(read_definition(names(words[..equals]), words[equals + 1..], line))
+    return :member(:statement(read_definition(names(words[..equals]), words[equals + 1..], line)))
   }
 
-  first = word_at(words, 0)
   match first {
     "function" => :function(read_function(words, line))
-    "label" => :label(Block { line, name: name_at(words, 1), parameters: names(words[2..]) })
-    "jump" =>
-      :statement(Statement { line, verb: :jump(name_at(words, 1)), operands: names(words[2..]) })
-    "jump_if" => {
-      (condition, label) = (name_at(words, 1), name_at(words, 2))
-      :statement(Statement {
-        line,
-        verb: :jump_if(label),
-        operands: [condition] + names(words[3..]),
-      })
-    }
-    "call" => :statement(read_definition([], words, line))
-    "ret" => :statement(Statement { line, verb: :ret, operands: names(words[1..]) })
-    else => fail :unreadable(first)
+    "label" =>
+      :member(:label(Block { line, name: name_at(words, 1), parameters: names(words[2..]) }))
+    else => :member(:statement(read_command(words, line)))
   }
 }
 
@@ -134,16 +133,26 @@ fn read_function(words: [Str], line: Int) -> Function fails Reason {
   Function { name, results, blocks: [Block { line, name, parameters }] }
 }
 
+// Reads a statement that has no =.
+fn read_command(words: [Str], line: Int) -> Statement fails Reason {
+  first = word_at(words, 0)
+  match first {
+    "jump" => Statement { line, verb: :jump(name_at(words, 1)), operands: names(words[2..]) }
+    "jump_if" => {
+      (condition, label) = (name_at(words, 1), name_at(words, 2))
+      Statement { line, verb: :jump_if(label), operands: [condition] + names(words[3..]) }
+    }
+    "call" => read_call([], words, line)
+    "ret" => Statement { line, verb: :ret, operands: names(words[1..]) }
+    else => fail :unreadable(first)
+  }
+}
+
 // Reads the words that follow an =.
 fn read_definition(take results: List<Str>, words: [Str], line: Int) -> Statement fails Reason {
   first = word_at(words, 0)
   match first {
-    "call" => Statement {
-      line,
-      results,
-      verb: :call(name_at(words, 1)),
-      operands: names(words[2..]),
-    }
+    "call" => read_call(results, words, line)
     "constant" => {
       numeral = word_at(words, 1)
       if not is_digits(numeral.trim_prefix("-")) { fail :unreadable(numeral) }
@@ -155,6 +164,10 @@ fn read_definition(take results: List<Str>, words: [Str], line: Int) -> Statemen
       Statement { line, results, verb: :compute(operator), operands: names(words[1..]) }
     }
   }
+}
+
+fn read_call(take results: List<Str>, words: [Str], line: Int) -> Statement fails Reason {
+  Statement { line, results, verb: :call(name_at(words, 1)), operands: names(words[2..]) }
 }
 
 fn word_at(words: [Str], at: Int) -> Str fails Reason { words.get(at) else fail :unreadable(none) }
