@@ -155,4 +155,4 @@ Where the proofs stop:
 - **The proofs assume that memory doesn't run out,** and say nothing about speed. `max_depth` is what bounds a run's memory. test/large.stet runs programs with a million instructions, labels and functions, and endless recursion, and test/large_text.stet assembles texts of up to a million lines.
 - **Nothing proves that reference.stet, format.stet and meaning.stet say what this page does.** The tests check that from outside. They have bytes written by hand for every opcode and worked examples for each rule, and compare results and whole traps with a second plain machine that really shifts its belt (tests/model.tests), on thousands of generated and damaged programs.
 
-The proof is in proofs/. To follow it, start from `Loaded.matches` in matching.stet, which says when a real run and the reference machine are in the same state, and then read in_step.stet. For text, start from `Known.next` in following.stet, which says what may be written next, and then read as_written.stet. A change to what the machine does has to be made in reference.stet and tests/model.tests too, a change to its bytes in format.stet, and a change to what text means in meaning.stet and tests/text_model.tests.
+The proof is in proofs/. To follow it, start from `Loaded.matches` in run/loaded_run.stet, which says when a real run and the reference machine are in the same state, and then read run/ops_in_step.stet. For text, start from `Known.next` in text/block_code.stet, which says what may be written next, and then read text/as_written.stet. A change to what the machine does has to be made in reference.stet and tests/model.tests too, a change to its bytes in format.stet, and a change to what text means in meaning.stet and tests/text_model.tests.

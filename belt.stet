@@ -13,11 +13,11 @@ import ./machine
 import ./meaning
 import ./names
 import ./outline
-import ./proofs/as_written
-import ./proofs/assembled { is_assembly_of }
-import ./proofs/layout
-import ./proofs/matching { Loaded }
-import ./proofs/reaching
+import ./proofs/run/layout
+import ./proofs/run/loaded_run { Loaded }
+import ./proofs/run/reached_states
+import ./proofs/text/as_written
+import ./proofs/text/assembled { is_assembly_of }
 import ./reference { Run }
 import ./refusals
 import ./schedule
@@ -121,7 +121,7 @@ pub fn Program.run(self, arguments: [Int], limits: Limits = Limits {}) -> List<I
   proof layout.first_function(@sites, @functions)
   expected = @functions[0].entry.count
   if arguments.size != expected {
-    proof reaching.reaches_its_start(run)
+    proof reached_states.reaches_its_start(run)
     site = @sites[0]
     fail Trap {
       fault: :wrong_count(expected, arguments.size),

@@ -4,7 +4,7 @@
 // writes every slot that the pair would, since later ops and a trap's history may read them.
 
 import ./machine { Op, WithConstant }
-import ./proofs/fusion { first_half, second_half, stands_for }
+import ./proofs/run/fusion { first_half, second_half, stands_for }
 import ./timeline { Slot }
 
 pub fn fuse(edit ops: [Op]) {

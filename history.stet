@@ -6,9 +6,9 @@
 import ./instructions { Site, belt_size }
 import ./machine { Slots, Stopped }
 import ./outline { Function }
-import ./proofs/holding { has_sources, holds }
-import ./proofs/matching { Loaded }
-import ./proofs/tracing { has_sources_below, has_stopped, is_shown }
+import ./proofs/run/belt_in_slots { has_sources, holds }
+import ./proofs/run/loaded_run { Loaded }
+import ./proofs/run/trap_tracing { has_sources_below, has_stopped, is_shown }
 import ./reference {
   Belt, Machine, not_carried, reports, reports_belt, reports_in_flight, reports_left_behind,
 }
@@ -33,21 +33,21 @@ pub fn explain(
   index = code.source_of(stopped.at)
   start = outline.block_start(sites, index)
   branch = code.source_of(stopped.last_branch)
-  proof tracing.is_traced(loaded, stopped, index, start, branch)
+  proof trap_tracing.is_traced(loaded, stopped, index, start, branch)
   callers = stopped.calls.reversed().map(call => sites[code.source_of(call)])
   var history = History { began: sites[start], callers }
 
   if history.began.instruction is :label(_) {
     history.entered_by = sites[branch]
     at_branch = timeline_before(branch, sites, functions)
-    proof tracing.sources_exist(sites, branch)
+    proof trap_tracing.sources_exist(sites, branch)
     history.left_behind = left_behind(sites[branch], at_branch, sites)
     history.discarded = unfinished(at_branch, sites)
   } else {
     history.entered_by = callers.first()
   }
 
-  proof tracing.sources_exist(sites, index)
+  proof trap_tracing.sources_exist(sites, index)
   add_belt(edit history, timeline_before(index, sites, functions), stopped.slots, sites)
   trap = Trap { fault: stopped.fault, site: sites[index], history }
   prove every machine: Machine {

@@ -1,11 +1,11 @@
 // Runs translated code, in which every age has already been turned into a slot.
 
 import ./instructions { Cell, Count, belt_size }
-import ./proofs/between_calls { is_entered, is_resumed, values_of }
-import ./proofs/effects { core_of, last_half }
-import ./proofs/holding { are_apart }
-import ./proofs/in_step { has_trapped, is_in_step, traps_at }
-import ./proofs/matching { Loaded }
+import ./proofs/run/belt_in_slots { are_apart }
+import ./proofs/run/between_calls { is_entered, is_resumed, values_of }
+import ./proofs/run/loaded_run { Loaded }
+import ./proofs/run/op_effects { core_of, last_half }
+import ./proofs/run/ops_in_step { has_trapped, is_in_step, traps_at }
 import ./timeline { Slot, slot_count }
 import ./traps { Fault }
 
@@ -99,7 +99,10 @@ pub fn execute(ops: [Op], arguments: [Int], limits: Limits, loaded: ProofOnly<Lo
 
   var frames: List<Frame> = [Frame {}], depth: Size = 0
   frames[0].slots[..arguments.size].copy_from(arguments)
-  proof in_step.first_op(loaded, core_of(frames[0], 0, [], limits.max_jumps else Int.max_value()))
+  proof ops_in_step.first_op(
+    loaded,
+    core_of(frames[0], 0, [], limits.max_jumps else Int.max_value()),
+  )
   run_calls(ops, limits, edit frames, edit depth, loaded) catch faulted {
     fail Stopped {
       fault: faulted.fault,
@@ -159,7 +162,7 @@ inline fn run_calls(
       proof_only(waiting),
     ) {
       :call(branch) => {
-        proof in_step.next_call(loaded, waiting, frame, cells, jumps_left, branch)
+        proof ops_in_step.next_call(loaded, waiting, frame, cells, jumps_left, branch)
         spend_jump(edit jumps_left, frame.at)
         if depth >= limits.max_depth { fail Faulted { fault: :too_deep, at: frame.at } }
         if depth + 1 == frames.size { frames.push(Frame {}) }
@@ -167,7 +170,7 @@ inline fn run_calls(
         depth += 1
       }
       :ret(listed) => {
-        proof in_step.next_ret(loaded, waiting, frame, cells, jumps_left, listed)
+        proof ops_in_step.next_ret(loaded, waiting, frame, cells, jumps_left, listed)
         if depth == 0 {
           return listed.slots[..listed.count].map(slot => frame.slots[slot])
         }
@@ -244,7 +247,7 @@ inline fn run_within_call(
     invariant 0 <= jumps_left <= old jumps_left
     decreases (jumps_left, max(0, ops.size - at))
 
-    proof in_step.next_op(loaded, waiting, core_of(frame, at, cells, jumps_left))
+    proof ops_in_step.next_op(loaded, waiting, core_of(frame, at, cells, jumps_left))
     if run_op(ops[at], edit frame, edit at, edit cells, edit jumps_left) is some(exit) {
       frame.at = at
       return exit

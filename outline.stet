@@ -1,7 +1,7 @@
 // Finds a program's functions and labels, and checks that control can't wander out of them.
 
 import ./instructions { Count, Invalid, Site }
-import ./proofs/layout { is_outline }
+import ./proofs/run/layout { is_outline }
 import ./reference { function_of, is_function, is_label, is_program, stays_inside }
 
 // A place that control can be sent to: the index of its instruction, and how many values it takes.

@@ -369,3 +369,7 @@ pub spec fn is_function(sites: [Site], index: Int) -> Bool {
 pub spec fn is_label(sites: [Site], index: Int) -> Bool {
   0 <= index < sites.size and sites[index].instruction is :label(_)
 }
+
+pub spec fn begins_block(sites: [Site], index: Int) -> Bool {
+  is_function(sites, index) or is_label(sites, index)
+}

@@ -1,8 +1,8 @@
 // Decides which waits, spills and fills to add to a program's own instructions.
 
 import ./instructions { Cell }
-import ./proofs/following { Known, is_body }
-import ./proofs/marks { Mark, Marked, is_code_of }
+import ./proofs/text/block_code { Known, is_body }
+import ./proofs/text/marks { Mark, Marked, is_code_of }
 import ./refusals { Refusal }
 import ./room { Home, Room }
 import ./steps { Block, Function, Step, Value, Values }

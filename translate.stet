@@ -6,9 +6,9 @@ import ./fuse
 import ./instructions { Age, Ages, Count, Operator, Site, belt_size }
 import ./machine { Branch, Listed, Op }
 import ./outline { Entry, Function }
-import ./proofs/fusion { stands_for }
-import ./proofs/layout { is_outlined_program }
-import ./proofs/translation {
+import ./proofs/run/fusion { stands_for }
+import ./proofs/run/layout { is_outlined_program }
+import ./proofs/run/translation {
   certain_fault, is_made_from, is_translation, is_unlinked, linked, lists, record_after,
   record_before, translates,
 }

@@ -2,8 +2,8 @@
 // here, so a poor choice of instructions can lose a value, but can't give the wrong one.
 
 import ./instructions { Age, Ages, Cell, Count, Instruction, belt_size }
-import ./proofs/following { Cells, Known, action_of, follow, inherited, received, started }
 import ./proofs/record
+import ./proofs/text/block_code { Cells, Known, action_of, follow, inherited, received, started }
 import ./reference { operands }
 import ./room { Home }
 import ./steps { Action, Block, Span, Value }

@@ -1,4 +1,5 @@
-// A Timeline as a plain value, so that a claim can speak of the one at any instruction.
+// A Timeline as a plain value, so that a claim can speak of the one at any instruction. The proofs
+// in run/ and text/ both use it.
 
 import ../instructions { Count }
 import ../timeline { InFlight, Slot, Value, slot_count }

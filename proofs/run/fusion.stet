@@ -1,6 +1,6 @@
 // What each fused op stands for.
 
-import ../machine { Op }
+import ../../machine { Op }
 
 // An op that isn't fused is its own first half.
 pub spec fn first_half(op: Op) -> Op {

@@ -1,14 +1,14 @@
 // When the state of a real run matches that of the reference machine.
 
-import ../instructions { Site }
-import ../machine { Frame, Op }
-import ../outline { Function }
-import ../reference { Belt, Call, Machine, Run, Word, function_of, is_label }
-import ../translate { Code }
-import ./effects { Core, core_of }
+import ../../instructions { Site }
+import ../../machine { Frame, Op }
+import ../../outline { Function }
+import ../../reference { Belt, Call, Machine, Run, Word, begins_block, function_of, is_label }
+import ../../translate { Code }
+import ./belt_in_slots { has_sources, holds }
 import ./fusion
-import ./holding { has_sources, holds }
-import ./layout { begins_block, is_outlined_program }
+import ./layout { is_outlined_program }
+import ./op_effects { Core, core_of }
 import ./translation { certain_fault, linked, record_before, translates }
 
 // A run, and what `load` made of its instructions.

@@ -1,10 +1,10 @@
 // When a belt has the values that a record numbers, and why it keeps them as results come and go.
 
-import ../reference { Belt, Call, Pending, Result, Word }
-import ../steps { Value }
-import ../timeline { InFlight }
-import ./following { Known, received }
-import ./record { Record }
+import ../../reference { Belt, Call, Pending, Result, Word }
+import ../../steps { Value }
+import ../../timeline { InFlight }
+import ../record { Record }
+import ./block_code { Known, received }
 
 // Whether each value is wherever it's known to be: on the belt, in flight or in a cell.
 pub spec fn has_values(call: Call, known: Known, values: [Word]) -> Bool {

@@ -1,19 +1,18 @@
 // The reference machine, running assembled code, stays in step with what the text means.
 
-import ../instructions { Ages, Site }
-import ../meaning
-import ../reference {
-  Belt, Call, Machine, Result, Run, State, Steps, Word, arithmetic, function_starts, label_starts,
-  operands,
+import ../../instructions { Ages, Site }
+import ../../meaning
+import ../../reference {
+  Belt, Call, Machine, Result, Run, State, Steps, Word, arithmetic, begins_block, function_starts,
+  label_starts, operands,
 }
-import ../steps { Function, Step }
-import ../traps { Trap }
+import ../../steps { Function, Step }
+import ../../traps { Trap }
+import ../record { Record }
 import ./assembled { block_at, function_at, is_assembled, is_assembly_of, is_inside }
-import ./following { Known, started }
-import ./keeping { has_values }
-import ./layout
+import ./block_code { Known, started }
 import ./marks { Marked }
-import ./record { Record }
+import ./named_values { has_values }
 
 // A run of some code, and the same run of the text that it came from.
 spec data Pair { marked: Marked, run: Run }
@@ -93,7 +92,7 @@ proof fn reading_operands(pair: Pair, call: Call, other: meaning.Call, step: Ste
   claim call.at < pair.run.sites.size
 
   spec instruction = pair.run.sites[call.at].instruction
-  claim following.action_of(instruction) == step.action
+  claim block_code.action_of(instruction) == step.action
     and operands(instruction).size == step.operands.size
   claim every at, age in operands(instruction) {
     age < call.belt.size() and call.belt.get(age).value == other.values[step.operands[at]]
@@ -104,7 +103,7 @@ proof fn reading_operands(pair: Pair, call: Call, other: meaning.Call, step: Ste
   next_instruction(pair, call, other)
 
   // Each age was looked up in the record, whose values the belt has.
-  keeping.reading(call.belt, pair.marked.marks[call.at - 1].known, other.values)
+  named_values.reading(call.belt, pair.marked.marks[call.at - 1].known, other.values)
 }
 
 // A wait, a spill or a fill changes nothing that the text can see.
@@ -116,10 +115,10 @@ proof fn added_instruction(pair: Pair, machine: Machine, other: meaning.Machine)
   (call, values) = (machine.call, other.call.values)
   known = pair.marked.marks[call.at - 1].known
   next_instruction(pair, call, other.call)
-  keeping.ending_a_cycle(call.belt, known.record, values)
+  named_values.ending_a_cycle(call.belt, known.record, values)
   if pair.run.sites[call.at].instruction is :fill(cell) and known.cells[cell] is some(value) {
     result = Result { value: values[value], source: call.at }
-    keeping.starting(call.belt, known.record, values, value, result, 1)
+    named_values.starting(call.belt, known.record, values, value, result, 1)
   }
 }
 
@@ -140,9 +139,9 @@ proof fn giving(
   require pair.run.sites.get(machine.call.at)?.instruction
     is not some(:wait | :spill(_, _) | :fill(_))
   require not step.action.ends_block(), results.size == step.results.count()
-  require keeping.keeps(
+  require named_values.keeps(
     belt,
-    following.record_after(pair.marked.marks[machine.call.at - 1].known.record, step),
+    block_code.record_after(pair.marked.marks[machine.call.at - 1].known.record, step),
     other.call.values + results,
   )
   claim pair.agrees(machine.advance(belt), other.give(results))
@@ -156,18 +155,22 @@ proof fn one_result(
   result: Result,
   cycles: u8,
 ) {
-  require keeping.keeps(belt, record, values),
+  require named_values.keeps(belt, record, values),
     step.results.first == values.size,
     step.results.count() == 1
-  claim keeping.keeps(
+  claim named_values.keeps(
     belt.start(result, cycles).end_cycle(),
     started(record, step.results.first, step.results.end, cycles).end_cycle(),
     values + [result.value],
   )
 
   all = values + [result.value]
-  keeping.starting(belt, record, all, step.results.first, result, cycles)
-  keeping.ending_a_cycle(belt.start(result, cycles), record.start(cycles, step.results.first), all)
+  named_values.starting(belt, record, all, step.results.first, result, cycles)
+  named_values.ending_a_cycle(
+    belt.start(result, cycles),
+    record.start(cycles, step.results.first),
+    all,
+  )
 }
 
 proof fn two_results(
@@ -178,18 +181,25 @@ proof fn two_results(
   quotient: Result,
   remainder: Result,
 ) {
-  require keeping.keeps(belt, record, values),
+  require named_values.keeps(belt, record, values),
     step.results.first == values.size,
     step.results.count() == 2
-  claim keeping.keeps(
+  claim named_values.keeps(
     belt.start(remainder, 4).start(quotient, 4).end_cycle(),
     started(record, step.results.first, step.results.end, 4).end_cycle(),
     values + [quotient.value, remainder.value],
   )
 
   (all, first) = (values + [quotient.value, remainder.value], step.results.first)
-  keeping.starting(belt.start(remainder, 4), record.start(4, first + 1), all, first, quotient, 4)
-  keeping.ending_a_cycle(
+  named_values.starting(
+    belt.start(remainder, 4),
+    record.start(4, first + 1),
+    all,
+    first,
+    quotient,
+    4,
+  )
+  named_values.ending_a_cycle(
     belt.start(remainder, 4).start(quotient, 4),
     record.start(4, first + 1).start(4, first),
     all,
@@ -249,7 +259,7 @@ proof fn computing(pair: Pair, machine: Machine, other: meaning.Machine, step: S
 // A block begins with its parameters on the belt, and with the values that it inherits in their
 // cells.
 proof fn entering(pair: Pair, start: Size, call: Call, lasting: [Word], given: [Result]) {
-  require pair.is_valid(), layout.begins_block(pair.run.sites, start), is_inside(pair.marked, start)
+  require pair.is_valid(), begins_block(pair.run.sites, start), is_inside(pair.marked, start)
 
   spec mark = pair.marked.marks[start]
   spec parameters = block_at(pair.marked, start).parameters
@@ -266,7 +276,7 @@ proof fn entering(pair: Pair, start: Size, call: Call, lasting: [Word], given: [
     values: lasting + given.map(each => each.value),
   })
 
-  keeping.receiving(Belt {}, Record {}, lasting, given, parameters.first, parameters.end)
+  named_values.receiving(Belt {}, Record {}, lasting, given, parameters.first, parameters.end)
 }
 
 proof fn branching(pair: Pair, machine: Machine, other: meaning.Machine, step: Step) {
@@ -411,7 +421,7 @@ proof fn resuming(pair: Pair, machine: Machine, other: meaning.Machine, given: [
   step = pair.step(other.call) else return
   next_instruction(pair, call, other.call)
   record = pair.marked.marks[call.at - 1].known.record
-  keeping.receiving(
+  named_values.receiving(
     call.belt, record, other.call.values, given, step.results.first, step.results.end,
   )
 }

@@ -1,14 +1,14 @@
 // Why a trap can be traced back to its instructions, though a run keeps no log.
 
-import ../instructions { Site }
-import ../machine { Stopped }
-import ../reference { Machine, is_label }
-import ./holding { has_sources }
-import ./in_step { has_trapped, shows }
-import ./matching { Loaded, is_in_block }
-import ./record { Record }
-import ./translation { record_before }
+import ../../instructions { Site }
+import ../../machine { Stopped }
+import ../../reference { Machine, is_label }
+import ../record { Record }
+import ./belt_in_slots { has_sources }
 import ./layout
+import ./loaded_run { Loaded, is_in_block }
+import ./ops_in_step { has_trapped, shows }
+import ./translation { record_before }
 
 pub spec fn has_stopped(loaded: Loaded, stopped: Stopped) -> Bool {
   has_trapped(loaded, stopped.fault, stopped.at, stopped.slots, stopped.last_branch, stopped.calls)
@@ -34,7 +34,7 @@ pub proof fn sources_exist(sites: [Site], index: Size) {
   before = record_before(sites, previous)
   sources_exist(sites, previous)
   translation.always_has_room(sites, previous)
-  holding.results_are_apart(
+  belt_in_slots.results_are_apart(
     before,
     layout.results_at(sites, layout.target_of(sites, previous)),
     previous,

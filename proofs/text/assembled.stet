@@ -1,13 +1,13 @@
 // Assembled code is a program, whose functions and labels are where their numbers say.
 
-import ../instructions { Site }
-import ../reference {
-  function_of, function_starts, is_function, is_label, is_program, label_starts, stays_inside,
+import ../../instructions { Site }
+import ../../reference {
+  begins_block, function_of, function_starts, is_function, is_label, is_program, label_starts,
+  stays_inside,
 }
-import ../steps { Block, Function, is_well_formed }
-import ../writer { Written }
-import ./following { Known }
-import ./layout { begins_block }
+import ../../steps { Block, Function, is_well_formed }
+import ../../writer { Written }
+import ./block_code { Known }
 import ./marks { Marked, is_code_of, leads_to }
 
 // Whether these are the instructions of some accepted text.

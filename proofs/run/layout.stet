@@ -1,9 +1,9 @@
 // What an outline says about its instructions, and facts about numbering functions and labels.
 
-import ../instructions { Count, Site }
-import ../outline { Function }
-import ../reference {
-  function_of, function_starts, is_function, is_label, is_program, label_starts,
+import ../../instructions { Count, Site }
+import ../../outline { Function }
+import ../../reference {
+  begins_block, function_of, function_starts, is_function, is_label, is_program, label_starts,
 }
 
 // Whether these are the functions and labels of the instructions before `end`, in order.
@@ -140,10 +140,6 @@ pub proof fn control_stays_inside(sites: [Site], functions: [Function], index: I
 
   unfold is_outlined_program(sites, functions)
   outline_has_target(sites, functions, index)
-}
-
-pub spec fn begins_block(sites: [Site], index: Int) -> Bool {
-  is_function(sites, index) or is_label(sites, index)
 }
 
 pub proof fn first_function(sites: [Site], functions: [Function]) {

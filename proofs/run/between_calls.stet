@@ -1,11 +1,11 @@
 // A call and a return do what the reference machine does.
 
-import ../machine { Branch, Frame, Listed }
-import ../reference { Machine, Word, function_of }
-import ./effects { Core, begins_with, core_of }
-import ./holding { are_apart, has_received }
+import ../../machine { Branch, Frame, Listed }
+import ../../reference { Machine, Word, function_of }
+import ./belt_in_slots { are_apart, has_received }
 import ./layout { target_of }
-import ./matching { Loaded }
+import ./loaded_run { Loaded }
+import ./op_effects { Core, begins_with, core_of }
 import ./translation { record_before }
 import ./within_call { at_instruction }
 
@@ -140,13 +140,13 @@ pub proof fn at_call(loaded: Loaded, index: Size, function: Int) {
     and record_before(sites, index + 1) == translation.received(record, to.count, index)
     and every age in 0..to.count { to.slots[age] == record_before(sites, index + 1).slot(age) }
 
-  matching.ops_are_translated(loaded, index)
+  loaded_run.ops_are_translated(loaded, index)
   unfold translation.translates(sites, index, loaded.ops_of(index))
   layout.control_stays_inside(sites, loaded.functions, index)
   translation.always_has_room(sites, index)
   translation.next_record(sites, index)
-  holding.results_are_apart(record, layout.results_at(sites, target_of(sites, index)), index)
-  matching.op_is_fused(loaded, at + 1)
+  belt_in_slots.results_are_apart(record, layout.results_at(sites, target_of(sites, index)), index)
+  loaded_run.op_is_fused(loaded, at + 1)
 }
 
 pub proof fn returning(
@@ -190,7 +190,7 @@ pub proof fn returning(
         and is_resumed(resumed, before, to, values) {
       picked = machine.call.belt.pick(ages, caller.at)
       prove picked.map(each => each.value) == values
-      holding.receiving(
+      belt_in_slots.receiving(
         before.slots,
         resumed.slots,
         record_before(sites, caller.at),

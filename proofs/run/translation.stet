@@ -1,13 +1,13 @@
 // What the translator makes of each instruction.
 
-import ../instructions { Age, Operator, Site }
-import ../machine { Branch, Listed, Op }
-import ../reference { first_empty }
-import ../timeline { Slot }
-import ../traps { Fault }
+import ../../instructions { Age, Operator, Site }
+import ../../machine { Branch, Listed, Op }
+import ../../reference { first_empty }
+import ../../timeline { Slot }
+import ../../traps { Fault }
+import ../record as records { Record }
 import ./fusion { second_half }
 import ./layout { count_at, results_at, target_of }
-import ./record as records { Record }
 
 // The record of the belt when an instruction is reached.
 pub spec fn record_before(sites: [Site], index: Int) -> Record {

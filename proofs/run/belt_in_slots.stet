@@ -1,11 +1,11 @@
 // When a frame's slots hold a belt, and why they go on holding it as results come and go.
 
-import ../instructions { Count }
-import ../machine { Listed }
-import ../reference { Belt, Pending, Result, Word }
-import ../timeline { InFlight, Value }
-import ./effects { Words, put }
-import ./record { Record }
+import ../../instructions { Count }
+import ../../machine { Listed }
+import ../../reference { Belt, Pending, Result, Word }
+import ../../timeline { InFlight, Value }
+import ../record { Record }
+import ./op_effects { Words, put }
 import ./translation { received }
 
 // Whether each value that's on a belt, or on its way there, is in the slot that a record names.

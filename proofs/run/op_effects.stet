@@ -1,10 +1,10 @@
 // What each op does to the real slots and cells.
 
-import ../instructions { Operator }
-import ../machine { Branch, Frame, Listed, Op }
-import ../reference { Word, arithmetic }
-import ../timeline { Slot, slot_count }
-import ../traps { Fault }
+import ../../instructions { Operator }
+import ../../machine { Branch, Frame, Listed, Op }
+import ../../reference { Word, arithmetic }
+import ../../timeline { Slot, slot_count }
+import ../../traps { Fault }
 import ./fusion { first_half, second_half }
 
 // A frame's slots. In a spec type, a plain Int would have no limit.

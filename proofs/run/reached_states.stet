@@ -1,6 +1,6 @@
 // The reference machine reaches its start, and whatever follows a state that it reaches.
 
-import ../reference { Run, State, Steps }
+import ../../reference { Run, State, Steps }
 
 pub proof fn reaches_its_start(run: Run) { claim run.reaches(run.start()) }
 

@@ -1,9 +1,9 @@
 // Which function and block each assembled instruction is in, and what's known just after it.
 
-import ../room { Home }
-import ../steps { Function }
-import ../writer { Written }
-import ./following { Known, follow }
+import ../../room { Home }
+import ../../steps { Function }
+import ../../writer { Written }
+import ./block_code { Known, follow }
 
 pub spec data Mark { function: Int, block: Int, homes: [Home], known: Known }
 

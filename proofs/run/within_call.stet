@@ -1,13 +1,13 @@
 // An op that stays in its call does what the reference machine does for its instruction.
 
-import ../instructions { Ages, Operator }
-import ../machine { Branch, Frame }
-import ../reference { Belt, Machine, Result, arithmetic }
-import ./effects { Core, Words, put }
-import ./holding { holds }
+import ../../instructions { Ages, Operator }
+import ../../machine { Branch, Frame }
+import ../../reference { Belt, Machine, Result, arithmetic, begins_block }
+import ../record { Record }
+import ./belt_in_slots { holds }
 import ./layout { count_at, target_of }
-import ./matching { Loaded, ops_are_translated }
-import ./record { Record }
+import ./loaded_run { Loaded, ops_are_translated }
+import ./op_effects { Core, Words, put }
 import ./translation {
   certain_fault, goes_to, is_made_from, linked_branch, op_for, record_before, started,
 }
@@ -64,7 +64,7 @@ pub proof fn advancing(
 
   require loaded.is_valid(), call.began < call.at < sites.size
   require sites[call.at].instruction is not :jump(_, _) | :ret(_)
-  require matching.is_in_block(sites, call.at, call.began)
+  require loaded_run.is_in_block(sites, call.at, call.began)
   require not reference.is_label(sites, call.began)
     or loaded.is_branch(after.last_branch, call.branch, call.belt_at_branch)
   require machine.jumps_left == after.jumps_left, loaded.scratchpad_matches(call, after)
@@ -90,7 +90,7 @@ pub proof fn waiting_matches(loaded: Loaded, machine: Machine, waiting: [Frame],
   claim loaded.run.next(:running(machine)) is :running(next) and next.call.at == machine.call.at + 1
 
   at_instruction(loaded, machine, waiting, core)
-  holding.ending_a_cycle(
+  belt_in_slots.ending_a_cycle(
     core.slots,
     record_before(loaded.run.sites, machine.call.at),
     machine.call.belt,
@@ -170,8 +170,8 @@ proof fn giving(loaded: Loaded, machine: Machine, waiting: [Frame], before: Core
     unfold loaded.run.step(machine)
   }
 
-  holding.starting(before.slots, record, call.belt, result, 1)
-  holding.ending_a_cycle(after.slots, record.start(1, call.at), call.belt.start(result, 1))
+  belt_in_slots.starting(before.slots, record, call.belt, result, 1)
+  belt_in_slots.ending_a_cycle(after.slots, record.start(1, call.at), call.belt.start(result, 1))
   advancing(loaded, machine, waiting, after, call.belt.start(result, 1).end_cycle())
 }
 
@@ -191,7 +191,7 @@ proof fn computing(loaded: Loaded, machine: Machine, waiting: [Frame], before: C
       call.belt
     }
 
-    holding.ending_a_cycle(after.slots, started(record, operator, call.at), belt)
+    belt_in_slots.ending_a_cycle(after.slots, started(record, operator, call.at), belt)
     advancing(loaded, machine, waiting, after, belt.end_cycle())
   }
 }
@@ -219,7 +219,7 @@ proof fn operating(
     belt.compute(operator, belt.get(left), belt.get(right), index),
   )
 
-  holding.reading(before.slots, record, belt)
+  belt_in_slots.reading(before.slots, record, belt)
   result = Result {
     value: arithmetic(operator, belt.get(left).value, belt.get(right).value),
     source: index,
@@ -228,9 +228,9 @@ proof fn operating(
   if operator is :div {
     remainder = Result { value: belt.get(left).value % belt.get(right).value, source: index }
     slots = put(before.slots, record.free_slot(), remainder.value)
-    holding.starting(slots, record.start(4, index), belt.start(remainder, 4), result, 4)
+    belt_in_slots.starting(slots, record.start(4, index), belt.start(remainder, 4), result, 4)
   } else {
-    holding.starting(before.slots, record, belt, result, if operator is :mul { 3 } else { 1 })
+    belt_in_slots.starting(before.slots, record, belt, result, if operator is :mul { 3 } else { 1 })
   }
 }
 
@@ -243,7 +243,7 @@ proof fn spilling(loaded: Loaded, machine: Machine, waiting: [Frame], before: Co
   claim loaded.steps_to(machine, waiting, after)
 
   at_instruction(loaded, machine, waiting, before)
-  holding.ending_a_cycle(before.slots, record_before(loaded.run.sites, call.at), call.belt)
+  belt_in_slots.ending_a_cycle(before.slots, record_before(loaded.run.sites, call.at), call.belt)
   unfold loaded.run.step(machine)
   if loaded.run.sites[call.at].instruction is :spill(cell, age) {
     advancing(
@@ -278,7 +278,7 @@ proof fn branching(loaded: Loaded, machine: Machine, waiting: [Frame], before: C
     record = record_before(sites, call.at)
     target = Size(target_of(sites, call.at))
     layout.control_stays_inside(sites, loaded.functions, call.at)
-    holding.reading(before.slots, record, call.belt)
+    belt_in_slots.reading(before.slots, record, call.belt)
     entering(loaded, target, ages, branch, before.slots, record, call.belt, after.slots)
     prove loaded.is_branch(before.at, call.at, call.belt)
   }
@@ -297,14 +297,13 @@ pub proof fn entering(
 ) {
   spec sites = loaded.run.sites
 
-  require loaded.is_valid(),
-    layout.begins_block(sites, target),
-    ages.size == count_at(sites, target)
+  require loaded.is_valid(), begins_block(sites, target), ages.size == count_at(sites, target)
   require holds(before, record, belt), every age in ages { age < belt.size() }
-  require goes_to(branch, target, record, ages), effects.begins_with(after, before, branch.carried)
+  require goes_to(branch, target, record, ages),
+    op_effects.begins_with(after, before, branch.carried)
 
   claim holds(after, record_before(sites, target + 1), Belt {}.receive(belt.pick(ages, target)))
   claim linked_branch(branch, loaded.code.first_ops).target == loaded.code.bound(target + 1)
-  claim target + 1 < sites.size and matching.is_in_block(sites, target + 1, target)
+  claim target + 1 < sites.size and loaded_run.is_in_block(sites, target + 1, target)
   claim reference.function_of(sites, target + 1) == reference.function_of(sites, target)
 }

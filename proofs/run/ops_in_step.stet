@@ -1,16 +1,16 @@
 // A real run stays in step with the reference machine, from its first op to its last.
 
-import ../machine { Branch, Frame, Listed }
-import ../reference { Call, Machine, Result, Word }
-import ../traps { Fault }
+import ../../machine { Branch, Frame, Listed }
+import ../../reference { Call, Machine, Result, Word }
+import ../../traps { Fault }
+import ./belt_in_slots { are_apart }
 import ./between_calls { is_entered, is_resumed, values_of }
-import ./effects { Core, Words, core_of, last_half }
-import ./holding { are_apart }
-import ./matching { Loaded }
-import ./layout
-import ./reaching
-import ./within_call
 import ./fusion
+import ./layout
+import ./loaded_run { Loaded }
+import ./op_effects { Core, Words, core_of, last_half }
+import ./reached_states
+import ./within_call
 
 // Whether the reference machine reaches the instruction whose op is next, in a state that matches.
 pub spec fn is_in_step(loaded: Loaded, waiting: [Frame], core: Core) -> Bool {
@@ -72,9 +72,9 @@ pub proof fn first_op(loaded: Loaded, core: Core) {
   claim is_in_step(loaded, [], core)
 
   values = run.arguments.map(value => Result { value, source: 0 })
-  matching.ops_are_translated(loaded, 0)
-  holding.beginning(core.slots, values, layout.count_at(run.sites, 0), 0)
-  reaching.reaches_its_start(run)
+  loaded_run.ops_are_translated(loaded, 0)
+  belt_in_slots.beginning(core.slots, values, layout.count_at(run.sites, 0), 0)
+  reached_states.reaches_its_start(run)
   if run.start() is :running(machine) { settle(loaded, machine, [], core) }
 }
 
@@ -95,7 +95,7 @@ pub proof fn next_op(loaded: Loaded, waiting: [Frame], core: Core) {
   }
 
   next_plain_op(loaded, waiting, core)
-  matching.op_is_fused(loaded, core.at)
+  loaded_run.op_is_fused(loaded, core.at)
   if fusion.second_half(op) is not none { next_plain_op(loaded, waiting, core.midway(op)) }
 }
 
@@ -173,7 +173,7 @@ pub proof fn next_call(
     call_follows(loaded, waiting, frame, cells, jumps_left, call, callee)
   }
 
-  matching.op_is_fused(loaded, frame.at)
+  loaded_run.op_is_fused(loaded, frame.at)
   prove every machine: Machine, callee: Frame {
     if is_match(loaded, machine, waiting, core) {
       call_follows(loaded, waiting, frame, cells, jumps_left, call, callee)
@@ -235,14 +235,14 @@ pub proof fn next_ret(
     ret_follows(loaded, waiting, frame, cells, jumps_left, results, resumed)
   }
 
-  matching.op_is_fused(loaded, frame.at)
+  loaded_run.op_is_fused(loaded, frame.at)
   prove every machine: Machine, resumed: Frame {
     if is_match(loaded, machine, waiting, core) {
       ret_follows(loaded, waiting, frame, cells, jumps_left, results, resumed)
     }
   } by {
     between_calls.returning(loaded, machine, waiting, frame, cells, jumps_left, results, resumed)
-    reaching.reaches_the_next(loaded.run, :running(machine))
+    reached_states.reaches_the_next(loaded.run, :running(machine))
     if waiting.last() is some(caller)
         and loaded.code.ops.get(caller.at + 1) is some(:receive(to))
         and is_resumed(resumed, caller, to, values_of(results, frame)) {
@@ -262,7 +262,7 @@ proof fn stepping(loaded: Loaded, machine: Machine, waiting: [Frame], after: Cor
     loaded.steps_to(machine, waiting, after)
   claim is_in_step(loaded, waiting, after)
 
-  reaching.reaches_the_next(loaded.run, :running(machine))
+  reached_states.reaches_the_next(loaded.run, :running(machine))
   if loaded.run.next(:running(machine)) is :running(next) { settle(loaded, next, waiting, after) }
 }
 
@@ -276,7 +276,7 @@ proof fn settle(loaded: Loaded, machine: Machine, waiting: [Frame], core: Core) 
 
   if loaded.run.sites[machine.call.at].instruction is :wait {
     within_call.waiting_matches(loaded, machine, waiting, core)
-    reaching.reaches_the_next(loaded.run, :running(machine))
+    reached_states.reaches_the_next(loaded.run, :running(machine))
     if loaded.run.next(:running(machine)) is :running(next) { settle(loaded, next, waiting, core) }
   }
 }
@@ -286,7 +286,7 @@ proof fn trapping(loaded: Loaded, machine: Machine, waiting: [Frame], core: Core
   require loaded.run.next(:running(machine)) == :trapped(fault, machine)
   claim traps_at(loaded, fault, waiting, core)
 
-  reaching.reaches_the_next(loaded.run, :running(machine))
+  reached_states.reaches_the_next(loaded.run, :running(machine))
   within_call.faults_match(loaded, machine, waiting, core)
   callers_are_at_their_calls(
     loaded,

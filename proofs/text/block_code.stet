@@ -1,11 +1,11 @@
 // Where a block's values are after each of its instructions, and which instructions may come next.
 
-import ../instructions { Instruction }
-import ../reference { operands }
-import ../room { Home }
-import ../steps { Action, Block, Step, Value }
-import ../writer { Written }
-import ./record { Record }
+import ../../instructions { Instruction }
+import ../../reference { operands }
+import ../../room { Home }
+import ../../steps { Action, Block, Step, Value }
+import ../../writer { Written }
+import ../record { Record }
 
 pub type Cells = [Value?; 256]
 
