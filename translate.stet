@@ -9,7 +9,7 @@ import ./outline { Entry, Function }
 import ./proofs/run/fusion { stands_for }
 import ./proofs/run/layout { is_outlined_program }
 import ./proofs/run/translation {
-  certain_fault, is_made_from, is_translation, is_unlinked, linked, lists, record_after,
+  certain_fault, is_made_from, is_translation, is_unlinked, linked, lists, record_after_instruction,
   record_before, translates,
 }
 import ./reference { function_of, is_function, is_label }
@@ -143,7 +143,7 @@ fn Translator.try_to_add(edit self, index: Size) fails Fault {
   proved require is_function(@sites, index) or is_label(@sites, index) or before.has_room()
   claim @sites == old @sites and @functions == old @functions
   claim @current == function_of(@sites, index)
-  claim @timeline.record() == record_after(@sites, index, before)
+  claim @timeline.record() == record_after_instruction(@sites, index, before)
   claim if fails fault {
     certain_fault(@sites, index, before) == fault and @ops == old @ops
   }
@@ -204,13 +204,14 @@ fn Translator.try_to_add(edit self, index: Size) fails Fault {
 fn receive(edit timeline: Timeline, count: Count, index: Size) -> Listed {
   spec before = (old timeline).record()
   proved require before.has_room()
-  claim timeline.record() == translation.received(before, count, index) and result.count == count
+  claim timeline.record() == translation.with_call_results(before, count, index)
+    and result.count == count
   claim every age in 0..count { result.slots[age] == timeline.record().slot(age) }
 
   // The last result joins first, so that the first ends up in front.
   var slots: [Slot; belt_size] = [0; belt_size]
   for position in reverse 0..count {
-    invariant timeline.record() == translation.received(before, count - position, index)
+    invariant timeline.record() == translation.with_call_results(before, count - position, index)
     invariant every done in position..count {
       slots[done] == timeline.record().slot(done - position)
     }
@@ -224,7 +225,7 @@ fn receive(edit timeline: Timeline, count: Count, index: Size) -> Listed {
 fn Translator.compute(edit self, operator: Operator, left: Slot, right: Slot, index: Size) {
   spec before = (old @timeline).record()
   proved require before.has_room()
-  claim @timeline.record() == translation.started(before, operator, index)
+  claim @timeline.record() == translation.with_operator_results(before, operator, index)
   claim @ops == old @ops + [translation.op_for(operator, before, left, right, index)]
 
   to = @timeline.start(operator.cycles, index)

@@ -3,7 +3,9 @@
 
 import ./instructions { Age, Ages, Cell, Count, Instruction, belt_size }
 import ./proofs/record
-import ./proofs/text/block_code { Cells, Known, action_of, follow, inherited, received, started }
+import ./proofs/text/block_code {
+  Cells, Known, action_of, follow, inherited, with_values_received, with_values_started,
+}
 import ./reference { operands }
 import ./room { Home }
 import ./steps { Action, Block, Span, Value }
@@ -162,7 +164,7 @@ fn instruction_for(action: Action, take ages: Ages) -> Instruction {
 fn receive(edit timeline: Timeline, values: Span) {
   proved require timeline.record().has_room()
   claim timeline.in_flight == old timeline.in_flight
-  claim timeline.record() == received((old timeline).record(), values.first, values.end)
+  claim timeline.record() == with_values_received((old timeline).record(), values.first, values.end)
 
   for value in reverse values.first..values.end { _ = timeline.receive(value) }
 }
@@ -171,10 +173,11 @@ fn start(edit timeline: Timeline, values: Span, cycles: u8) {
   proved require timeline.record().has_room() and 0 < cycles <= 4 and values.count() <= 2
   claim timeline.record().has_room()
   claim timeline.record()
-    == started((old timeline).record(), values.first, values.end, cycles).end_cycle()
+    == with_values_started((old timeline).record(), values.first, values.end, cycles).end_cycle()
 
   for value in reverse values.first..values.end {
-    invariant timeline.record() == started((old timeline).record(), value, values.end, cycles)
+    invariant timeline.record()
+      == with_values_started((old timeline).record(), value, values.end, cycles)
 
     _ = timeline.start(cycles, value)
   }

@@ -6,7 +6,7 @@ import ../../reference { Belt, Pending, Result, Word }
 import ../../timeline { InFlight, Value }
 import ../record { Record }
 import ./op_effects { Words, put }
-import ./translation { received }
+import ./translation { with_call_results }
 
 // Whether each value that's on a belt, or on its way there, is in the slot that a record names.
 pub spec fn holds(slots: Words, record: Record, belt: Belt) -> Bool {
@@ -98,7 +98,7 @@ pub spec fn are_apart(listed: Listed) -> Bool {
 pub proof fn results_are_apart(record: Record, count: Int, source: Size) {
   require record.in_flight.size < 8, 0 <= count <= 16
 
-  spec after = received(record, count, source)
+  spec after = with_call_results(record, count, source)
   claim record.joined.is_prefix_of(after.joined)
   claim every at in record.joined.size..after.joined.size {
     after.joined[at].source == source
@@ -118,7 +118,7 @@ pub proof fn receiving(
   values: [Result],
   source: Size,
 ) {
-  spec longer = received(record, to.count, source)
+  spec longer = with_call_results(record, to.count, source)
 
   require holds(before, record, belt), record.in_flight.size < 8
   require every age in 0..to.count { to.slots[age] == longer.slot(age) }

@@ -137,7 +137,7 @@ pub proof fn at_call(loaded: Loaded, index: Size, function: Int) {
     and are_apart(to)
     and reference.function_starts(sites).get(function) is some(start)
     and to.count == layout.results_at(sites, start)
-    and record_before(sites, index + 1) == translation.received(record, to.count, index)
+    and record_before(sites, index + 1) == translation.with_call_results(record, to.count, index)
     and every age in 0..to.count { to.slots[age] == record_before(sites, index + 1).slot(age) }
 
   loaded_run.ops_are_translated(loaded, index)

@@ -15,31 +15,31 @@ pub spec fn record_before(sites: [Site], index: Int) -> Record {
 
   if not (0 < index <= sites.size) { return Record {} }
   previous = Size.of(index - 1) else return Record {}
-  record_after(sites, previous, record_before(sites, index - 1))
+  record_after_instruction(sites, previous, record_before(sites, index - 1))
 }
 
-pub spec fn record_after(sites: [Site], index: Size, record: Record) -> Record {
+pub spec fn record_after_instruction(sites: [Site], index: Size, record: Record) -> Record {
   require index < sites.size
 
   if certain_fault(sites, index, record) is not none { return record }
   match sites[index].instruction {
     :function(count, _) | :label(count) => Record.fresh(count, index)
     :jump(_, _) | :jump_if(_, _, _) | :ret(_) => record
-    :call(_, _) => received(record, results_at(sites, target_of(sites, index)), index)
+    :call(_, _) => with_call_results(record, results_at(sites, target_of(sites, index)), index)
     :wait | :spill(_, _) => record.end_cycle()
     :constant(_) | :renew(_) | :fill(_) => record.start(1, index).end_cycle()
-    :compute(operator, _, _) => started(record, operator, index).end_cycle()
+    :compute(operator, _, _) => with_operator_results(record, operator, index).end_cycle()
   }
 }
 
-pub spec fn received(record: Record, count: Int, source: Size) -> Record {
+pub spec fn with_call_results(record: Record, count: Int, source: Size) -> Record {
   claim result.in_flight == record.in_flight
   claim result.joined.size == record.joined.size + max(count, 0)
 
-  if count <= 0 { record } else { received(record, count - 1, source).receive(source) }
+  if count <= 0 { record } else { with_call_results(record, count - 1, source).receive(source) }
 }
 
-pub spec fn started(record: Record, operator: Operator, source: Size) -> Record {
+pub spec fn with_operator_results(record: Record, operator: Operator, source: Size) -> Record {
   match operator {
     :div => record.start(4, source).start(4, source)
     :mul => record.start(3, source)
@@ -94,7 +94,9 @@ pub spec fn is_made_from(sites: [Site], index: Size, record: Record, ops: [Op]) 
     :call(_, ages) => ops is [:call(branch), :receive(to)]
       and goes_to(branch, target, record, ages)
       and to.count == results_at(sites, target)
-      and every age in 0..to.count { to.slots[age] == received(record, to.count, index).slot(age) }
+      and every age in 0..to.count {
+        to.slots[age] == with_call_results(record, to.count, index).slot(age)
+      }
     :ret(ages) => ops is [:ret(listed)] and lists(listed, record, ages)
     :constant(value) => ops == [:constant(record.free_slot(), value)]
     :renew(age) => ops == [:move(record.free_slot(), record.slot(age))]
@@ -134,7 +136,8 @@ pub spec fn lists(listed: Listed, record: Record, ages: [Age]) -> Bool {
 
 pub proof fn next_record(sites: [Site], index: Size) {
   require index < sites.size
-  claim record_before(sites, index + 1) == record_after(sites, index, record_before(sites, index))
+  claim record_before(sites, index + 1)
+    == record_after_instruction(sites, index, record_before(sites, index))
 }
 
 pub proof fn always_has_room(sites: [Site], index: Size) {

@@ -9,7 +9,7 @@ import ./layout { count_at, target_of }
 import ./loaded_run { Loaded, ops_are_translated }
 import ./op_effects { Core, Words, put }
 import ./translation {
-  certain_fault, goes_to, is_made_from, linked_branch, op_for, record_before, started,
+  certain_fault, goes_to, is_made_from, linked_branch, op_for, record_before, with_operator_results,
 }
 
 // What's known of the instruction that a call has reached.
@@ -23,7 +23,8 @@ pub proof fn at_instruction(loaded: Loaded, machine: Machine, waiting: [Frame], 
 
   claim record.in_flight.size <= 6 and belt.size() == record.size()
   claim every age in 0..belt.size() { belt.get(age).value == core.slots[record.slot(age)] }
-  claim record_before(sites, index + 1) == translation.record_after(sites, index, record)
+  claim record_before(sites, index + 1)
+    == translation.record_after_instruction(sites, index, record)
   claim 0 <= core.at <= loaded.code.bound(index + 1) <= loaded.code.ops.size
   claim loaded.code.unlinked.size == loaded.code.ops.size
   claim match certain_fault(sites, index, record) {
@@ -191,7 +192,11 @@ proof fn computing(loaded: Loaded, machine: Machine, waiting: [Frame], before: C
       call.belt
     }
 
-    belt_in_slots.ending_a_cycle(after.slots, started(record, operator, call.at), belt)
+    belt_in_slots.ending_a_cycle(
+      after.slots,
+      with_operator_results(record, operator, call.at),
+      belt,
+    )
     advancing(loaded, machine, waiting, after, belt.end_cycle())
   }
 }
@@ -215,7 +220,7 @@ proof fn operating(
   claim after == Core { ..before, at: before.at + 1, slots: after.slots }
   claim holds(
     after.slots,
-    started(record, operator, index),
+    with_operator_results(record, operator, index),
     belt.compute(operator, belt.get(left), belt.get(right), index),
   )
 

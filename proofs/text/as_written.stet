@@ -10,7 +10,7 @@ import ../../steps { Function, Step }
 import ../../traps { Trap }
 import ../record { Record }
 import ./assembled { block_at, function_at, is_assembled, is_assembly_of, is_inside }
-import ./block_code { Known, started }
+import ./block_code { Known, with_values_started }
 import ./marks { Marked }
 import ./named_values { has_values }
 
@@ -81,7 +81,7 @@ proof fn next_instruction(pair: Pair, call: Call, other: meaning.Call) {
     and block_at(marked, call.at).is_well_formed()
   claim reference.function_of(pair.run.sites, call.at) == other.function
 
-  assembled.at_instruction(marked, pair.run.sites, call.at)
+  assembled.at_mark(marked, pair.run.sites, call.at)
   assembled.function_number(marked, pair.run.sites, call.at)
 }
 
@@ -103,7 +103,7 @@ proof fn reading_operands(pair: Pair, call: Call, other: meaning.Call, step: Ste
   next_instruction(pair, call, other)
 
   // Each age was looked up in the record, whose values the belt has.
-  named_values.reading(call.belt, pair.marked.marks[call.at - 1].known, other.values)
+  named_values.reading_values(call.belt, pair.marked.marks[call.at - 1].known, other.values)
 }
 
 // A wait, a spill or a fill changes nothing that the text can see.
@@ -115,10 +115,10 @@ proof fn added_instruction(pair: Pair, machine: Machine, other: meaning.Machine)
   (call, values) = (machine.call, other.call.values)
   known = pair.marked.marks[call.at - 1].known
   next_instruction(pair, call, other.call)
-  named_values.ending_a_cycle(call.belt, known.record, values)
+  named_values.a_cycle_keeps_values(call.belt, known.record, values)
   if pair.run.sites[call.at].instruction is :fill(cell) and known.cells[cell] is some(value) {
     result = Result { value: values[value], source: call.at }
-    named_values.starting(call.belt, known.record, values, value, result, 1)
+    named_values.starting_a_value(call.belt, known.record, values, value, result, 1)
   }
 }
 
@@ -127,7 +127,7 @@ spec fn Pair.stays_in_step(self, machine: Machine, other: meaning.Machine) -> Bo
 }
 
 // Ends a statement that isn't its block's last.
-proof fn giving(
+proof fn ending_a_statement(
   pair: Pair,
   machine: Machine,
   other: meaning.Machine,
@@ -141,7 +141,7 @@ proof fn giving(
   require not step.action.ends_block(), results.size == step.results.count()
   require named_values.keeps(
     belt,
-    block_code.record_after(pair.marked.marks[machine.call.at - 1].known.record, step),
+    block_code.record_after_step(pair.marked.marks[machine.call.at - 1].known.record, step),
     other.call.values + results,
   )
   claim pair.agrees(machine.advance(belt), other.give(results))
@@ -160,13 +160,13 @@ proof fn one_result(
     step.results.count() == 1
   claim named_values.keeps(
     belt.start(result, cycles).end_cycle(),
-    started(record, step.results.first, step.results.end, cycles).end_cycle(),
+    with_values_started(record, step.results.first, step.results.end, cycles).end_cycle(),
     values + [result.value],
   )
 
   all = values + [result.value]
-  named_values.starting(belt, record, all, step.results.first, result, cycles)
-  named_values.ending_a_cycle(
+  named_values.starting_a_value(belt, record, all, step.results.first, result, cycles)
+  named_values.a_cycle_keeps_values(
     belt.start(result, cycles),
     record.start(cycles, step.results.first),
     all,
@@ -186,12 +186,12 @@ proof fn two_results(
     step.results.count() == 2
   claim named_values.keeps(
     belt.start(remainder, 4).start(quotient, 4).end_cycle(),
-    started(record, step.results.first, step.results.end, 4).end_cycle(),
+    with_values_started(record, step.results.first, step.results.end, 4).end_cycle(),
     values + [quotient.value, remainder.value],
   )
 
   (all, first) = (values + [quotient.value, remainder.value], step.results.first)
-  named_values.starting(
+  named_values.starting_a_value(
     belt.start(remainder, 4),
     record.start(4, first + 1),
     all,
@@ -199,7 +199,7 @@ proof fn two_results(
     quotient,
     4,
   )
-  named_values.ending_a_cycle(
+  named_values.a_cycle_keeps_values(
     belt.start(remainder, 4).start(quotient, 4),
     record.start(4, first + 1).start(4, first),
     all,
@@ -227,10 +227,10 @@ proof fn a_constant(
     result,
     1,
   )
-  giving(pair, machine, other, step, call.belt.start(result, 1).end_cycle(), [number])
+  ending_a_statement(pair, machine, other, step, call.belt.start(result, 1).end_cycle(), [number])
 }
 
-proof fn computing(pair: Pair, machine: Machine, other: meaning.Machine, step: Step) {
+proof fn an_operator(pair: Pair, machine: Machine, other: meaning.Machine, step: Step) {
   require pair.is_valid(), pair.matches(machine, other), pair.step(other.call) == step
   require pair.run.sites.get(machine.call.at)?.instruction is some(:compute(_, _, _))
   claim pair.stays_in_step(machine, other)
@@ -243,14 +243,19 @@ proof fn computing(pair: Pair, machine: Machine, other: meaning.Machine, step: S
   result = Result { value: arithmetic(operator, left, right), source: call.at }
   if operator is not :div {
     one_result(call.belt, record, values, step, result, operator.cycles)
-    giving(pair, machine, other, step, call.belt.start(result, operator.cycles).end_cycle(), [
-      result.value,
-    ])
+    ending_a_statement(
+      pair,
+      machine,
+      other,
+      step,
+      call.belt.start(result, operator.cycles).end_cycle(),
+      [result.value],
+    )
   } else if right != 0 {
     remainder = Result { value: left % right, source: call.at }
     two_results(call.belt, record, values, step, result, remainder)
     belt = call.belt.start(remainder, 4).start(result, 4).end_cycle()
-    giving(pair, machine, other, step, belt, [result.value, remainder.value])
+    ending_a_statement(pair, machine, other, step, belt, [result.value, remainder.value])
   } else {
     next_instruction(pair, call, other.call)
   }
@@ -258,7 +263,7 @@ proof fn computing(pair: Pair, machine: Machine, other: meaning.Machine, step: S
 
 // A block begins with its parameters on the belt, and with the values that it inherits in their
 // cells.
-proof fn entering(pair: Pair, start: Size, call: Call, lasting: [Word], given: [Result]) {
+proof fn entering_a_block(pair: Pair, start: Size, call: Call, lasting: [Word], given: [Result]) {
   require pair.is_valid(), begins_block(pair.run.sites, start), is_inside(pair.marked, start)
 
   spec mark = pair.marked.marks[start]
@@ -276,10 +281,17 @@ proof fn entering(pair: Pair, start: Size, call: Call, lasting: [Word], given: [
     values: lasting + given.map(each => each.value),
   })
 
-  named_values.receiving(Belt {}, Record {}, lasting, given, parameters.first, parameters.end)
+  named_values.receiving_values(
+    Belt {},
+    Record {},
+    lasting,
+    given,
+    parameters.first,
+    parameters.end,
+  )
 }
 
-proof fn branching(pair: Pair, machine: Machine, other: meaning.Machine, step: Step) {
+proof fn a_branch(pair: Pair, machine: Machine, other: meaning.Machine, step: Step) {
   require pair.is_valid(), pair.matches(machine, other), pair.step(other.call) == step
   require pair.run.sites.get(machine.call.at)?.instruction is some(:jump(_, _) | :jump_if(_, _, _))
   claim pair.stays_in_step(machine, other)
@@ -289,7 +301,8 @@ proof fn branching(pair: Pair, machine: Machine, other: meaning.Machine, step: S
   next_instruction(pair, call, other.call)
   read = step.operands.map(value => values[value])
   match sites[call.at].instruction {
-    :jump_if(_, _, _) if read[0] == 0 => giving(pair, machine, other, step, call.belt, [])
+    :jump_if(_, _, _) if read[0] == 0 =>
+      ending_a_statement(pair, machine, other, step, call.belt, [])
     :jump_if(_, label, ages) => {
       prove every at, age in ages { operands(sites[call.at].instruction)[at + 1] == age }
       jumping(pair, machine, other, step, label, ages, read[1..])
@@ -329,7 +342,7 @@ proof fn jumping(
   next_instruction(pair, call, other.call)
   assembled.finding_a_label(marked, sites, other.call.function, label)
   target = label_starts(sites, other.call.function)[label]
-  assembled.at_instruction(marked, sites, target)
+  assembled.at_mark(marked, sites, target)
   assembled.same_homes(marked, sites, min(target, call.at), max(target, call.at))
   given = call.belt.pick(ages, target)
   prove given.map(each => each.value) == carried
@@ -342,7 +355,7 @@ proof fn jumping(
     belt_at_branch: call.belt,
   }
 
-  entering(
+  entering_a_block(
     pair,
     target,
     after,
@@ -351,7 +364,7 @@ proof fn jumping(
   )
 }
 
-proof fn calling(
+proof fn a_call(
   pair: Pair,
   machine: Machine,
   other: meaning.Machine,
@@ -368,10 +381,10 @@ proof fn calling(
   next_instruction(pair, call, other.call)
   assembled.finding_a_function(marked, sites, function)
   target = function_starts(sites)[function]
-  assembled.at_instruction(marked, sites, target)
+  assembled.at_mark(marked, sites, target)
   given = call.belt.pick(ages, target)
   prove given.map(each => each.value) == step.operands.map(value => other.call.values[value])
-  entering(
+  entering_a_block(
     pair,
     target,
     Call { began: target, at: target + 1, belt: Belt {}.receive(given) },
@@ -381,7 +394,7 @@ proof fn calling(
   prove pair.callers_match(machine.callers + [call], other.callers + [other.call], function)
 }
 
-proof fn returning(pair: Pair, machine: Machine, other: meaning.Machine, step: Step, ages: Ages) {
+proof fn a_ret(pair: Pair, machine: Machine, other: meaning.Machine, step: Step, ages: Ages) {
   require pair.is_valid(), pair.matches(machine, other), pair.step(other.call) == step
   require pair.run.sites.get(machine.call.at)?.instruction == :ret(ages)
   claim pair.stays_in_step(machine, other)
@@ -390,7 +403,7 @@ proof fn returning(pair: Pair, machine: Machine, other: meaning.Machine, step: S
   reading_operands(pair, call, other.call, step)
   next_instruction(pair, call, other.call)
   assembled.finding_a_function(marked, sites, other.call.function)
-  assembled.at_instruction(marked, sites, function_starts(sites)[other.call.function])
+  assembled.at_mark(marked, sites, function_starts(sites)[other.call.function])
   results = step.operands.map(value => other.call.values[value])
   prove ages.map(age => call.belt.get(age).value) == results
   prove ages.size == marked.functions[other.call.function].results
@@ -421,7 +434,7 @@ proof fn resuming(pair: Pair, machine: Machine, other: meaning.Machine, given: [
   step = pair.step(other.call) else return
   next_instruction(pair, call, other.call)
   record = pair.marked.marks[call.at - 1].known.record
-  named_values.receiving(
+  named_values.receiving_values(
     call.belt, record, other.call.values, given, step.results.first, step.results.end,
   )
 }
@@ -439,23 +452,23 @@ proof fn one_instruction(pair: Pair, state: State, meant: meaning.State) {
   match pair.run.sites[machine.call.at].instruction {
     :wait | :spill(_, _) | :fill(_) => added_instruction(pair, machine, other)
     :constant(number) => a_constant(pair, machine, other, step, number)
-    :compute(_, _, _) => computing(pair, machine, other, step)
-    :jump(_, _) | :jump_if(_, _, _) => branching(pair, machine, other, step)
-    :call(function, ages) => calling(pair, machine, other, step, function, ages)
-    :ret(ages) => returning(pair, machine, other, step, ages)
+    :compute(_, _, _) => an_operator(pair, machine, other, step)
+    :jump(_, _) | :jump_if(_, _, _) => a_branch(pair, machine, other, step)
+    :call(function, ages) => a_call(pair, machine, other, step, function, ages)
+    :ret(ages) => a_ret(pair, machine, other, step, ages)
     :function(_, _) | :label(_) | :renew(_) => {}
   }
 }
 
 spec fn Pair.can_start(self) -> Bool { @is_valid() and @text().has_right_arguments() }
 
-proof fn starting(pair: Pair) {
+proof fn the_starts_agree(pair: Pair) {
   require pair.can_start()
   claim pair.agrees(pair.run.start(), pair.text().start())
 
-  assembled.at_instruction(pair.marked, pair.run.sites, 0)
+  assembled.at_mark(pair.marked, pair.run.sites, 0)
   given = pair.run.arguments.map(value => Result { value, source: 0 })
-  entering(pair, 0, Call { began: 0, at: 1, belt: Belt {}.receive(given) }, [], given)
+  entering_a_block(pair, 0, Call { began: 0, at: 1, belt: Belt {}.receive(given) }, [], given)
 }
 
 // How many statements have run after some instructions.
@@ -472,7 +485,7 @@ proof fn always_agrees(pair: Pair, count: Int) {
   claim pair.agrees(pair.run.after(count), pair.text().after(pair.statements(count)))
 
   if count == 0 {
-    starting(pair)
+    the_starts_agree(pair)
   } else {
     always_agrees(pair, count - 1)
     one_instruction(pair, pair.run.after(count - 1), pair.text().after(pair.statements(count - 1)))
@@ -540,12 +553,12 @@ pub proof fn ends_as_written(functions: [Function], lines: [Int], run: Run) {
     prove every trap: Trap {
       if run.traps_with(trap) { is_trap_of(text, trap, run.sites, lines) }
     } by {
-      trapping(pair, lines, trap)
+      a_trap_is_meant(pair, lines, trap)
     }
   }
 }
 
-proof fn trapping(pair: Pair, lines: [Int], trap: Trap) {
+proof fn a_trap_is_meant(pair: Pair, lines: [Int], trap: Trap) {
   spec run = pair.run
 
   require pair.can_start(), lines == pair.marked.code.map(each => each.line), run.traps_with(trap)

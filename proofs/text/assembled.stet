@@ -55,7 +55,7 @@ pub spec fn block_at(marked: Marked, at: Int) -> Block {
 }
 
 // What a mark says, in terms of the instruction that it's for.
-pub proof fn at_instruction(marked: Marked, sites: [Site], at: Int) {
+pub proof fn at_mark(marked: Marked, sites: [Site], at: Int) {
   require is_assembled(marked, sites), 0 <= at < sites.size
   claim is_inside(marked, at) and marked.code.size == sites.size and marked.marks.size == sites.size
 
@@ -72,7 +72,7 @@ pub proof fn at_instruction(marked: Marked, sites: [Site], at: Int) {
 }
 
 // A block's last step is its only jump or ret, and the next block begins just after it.
-pub proof fn after_instruction(marked: Marked, sites: [Site], at: Int) {
+pub proof fn after_mark(marked: Marked, sites: [Site], at: Int) {
   require is_assembled(marked, sites), 0 <= at < sites.size
   claim is_inside(marked, at)
 
@@ -86,7 +86,7 @@ pub proof fn function_number(marked: Marked, sites: [Site], at: Int) {
   require is_assembled(marked, sites), 0 <= at < sites.size
   claim is_inside(marked, at) and function_of(sites, at) == marked.marks[at].function
 
-  at_instruction(marked, sites, at)
+  at_mark(marked, sites, at)
   if at > 0 { function_number(marked, sites, at - 1) }
 }
 
@@ -99,7 +99,7 @@ proof fn functions_so_far(marked: Marked, sites: [Site], last: Int) {
     is_inside(marked, at) and marked.marks[at].function == number
   }
 
-  at_instruction(marked, sites, last)
+  at_mark(marked, sites, last)
   if last > 0 { functions_so_far(marked, sites, last - 1) }
 }
 
@@ -123,7 +123,7 @@ proof fn labels_so_far(marked: Marked, sites: [Site], last: Int, function: Int) 
     is_inside(marked, at) and marked.marks[at].block == label + 1
   }
 
-  at_instruction(marked, sites, last)
+  at_mark(marked, sites, last)
   function_number(marked, sites, last)
   if last > 0 { labels_so_far(marked, sites, last - 1, function) }
 }
@@ -137,7 +137,7 @@ pub proof fn finding_a_function(marked: Marked, sites: [Site], function: Int) {
     and marked.marks[at].block == 0
 
   functions_so_far(marked, sites, sites.size - 1)
-  if function_starts(sites).get(function) is some(at) { at_instruction(marked, sites, at) }
+  if function_starts(sites).get(function) is some(at) { at_mark(marked, sites, at) }
 }
 
 pub proof fn finding_a_label(marked: Marked, sites: [Site], function: Int, label: Int) {
@@ -157,8 +157,8 @@ proof fn stays(marked: Marked, sites: [Site], at: Int) {
   require is_assembled(marked, sites), 0 <= at < sites.size
   claim stays_inside(sites, at)
 
-  at_instruction(marked, sites, at)
-  after_instruction(marked, sites, at)
+  at_mark(marked, sites, at)
+  after_mark(marked, sites, at)
   function_number(marked, sites, at)
   match sites[at].instruction {
     :jump(label, _) | :jump_if(_, label, _) =>
@@ -192,7 +192,7 @@ pub proof fn same_homes(marked: Marked, sites: [Site], earlier: Int, later: Int)
   claim marked.marks[earlier].homes == marked.marks[later].homes
 
   if earlier == later { return }
-  at_instruction(marked, sites, later)
+  at_mark(marked, sites, later)
   function_number(marked, sites, earlier)
   function_number(marked, sites, later - 1)
   same_homes(marked, sites, earlier, later - 1)

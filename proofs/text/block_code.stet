@@ -25,7 +25,7 @@ pub spec fn is_body(block: Block, homes: [Home], code: [Written]) -> Bool {
 
 pub spec fn Known.start(block: Block, homes: [Home]) -> Known {
   Known {
-    record: received(Record {}, block.parameters.first, block.parameters.end),
+    record: with_values_received(Record {}, block.parameters.first, block.parameters.end),
     cells: inherited(homes, block.parameters.first),
     done: 0,
   }
@@ -60,7 +60,7 @@ pub spec fn Known.next(self, block: Block, homes: [Home], written: Written) -> K
     else => {
       if not @performs(step, written.instruction) { return none }
       if step.action.is_branch() and not @has_saved(homes, block.lasting_at(step)) { return none }
-      Known { ..self, record: record_after(@record, step), done: @done + 1 }
+      Known { ..self, record: record_after_step(@record, step), done: @done + 1 }
     }
   }
 }
@@ -96,24 +96,28 @@ pub spec fn action_of(instruction: Instruction) -> Action? {
   }
 }
 
-pub spec fn record_after(record: Record, step: Step) -> Record {
+pub spec fn record_after_step(record: Record, step: Step) -> Record {
   (first, end) = (step.results.first, step.results.end)
   match step.action {
     :jump(_) | :jump_if(_) | :ret => record
-    :call(_) => received(record, first, end)
-    :constant(_) => started(record, first, end, 1).end_cycle()
-    :compute(operator) => started(record, first, end, operator.cycles).end_cycle()
+    :call(_) => with_values_received(record, first, end)
+    :constant(_) => with_values_started(record, first, end, 1).end_cycle()
+    :compute(operator) => with_values_started(record, first, end, operator.cycles).end_cycle()
   }
 }
 
-pub spec fn received(record: Record, first: Value, end: Value) -> Record {
+pub spec fn with_values_received(record: Record, first: Value, end: Value) -> Record {
   decreases max(end - first, 0)
 
-  if first >= end { record } else { received(record, first + 1, end).receive(first) }
+  if first >= end { record } else { with_values_received(record, first + 1, end).receive(first) }
 }
 
-pub spec fn started(record: Record, first: Value, end: Value, cycles: u8) -> Record {
+pub spec fn with_values_started(record: Record, first: Value, end: Value, cycles: u8) -> Record {
   decreases max(end - first, 0)
 
-  if first >= end { record } else { started(record, first + 1, end, cycles).start(cycles, first) }
+  if first >= end {
+    record
+  } else {
+    with_values_started(record, first + 1, end, cycles).start(cycles, first)
+  }
 }

@@ -4,7 +4,7 @@ import ../../reference { Belt, Call, Pending, Result, Word }
 import ../../steps { Value }
 import ../../timeline { InFlight }
 import ../record { Record }
-import ./block_code { Known, received }
+import ./block_code { Known, with_values_received }
 
 // Whether each value is wherever it's known to be: on the belt, in flight or in a cell.
 pub spec fn has_values(call: Call, known: Known, values: [Word]) -> Bool {
@@ -27,7 +27,7 @@ pub spec fn keeps(belt: Belt, record: Record, values: [Word]) -> Bool {
     }
 }
 
-pub proof fn reading(belt: Belt, known: Known, values: [Word]) {
+pub proof fn reading_values(belt: Belt, known: Known, values: [Word]) {
   require keeps(belt, known.record, values)
   claim belt.size() == known.record.size()
   claim every age in 0..belt.size() {
@@ -35,7 +35,7 @@ pub proof fn reading(belt: Belt, known: Known, values: [Word]) {
   }
 }
 
-pub proof fn starting(
+pub proof fn starting_a_value(
   belt: Belt,
   record: Record,
   values: [Word],
@@ -47,14 +47,14 @@ pub proof fn starting(
   claim keeps(belt.start(result, cycles), record.start(cycles, value), values)
 }
 
-pub proof fn ending_a_cycle(belt: Belt, record: Record, values: [Word]) {
+pub proof fn a_cycle_keeps_values(belt: Belt, record: Record, values: [Word]) {
   require keeps(belt, record, values)
   claim keeps(belt.end_cycle(), record.end_cycle(), values)
   decreases record.in_flight.size
 
   if record.in_flight.size > 0 {
     last = record.in_flight.size - 1
-    ending_a_cycle(
+    a_cycle_keeps_values(
       Belt { ..belt, in_flight: belt.in_flight[..last] },
       Record { ..record, in_flight: record.in_flight[..last] },
       values,
@@ -63,7 +63,7 @@ pub proof fn ending_a_cycle(belt: Belt, record: Record, values: [Word]) {
 }
 
 // A call's results, or a block's parameters, are the next values to be defined.
-pub proof fn receiving(
+pub proof fn receiving_values(
   belt: Belt,
   record: Record,
   values: [Word],
@@ -74,7 +74,7 @@ pub proof fn receiving(
   require keeps(belt, record, values), first == values.size, end == first + results.size
   claim keeps(
     belt.receive(results),
-    received(record, first, end),
+    with_values_received(record, first, end),
     values + results.map(each => each.value),
   )
 
@@ -85,7 +85,7 @@ proof fn what_is_received(record: Record, first: Value, end: Value) {
   require first <= end
   decreases end - first
 
-  spec after = received(record, first, end)
+  spec after = with_values_received(record, first, end)
   claim after.in_flight == record.in_flight and record.joined.is_prefix_of(after.joined)
   claim after.joined.size == record.joined.size + end - first
   claim every at in record.joined.size..after.joined.size {
