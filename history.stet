@@ -57,7 +57,8 @@ pub fn explain(
   trap
 }
 
-// Adds what's on the belt, what has dropped off it and what's in flight.
+// Adds what's on the belt, what has dropped off it and what's in flight. The tag of each is the
+// index of its source.
 fn add_belt(edit history: History, timeline: Timeline, slots: Slots, sites: [Site]) {
   spec record = timeline.record()
   proved require has_sources_below(record, sites.size)
@@ -77,20 +78,19 @@ fn add_belt(edit history: History, timeline: Timeline, slots: Slots, sites: [Sit
   for age, value in newest_first {
     invariant history.belt.size == min(age, 16) and history.dropped.size == max(age - 16, 0)
     invariant every done, held in history.belt {
-      held
-        == Held { value: slots[newest_first[done].slot], source: sites[newest_first[done].source] }
+      held == Held { value: slots[newest_first[done].slot], source: sites[newest_first[done].tag] }
     }
 
     invariant every done, lost in history.dropped {
-      lost.source == sites[newest_first[done + 16].source]
-        and lost.pushed_off_by == sites[newest_first[done].source]
+      lost.source == sites[newest_first[done + 16].tag]
+        and lost.pushed_off_by == sites[newest_first[done].tag]
     }
 
-    source = sites[value.source]
+    source = sites[value.tag]
     if age < belt_size {
       history.belt.push(Held { value: slots[value.slot], source })
     } else {
-      pushed_off_by = sites[newest_first[age - belt_size].source]
+      pushed_off_by = sites[newest_first[age - belt_size].tag]
       history.dropped.push(Dropped { source, pushed_off_by })
     }
   }
@@ -105,7 +105,7 @@ fn unfinished(timeline: Timeline, sites: [Site]) -> List<Unfinished> {
   }
 
   timeline.in_flight.map(each => {
-    Unfinished { source: sites[each.value.source], cycles_left: each.cycles_left }
+    Unfinished { source: sites[each.result.tag], cycles_left: each.cycles_left }
   })
 }
 
@@ -128,11 +128,11 @@ fn left_behind(branch: Site, timeline: Timeline, sites: [Site]) -> List<LeftBehi
   for age in u8(0)..belt_size {
     invariant found.map(each => Int(each.age)) == not_carried(min(age, record.size()), carried)
     invariant every each in found {
-      timeline.get(each.age) is some(value) and each.source == sites[value.source]
+      timeline.get(each.age) is some(value) and each.source == sites[value.tag]
     }
 
     if timeline.get(age) is some(value) and not carried.has(age) {
-      found.push(LeftBehind { age, source: sites[value.source] })
+      found.push(LeftBehind { age, source: sites[value.tag] })
     }
   }
 

@@ -108,8 +108,8 @@ fn function_at(index: Size, sites: [Site], functions: [Function]) -> Size {
 type Translator {
   sites: [Site],
   functions: [Function],
-  current: Size = 0,  // The number of the function that's being translated.
-  timeline: Timeline = Timeline(),
+  current: Size = 0,                // The number of the function that's being translated.
+  timeline: Timeline = Timeline(),  // A result's tag is its instruction's index.
   ops: List<Op> = [],
 }
 
@@ -128,7 +128,7 @@ fn Translator.add(edit self, index: Size) {
   claim every op in @ops[old @ops.size..] { is_unlinked(op, @sites.size) }
 
   proof {
-    translation.always_has_room(@sites, index)
+    translation.a_cycle_can_always_start(@sites, index)
     translation.next_record(@sites, index)
     layout.outline_has_target(@sites, @functions, index)
   }
@@ -140,7 +140,7 @@ fn Translator.try_to_add(edit self, index: Size) fails Fault {
   spec before = (old @timeline).record()
   proved require is_outlined_program(@sites, @functions) and index < @sites.size
   proved require is_function(@sites, index) or @current == function_of(@sites, index)
-  proved require is_function(@sites, index) or is_label(@sites, index) or before.has_room()
+  proved require is_function(@sites, index) or is_label(@sites, index) or before.can_start_cycle()
   claim @sites == old @sites and @functions == old @functions
   claim @current == function_of(@sites, index)
   claim @timeline.record() == record_after_instruction(@sites, index, before)
@@ -203,7 +203,7 @@ fn Translator.try_to_add(edit self, index: Size) fails Fault {
 // Puts a call's results on the belt, and returns their slots.
 fn receive(edit timeline: Timeline, count: Count, index: Size) -> Listed {
   spec before = (old timeline).record()
-  proved require before.has_room()
+  proved require before.can_start_cycle()
   claim timeline.record() == translation.with_call_results(before, count, index)
     and result.count == count
   claim every age in 0..count { result.slots[age] == timeline.record().slot(age) }
@@ -224,7 +224,7 @@ fn receive(edit timeline: Timeline, count: Count, index: Size) -> Listed {
 
 fn Translator.compute(edit self, operator: Operator, left: Slot, right: Slot, index: Size) {
   spec before = (old @timeline).record()
-  proved require before.has_room()
+  proved require before.can_start_cycle()
   claim @timeline.record() == translation.with_operator_results(before, operator, index)
   claim @ops == old @ops + [translation.op_for(operator, before, left, right, index)]
 

@@ -21,10 +21,10 @@ pub type Writer {
   pub readonly homes: [Home],
   pub readonly done: Size = 0,  // How many of the block's steps have been written.
   pub readonly code: List<Written> = [],
-  timeline: Timeline,  // The source of each result is its Value.
+  timeline: Timeline,  // The tag of each result is its Value.
   cells: Cells,
 }
-  claim @timeline.record().has_room()
+  claim @timeline.record().can_start_cycle()
   claim follow(@block, @homes, @code)
     == Known { record: @timeline.record(), cells: @cells, done: @done }
 
@@ -51,17 +51,17 @@ pub fn Writer.line(self) -> Int {
 }
 
 fn Writer.age_of(self, value: Value) -> Age? {
-  claim if result is some(age) { @timeline.get(age)?.source == value }
+  claim if result is some(age) { @timeline.get(age)?.tag == value }
 
   for age in u8(0)..belt_size {
-    if @timeline.get(age)?.source == value { return age }
+    if @timeline.get(age)?.tag == value { return age }
   }
 
   none
 }
 
 fn Writer.is_unfinished(self, value: Value) -> Bool {
-  @timeline.in_flight.any(each => each.value.source == value)
+  @timeline.in_flight.any(each => each.result.tag == value)
 }
 
 // How many more results can start, with a value sure to be on the belt once they've all finished.
@@ -162,7 +162,7 @@ fn instruction_for(action: Action, take ages: Ages) -> Instruction {
 
 // The last value goes first, here and in `start`, so that the first ends up in front.
 fn receive(edit timeline: Timeline, values: Span) {
-  proved require timeline.record().has_room()
+  proved require timeline.record().can_start_cycle()
   claim timeline.in_flight == old timeline.in_flight
   claim timeline.record() == with_values_received((old timeline).record(), values.first, values.end)
 
@@ -170,8 +170,8 @@ fn receive(edit timeline: Timeline, values: Span) {
 }
 
 fn start(edit timeline: Timeline, values: Span, cycles: u8) {
-  proved require timeline.record().has_room() and 0 < cycles <= 4 and values.count() <= 2
-  claim timeline.record().has_room()
+  proved require timeline.record().can_start_cycle() and 0 < cycles <= 4 and values.count() <= 2
+  claim timeline.record().can_start_cycle()
   claim timeline.record()
     == with_values_started((old timeline).record(), values.first, values.end, cycles).end_cycle()
 
@@ -186,9 +186,10 @@ fn start(edit timeline: Timeline, values: Span, cycles: u8) {
 }
 
 fn end_cycle(edit timeline: Timeline) {
-  proved require timeline.record().is_within(8, 6, 4, 2)
-  claim timeline.record() == (old timeline).record().end_cycle() and timeline.record().has_room()
+  proved require timeline.record().can_end_cycle()
+  claim timeline.record() == (old timeline).record().end_cycle()
+    and timeline.record().can_start_cycle()
 
-  proof record.ending_a_cycle_makes_room(timeline.record())
+  proof record.the_next_cycle_can_start(timeline.record())
   timeline.end_cycle()
 }

@@ -3,7 +3,7 @@
 import ../../instructions { Count }
 import ../../machine { Listed }
 import ../../reference { Belt, Pending, Result, Word }
-import ../../timeline { InFlight, Value }
+import ../../timeline { InFlight, Tagged }
 import ../record { Record }
 import ./op_effects { Words, put }
 import ./translation { with_call_results }
@@ -22,20 +22,20 @@ pub spec fn holds(slots: Words, record: Record, belt: Belt) -> Bool {
 // Whether a record says where each of a belt's results came from, and when it finishes.
 pub spec fn has_sources(record: Record, belt: Belt) -> Bool {
   belt.joined.size == record.joined.size
-    and every at in 0..belt.joined.size { belt.joined[at].source == record.joined[at].source }
+    and every at in 0..belt.joined.size { belt.joined[at].source == record.joined[at].tag }
     and belt.in_flight.size == record.in_flight.size
     and every at, each in belt.in_flight {
-      each.result.source == record.in_flight[at].value.source
+      each.result.source == record.in_flight[at].result.tag
         and each.cycles_left == record.in_flight[at].cycles_left
     }
 }
 
-pub spec fn result_in(slots: Words, value: Value) -> Result {
-  Result { value: slots[value.slot], source: value.source }
+pub spec fn result_in(slots: Words, value: Tagged) -> Result {
+  Result { value: slots[value.slot], source: value.tag }
 }
 
 pub spec fn pending(slots: Words, each: InFlight) -> Pending {
-  Pending { result: result_in(slots, each.value), cycles_left: each.cycles_left }
+  Pending { result: result_in(slots, each.result), cycles_left: each.cycles_left }
 }
 
 pub proof fn reading(slots: Words, record: Record, belt: Belt) {
@@ -101,8 +101,8 @@ pub proof fn results_are_apart(record: Record, count: Int, source: Size) {
   spec after = with_call_results(record, count, source)
   claim record.joined.is_prefix_of(after.joined)
   claim every at in record.joined.size..after.joined.size {
-    after.joined[at].source == source
-      and (every each in record.in_flight { each.value.slot != after.joined[at].slot })
+    after.joined[at].tag == source
+      and (every each in record.in_flight { each.result.slot != after.joined[at].slot })
       and every older in max(0, at - 16)..at { after.joined[older].slot != after.joined[at].slot }
   }
 

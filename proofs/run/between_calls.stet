@@ -143,7 +143,7 @@ pub proof fn at_call(loaded: Loaded, index: Size, function: Int) {
   loaded_run.ops_are_translated(loaded, index)
   unfold translation.translates(sites, index, loaded.ops_of(index))
   layout.control_stays_inside(sites, loaded.functions, index)
-  translation.always_has_room(sites, index)
+  translation.a_cycle_can_always_start(sites, index)
   translation.next_record(sites, index)
   belt_in_slots.results_are_apart(record, layout.results_at(sites, target_of(sites, index)), index)
   loaded_run.op_is_fused(loaded, at + 1)

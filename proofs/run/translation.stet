@@ -140,20 +140,21 @@ pub proof fn next_record(sites: [Site], index: Size) {
     == record_after_instruction(sites, index, record_before(sites, index))
 }
 
-pub proof fn always_has_room(sites: [Site], index: Size) {
+pub proof fn a_cycle_can_always_start(sites: [Site], index: Size) {
   require index <= sites.size
-  claim record_before(sites, index).has_room()
+  claim record_before(sites, index).can_start_cycle()
 
   if index == 0 { return }
 
   previous = Size(index - 1)
   before = record_before(sites, previous)
-  always_has_room(sites, previous)
+  a_cycle_can_always_start(sites, previous)
   next_record(sites, previous)
-  records.ending_a_cycle_makes_room(before)
-  records.ending_a_cycle_makes_room(before.start(1, previous))
-  records.ending_a_cycle_makes_room(before.start(3, previous))
-  records.ending_a_cycle_makes_room(before.start(4, previous).start(4, previous))
+  records.the_next_cycle_can_start(before)
+  records.the_next_cycle_can_start(before.start(1, previous))
+  records.the_next_cycle_can_start(before.start(3, previous))
+  records.a_division_can_start(before, previous)
+  records.the_next_cycle_can_start(before.start(4, previous).start(4, previous))
 }
 
 // Whether `ops` is the translation of each instruction in turn. An instruction's ops go from its

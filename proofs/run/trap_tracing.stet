@@ -18,10 +18,11 @@ pub spec fn is_shown(loaded: Loaded, machine: Machine, stopped: Stopped) -> Bool
   shows(loaded, machine, stopped.at, stopped.slots, stopped.last_branch, stopped.calls)
 }
 
-// Whether every value in a record came from one of the first `count` instructions.
+// Whether every value in a record came from one of the first `count` instructions. In a run, a
+// result's tag is its source.
 pub spec fn has_sources_below(record: Record, count: Int) -> Bool {
-  (every value in record.joined { value.source < count })
-    and every each in record.in_flight { each.value.source < count }
+  (every value in record.joined { value.tag < count })
+    and every each in record.in_flight { each.result.tag < count }
 }
 
 pub proof fn sources_exist(sites: [Site], index: Size) {
@@ -33,7 +34,7 @@ pub proof fn sources_exist(sites: [Site], index: Size) {
   previous = Size(index - 1)
   before = record_before(sites, previous)
   sources_exist(sites, previous)
-  translation.always_has_room(sites, previous)
+  translation.a_cycle_can_always_start(sites, previous)
   belt_in_slots.results_are_apart(
     before,
     layout.results_at(sites, layout.target_of(sites, previous)),

@@ -33,7 +33,7 @@ pub proof fn at_instruction(loaded: Loaded, machine: Machine, waiting: [Frame], 
   }
 
   ops_are_translated(loaded, index)
-  translation.always_has_room(sites, index)
+  translation.a_cycle_can_always_start(sites, index)
 }
 
 // An op has a fault only if its instruction traps with that fault.

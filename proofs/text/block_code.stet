@@ -9,7 +9,7 @@ import ../record { Record }
 
 pub type Cells = [Value?; 256]
 
-// The source of each result in the record is its Value. `done` counts the block's steps.
+// The tag of each result in the record is its Value. `done` counts the block's steps.
 pub spec data Known { record: Record, cells: Cells, done: Int }
 
 // Returns none unless the code is the block's steps so far, with waits, spills and fills between.
@@ -66,11 +66,7 @@ pub spec fn Known.next(self, block: Block, homes: [Home], written: Written) -> K
 }
 
 pub spec fn Known.value_at(self, age: Int) -> Value? {
-  if 0 <= age < @record.size() {
-    @record.joined[@record.joined.size - 1 - age].source
-  } else {
-    none
-  }
+  if 0 <= age < @record.size() { @record.joined[@record.joined.size - 1 - age].tag } else { none }
 }
 
 pub spec fn Known.has_saved(self, homes: [Home], end: Value) -> Bool {

@@ -19,10 +19,10 @@ pub spec fn keeps(belt: Belt, record: Record, values: [Word]) -> Bool {
   opaque
 
   belt.joined.size == record.joined.size
-    and (every at, each in record.joined { values.get(each.source) == belt.joined[at].value })
+    and (every at, each in record.joined { values.get(each.tag) == belt.joined[at].value })
     and belt.in_flight.size == record.in_flight.size
     and every at, each in record.in_flight {
-      values.get(each.value.source) == belt.in_flight[at].result.value
+      values.get(each.result.tag) == belt.in_flight[at].result.value
         and each.cycles_left == belt.in_flight[at].cycles_left
     }
 }
@@ -89,7 +89,7 @@ proof fn what_is_received(record: Record, first: Value, end: Value) {
   claim after.in_flight == record.in_flight and record.joined.is_prefix_of(after.joined)
   claim after.joined.size == record.joined.size + end - first
   claim every at in record.joined.size..after.joined.size {
-    after.joined[at].source == first + after.joined.size - 1 - at
+    after.joined[at].tag == first + after.joined.size - 1 - at
   }
 
   if first < end { what_is_received(record, first + 1, end) }
