@@ -8,83 +8,116 @@ import ./steps { Block, Function, Span, Value }
 // Where the blocks of a function find a value that they share.
 pub data Home { value: Value, cell: Cell }
 
-// `last_use` is a line, or 0 if there's none.
+// `last_use` is a line, or 0 if there's none. Only a value that's used has a cell.
 type Life { last_use: Int = 0, cell: Cell? = none }
 
-pub type Room {
-  shared: Set<Value>,  // The first block's values that another block uses.
-  shared_cells: Map<Value, Cell> = Map(),
-  free: List<Cell>,  // The lowest is last, since a call's memory depends on its highest cell.
-  is_in_first_block: Bool = true,
-  first_own: Value = 0,    // The first value that the current block defines.
-  lives: List<Life> = [],  // One for each value from there on.
-}
+// The last use of a shared value, which is needed until the function's end.
+const after_every_line = Int.max_value()
 
-pub fn Room.new(function: Function) -> Room {
-  var shared = Set<Value>()
-  for block in function.blocks {
-    for step in block.steps {
-      for value in step.operands {
-        if value < block.parameters.first { shared.add(value) }
-      }
-    }
-  }
+fn Life.is_shared(self) -> Bool { @last_use == after_every_line }
 
-  Room { shared, free: List.filled_by(256, at => u8(255 - at)) }
-}
-
-// Finds cells for the values of the function's next block.
-pub fn Room.enter(edit self, block: Block) fails Refusal {
-  @is_in_first_block = block.is_first
-  @first_own = block.parameters.first
-  @lives.clear()
-  @lives.grow_by(block.parameters.count(), Life {})
-  for step in block.steps {
-    @lives.grow_by(step.results.count(), Life {})
-    for value in step.operands {
-      if edit @life(value) is some(life) { life.last_use = step.line }
-    }
-  }
-
-  @reserve(block.parameters, block.line)
-  for step in block.steps {
-    for value in step.distinct_operands() {
-      if not @is_needed_after(value, step.line) and @cell(value) is some(cell) { @free.push(cell) }
-    }
-
-    @reserve(step.results, step.line)
-  }
-}
-
-fn Room.reserve(edit self, values: Span, line: Int) fails Refusal {
-  for value in values.first..values.end {
-    if @is_needed_after(value, line) {
-      cell = @free.pop() else fail Refusal { line, reason: :no_room }
-      if @is_shared(value) {
-        @shared_cells[value] = cell
-      } else if edit @life(value) is some(life) {
-        life.cell = cell
-      }
-    }
-  }
-}
+// The life of each value that one block defines, from `first` on.
+type Lives { first: Value, items: List<Life> }
 
 // Returns none for a value that's another block's.
-fn Room.life(self, value: Value) -> edit Life? { @lives.get(value - @first_own) }
+fn Lives.of(self, value: Value) -> edit Life? { @items.get(value - @first) }
 
-// A later block's own value can have the number of a shared one that the block can't use.
+// The cells of all of a function's values.
+pub type Plan {
+  pub readonly function: read Function,
+  pub readonly homes: List<Home>,  // In the order that their values are defined.
+  lives: List<Lives>,
+}
+  claim @lives.size == @function.blocks.size
+
+pub fn Plan.new(function: Function) -> Plan fails Refusal {
+  claim if succeeds { result.function == function }
+
+  var lives = find_last_uses(function)
+
+  // The lowest is last, since a call's memory depends on its highest cell.
+  var free = List.filled_by(256, at => u8(255 - at))
+  for number, block in function.blocks { hand_out_cells(block, edit lives[number], edit free) }
+
+  Plan { function, homes: find_homes(lives[0]), lives }
+}
+
+fn find_last_uses(function: Function) -> List<Lives> {
+  claim result.size == function.blocks.size
+
+  var lives = function.blocks.map(unused_values)
+  for number, block in function.blocks {
+    for step in block.steps {
+      for value in step.operands {
+        if edit lives[number].of(value) is some(own) {
+          own.last_use = step.line
+        } else if edit lives[0].of(value) is some(shared) {
+          shared.last_use = after_every_line
+        }
+      }
+    }
+  }
+
+  lives
+}
+
+fn unused_values(block: Block) -> Lives {
+  var items = List.filled(block.parameters.count(), Life {})
+  for step in block.steps { items.grow_by(step.results.count(), Life {}) }
+  Lives { first: block.parameters.first, items }
+}
+
+// Gives each of a block's values a cell at its definition, and takes it back at its last use.
+fn hand_out_cells(block: Block, edit lives: Lives, edit free: List<Cell>) fails Refusal {
+  reserve(block.parameters, block.line, edit lives, edit free)
+  for step in block.steps {
+    for value in step.distinct_operands() {
+      if lives.of(value) is some(life) and life.last_use == step.line and life.cell is some(cell) {
+        free.push(cell)
+      }
+    }
+
+    reserve(step.results, step.line, edit lives, edit free)
+  }
+}
+
+fn reserve(values: Span, line: Int, edit lives: Lives, edit free: List<Cell>) fails Refusal {
+  for value in values.first..values.end {
+    if edit lives.of(value) is some(life) and life.last_use > line {
+      life.cell = free.pop() else fail Refusal { line, reason: :no_room }
+    }
+  }
+}
+
+fn find_homes(first_block: Lives) -> List<Home> {
+  var homes = List<Home>()
+  for value, life in first_block.items {
+    if life.is_shared() and life.cell is some(cell) { homes.push(Home { value, cell }) }
+  }
+
+  homes
+}
+
+// The part of a plan that one block sees.
+pub type Room { pub readonly homes: [Home], own: read Lives, first_block: read Lives }
+
+pub fn Plan.room(self, block: Size) -> Room {
+  proved require block < @function.blocks.size
+  claim result.homes == @homes
+
+  Room { homes: @homes, own: @lives[block], first_block: @lives[0] }
+}
+
+// A later block's own value can have the number of one of the first's that the block can't use.
+fn Room.life(self, value: Value) -> read Life? { @own.of(value) else @first_block.of(value) }
+
 pub fn Room.is_shared(self, value: Value) -> Bool {
-  (@is_in_first_block or value < @first_own) and @shared.has(value)
+  @life(value) is some(life) and life.is_shared()
 }
 
 pub fn Room.is_needed_after(self, value: Value, line: Int) -> Bool {
-  (@life(value) is some(life) and life.last_use > line) or @is_shared(value)
+  @life(value) is some(life) and life.last_use > line
 }
 
-// Every value that the current block needs has one.
-pub fn Room.cell(self, value: Value) -> Cell? {
-  if @is_shared(value) { @shared_cells.get(value) } else { try @life(value)?.cell }
-}
-
-// These are known once the first block has been entered.
-pub fn Room.homes(self) -> List<Home> { @shared_cells.map((value, cell) => Home { value, cell }) }
+// Every value that the block needs has one.
+pub fn Room.cell(self, value: Value) -> Cell? { try @life(value)?.cell }

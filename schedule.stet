@@ -4,7 +4,7 @@ import ./instructions { Cell }
 import ./proofs/text/block_code { Known, is_body }
 import ./proofs/text/marks { Mark, Marked, is_code_of }
 import ./refusals { Refusal }
-import ./room { Home, Room }
+import ./room { Plan, Room }
 import ./steps { Block, Function, Step, Value, Values }
 import ./writer { Lost, Writer, Written }
 
@@ -18,21 +18,20 @@ pub fn write(functions: [Function]) -> List<Written> fails Refusal {
     invariant marked.functions == functions and marked.code == code
     invariant marked.is_up_to(position, 0, [])
 
-    var room = Room(function), homes = List<Home>()
+    plan = Plan(function)
     for number, block in function.blocks {
       invariant marked.functions == functions and marked.code == code
-      invariant marked.is_up_to(position, number, homes)
+      invariant marked.is_up_to(position, number, plan.homes)
 
-      room.enter(block)
-      if number == 0 { homes = room.homes() }
       header = Written { instruction: function.header(number), line: block.line }
-      body = write_block(block, homes, room)
+      room = plan.room(number)
+      body = write_block(block, room)
 
       spec first = Mark {
         function: position,
         block: number,
-        homes,
-        known: Known.start(block, homes),
+        homes: plan.homes,
+        known: Known.start(block, room.homes),
       }
 
       proof marks.adding_a_block(marked, first, header, body)
@@ -45,12 +44,12 @@ pub fn write(functions: [Function]) -> List<Written> fails Refusal {
   code
 }
 
-fn write_block(block: Block, homes: [Home], room: Room) -> List<Written> fails Refusal {
-  claim if succeeds { is_body(block, homes, result) }
+fn write_block(block: Block, room: Room) -> List<Written> fails Refusal {
+  claim if succeeds { is_body(block, room.homes, result) }
 
-  write_plainly(block, homes) catch _ {
+  write_plainly(block, room) catch _ {
     // Only a bug could lose a value that has a cell. A refusal is then better than a crash.
-    write_with_scratchpad(block, homes, room) catch lost {
+    write_with_scratchpad(block, room) catch lost {
       fail Refusal { line: lost.line, reason: :no_room }
     }
   }
@@ -58,10 +57,10 @@ fn write_block(block: Block, homes: [Home], room: Room) -> List<Written> fails R
 
 // Adds only the waits that an unfinished operand needs. It fails if the block shares a value, or if
 // one drops off before its last use.
-fn write_plainly(block: Block, homes: [Home]) -> List<Written> fails Lost {
-  claim if succeeds { is_body(block, homes, result) }
+fn write_plainly(block: Block, room: Room) -> List<Written> fails Lost {
+  claim if succeeds { is_body(block, room.homes, result) }
 
-  var writer = Writer(block, homes)
+  var writer = Writer(block, room.homes)
   for step in block.steps { wait_and_perform(edit writer, step) }
   writer.code
 }
@@ -76,12 +75,12 @@ fn wait_and_perform(edit writer: Writer, step: Step) fails Lost {
 
 // Spills each value as late as it safely can. Between statements, every value that's still needed
 // is in its cell, or else is in `unsaved` and has a slack of 0 or more.
-fn write_with_scratchpad(block: Block, homes: [Home], room: Room) -> List<Written> fails Lost {
-  claim if succeeds { is_body(block, homes, result) }
+fn write_with_scratchpad(block: Block, room: Room) -> List<Written> fails Lost {
+  claim if succeeds { is_body(block, room.homes, result) }
 
-  var writer = Writer(block, homes), unsaved = block.parameters.values()
+  var writer = Writer(block, room.homes), unsaved = block.parameters.values()
   for done, step in block.steps {
-    invariant writer.done == done and writer.block == block and writer.homes == homes
+    invariant writer.done == done and writer.block == block and writer.homes == room.homes
 
     missing = operands_to_fill(writer, step)
     arriving = missing.size + step.results.count()
