@@ -122,7 +122,7 @@ fn resolve_function(sources: [syntax.Function], functions: Map<Str, Size>, numbe
   labels = first_positions(source.blocks[1..].map(block => block.name))
   var scope = Scope { sources, functions, source, results, labels }
 
-  first = scope.block(source.blocks[0], is_first: true)
+  first = scope.block(source.blocks[0])
   scope.outer = Outer(first, replace(edit scope.own, Set()))
   onward = source.blocks[1..].map(block => scope.destinations(block))
   exits = paths.find_exits(first, onward)
@@ -136,11 +136,13 @@ fn resolve_function(sources: [syntax.Function], functions: Map<Str, Size>, numbe
     invariant every at, done in blocks {
       scope.accepts(done)
         and done.parameters.count() == source.blocks[at].parameters.size
-        and done.is_first == (at == 0)
         and done.parameters.first == (if at == 0 { 0 } else { lasting[at - 1] })
         and every step in done.steps {
           if step.action.label() is some(to) {
-            to < lasting.size and lasting[to] <= done.lasting_at(step) <= step.results.first
+            to < lasting.size
+              and lasting[to]
+                <= (if at == 0 { step.results.first } else { done.parameters.first })
+                <= step.results.first
           }
         }
     }
@@ -152,7 +154,7 @@ fn resolve_function(sources: [syntax.Function], functions: Map<Str, Size>, numbe
     // Naming `first` here would make `blocks` start with a copy of it.
     scope.outer.enter(block, blocks[0].steps[exits[label]])
     scope.own = Set()
-    blocks.push(scope.block(block, is_first: false))
+    blocks.push(scope.block(block))
   }
 
   prove blocks[1..].map(label => Int(label.parameters.count())) == scope.label_counts()
@@ -189,14 +191,13 @@ spec fn Scope.accepts(self, block: Block) -> Bool {
   block.is_well_formed() and every step in block.steps { @has_counts(step) }
 }
 
-fn Scope.block(edit self, block: syntax.Block, is_first: Bool) -> Block fails Refusal {
+fn Scope.block(edit self, block: syntax.Block) -> Block fails Refusal {
   from block
 
   // The block's values are numbered from the next free number, and each statement is one step.
   claim if succeeds {
     @accepts(result)
       and result.parameters.first == (old self).next_value()
-      and result.is_first == is_first
       and result.parameters.count() == block.parameters.size
       and result.parameters.end <= @next_value()
       and (every step in result.steps {
@@ -233,7 +234,7 @@ fn Scope.block(edit self, block: syntax.Block, is_first: Bool) -> Block fails Re
     fail Refusal { line: steps.last()?.line else block.line, reason: :unended_block }
   }
 
-  Block { line: block.line, is_first, parameters, steps }
+  Block { line: block.line, parameters, steps }
 }
 
 fn Scope.step(edit self, statement: Statement) -> Step fails Reason {

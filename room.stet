@@ -25,10 +25,10 @@ fn Lives.of(self, value: Value) -> edit Life? { @items.get(value - @first) }
 // The cells of all of a function's values.
 pub type Plan {
   pub readonly function: read Function,
-  pub readonly homes: List<Home>,  // In the order that their values are defined.
+  pub readonly homes: List<Home>,
   lives: List<Lives>,
 }
-  claim @lives.size == @function.blocks.size
+  claim @lives.size == @function.blocks.size and are_in_order(@homes)
 
 pub fn Plan.new(function: Function) -> Plan fails Refusal {
   claim if succeeds { result.function == function }
@@ -90,12 +90,22 @@ fn reserve(values: Span, line: Int, edit lives: Lives, edit free: List<Cell>) fa
 }
 
 fn find_homes(first_block: Lives) -> List<Home> {
+  claim are_in_order(result)
+
   var homes = List<Home>()
   for value, life in first_block.items {
+    invariant are_in_order(homes) and every home in homes { home.value < value }
+
     if life.is_shared() and life.cell is some(cell) { homes.push(Home { value, cell }) }
   }
 
   homes
+}
+
+spec fn are_in_order(homes: [Home]) -> Bool {
+  every later, home in homes {
+    every earlier in 0..later { homes[earlier].value < home.value }
+  }
 }
 
 // The part of a plan that one block sees.
@@ -103,9 +113,22 @@ pub type Room { pub readonly homes: [Home], own: read Lives, first_block: read L
 
 pub fn Plan.room(self, block: Size) -> Room {
   proved require block < @function.blocks.size
-  claim result.homes == @homes
+  claim result.homes == homes_in(@function, block, @homes)
 
-  Room { homes: @homes, own: @lives[block], first_block: @lives[0] }
+  lasting = @function.blocks[block].parameters.first
+  count = if block == 0 {
+    @homes.size
+  } else {
+    @homes.partition_point(home => home.value < lasting)
+  }
+
+  Room { homes: @homes[..count], own: @lives[block], first_block: @lives[0] }
+}
+
+// The first block has every shared value, and a later one has just those that it inherits.
+pub spec fn homes_in(function: Function, block: Int, homes: [Home]) -> [Home] {
+  lasting = function.blocks.get(block)?.parameters.first else return []
+  if block == 0 { homes } else { homes.filter(home => home.value < lasting) }
 }
 
 // A later block's own value can have the number of one of the first's that the block can't use.

@@ -35,6 +35,18 @@ test "a value that another block uses keeps its cell" {
   expect_free_cells(text, 255)
 }
 
+test "the first block has every home, and a later one has those that it inherits" {
+  text = "function f a -> 1 / jump_if a out / x = add a a / jump use"
+    + " / label use / ret x / label out / y = add a a / ret y"
+  function = resolved(text).functions[0]
+  plan = Plan(function)
+  expect [0, 1, 2].map(block => plan.room(block).homes.map(home => home.value))
+    == [[0, 1], [0, 1], [0]]
+
+  // Both x and y have the number 1.
+  expect plan.room(1).is_shared(1) and not plan.room(2).is_shared(1)
+}
+
 test "there's room for 256 values, and the next is refused where it's defined" {
   expect_free_cells("function f -> 0{constants("v", 256)}{uses("v", 256)} / ret", 256)
   expect homes_of("function f -> 0{constants("v", 300)}{uses("v", 300)} / ret") fails Refusal {

@@ -1,9 +1,18 @@
 // A program in text, once each of its names has become a number.
+//
+// A function's later blocks can use values from its first. Four words tell those values apart:
+// - The *early* ones come before the first block's first branch. Every later block has them, and
+//   none can reuse their names.
+// - A later block's *lasting* ones are those that every way to it has defined, and are all that it
+//   may use. They're the early ones, and any others that come before its exit (paths.stet).
+// - The *shared* ones are those that some later block really uses. Each has a cell of its own, its
+//   home, until the function's end (room.stet).
+// - A later block's *inherited* ones are both lasting and shared. It starts with each in its home.
 
 import ./instructions { Count, Instruction, Operator, Target, belt_size }
 
 // A value's position among those that a block is sure to have, in the order that they were defined.
-// So a later block numbers its own values after those that it has from the first.
+// So a later block numbers its own values after its lasting ones.
 pub type Value = Size
 pub type Values = List<Value> where it.size <= belt_size
 
@@ -23,14 +32,8 @@ pub fn Function.header(self, block: Size) -> Instruction {
   if block == 0 { :function(count, @results) } else { :label(count) }
 }
 
-// The values before its parameters are the first block's.
-pub data Block { line: Int, is_first: Bool, parameters: Span, steps: List<Step> }
-
-// How many of the values at one of a block's steps are the first block's, and so can outlast a
-// branch.
-pub fn Block.lasting_at(self, step: Step) -> Size {
-  if @is_first { step.results.first } else { @parameters.first }
-}
+// The values before its parameters are its lasting ones.
+pub data Block { line: Int, parameters: Span, steps: List<Step> }
 
 pub type Step {
   pub readonly line: Int,
@@ -113,21 +116,24 @@ pub spec fn Function.signature(self) -> Signature {
 
 pub spec fn Function.is_well_formed(self, signatures: [Signature]) -> Bool {
   @blocks[0].parameters.first == 0 and every at, block in @blocks {
-    block.is_first == (at == 0) and block.is_well_formed() and every step in block.steps {
+    block.is_well_formed() and every step in block.steps {
       step.has_counts(
         signatures,
         @blocks[1..].map(label => Int(label.parameters.count())),
         @results,
-      ) and @supplies(block, step)
+      ) and @supplies(at, step)
     }
   }
 }
 
-// Whether a branch has all of the first block's values that its label's block can use.
-pub spec fn Function.supplies(self, block: Block, step: Step) -> Bool {
+// Whether a branch has all of the lasting values of its label's block. A later block has only its
+// own lasting ones to pass on, and the first has all that it has defined so far.
+pub spec fn Function.supplies(self, block: Int, step: Step) -> Bool {
   label = step.action.label() else return true
+  from = @blocks.get(block) else return false
+  available = if block == 0 { step.results.first } else { from.parameters.first }
   @blocks.get(label + 1) is some(target)
-    and target.parameters.first <= block.lasting_at(step) <= step.results.first
+    and target.parameters.first <= available <= step.results.first
 }
 
 pub spec fn Block.is_well_formed(self) -> Bool {

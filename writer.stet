@@ -18,7 +18,7 @@ pub data Lost { line: Int }
 
 pub type Writer {
   pub readonly block: read Block,
-  pub readonly homes: [Home],
+  pub readonly homes: [Home],   // Those of the shared values that the block defines or inherits.
   pub readonly done: Size = 0,  // How many of the block's steps have been written.
   pub readonly code: List<Written> = [],
   timeline: Timeline,  // The tag of each result is its Value.
@@ -28,7 +28,7 @@ pub type Writer {
   claim follow(@block, @homes, @code)
     == Known { record: @timeline.record(), cells: @cells, done: @done }
 
-// The code begins after the block's function or label.
+// The code begins after the block's function or label, with each inherited value in its home.
 pub fn Writer.new(block: Block, homes: [Home]) -> Writer {
   var timeline = Timeline(), cells: Cells = [none; 256]
   receive(edit timeline, block.parameters)
@@ -134,7 +134,7 @@ pub fn Writer.perform(edit self) fails Lost {
   step = @block.steps[@done]
   lost = Lost { line: step.line }
   ages = step.operands.map(value => @age_of(value) else fail lost)
-  if step.action.is_branch() and not @has_saved(@block.lasting_at(step)) { fail lost }
+  if step.action.is_branch() and not @has_saved(step.results.first) { fail lost }
 
   @code.push(Written { instruction: instruction_for(step.action, ages), line: step.line })
   @done += 1

@@ -75,8 +75,11 @@ proof fn next_instruction(pair: Pair, call: Call, other: meaning.Call) {
     and marked.code.size == pair.run.sites.size
   claim pair.run.sites[call.at].instruction == marked.code[call.at].instruction
   claim marked.marks[call.at] == marks.Mark { ..before, known: marked.marks[call.at].known }
-  claim before.known.next(block_at(marked, call.at), before.homes, marked.code[call.at])
-    == marked.marks[call.at].known
+  claim before.known.next(
+    block_at(marked, call.at),
+    before.block_homes(marked.functions),
+    marked.code[call.at],
+  ) == marked.marks[call.at].known
   claim function_at(marked, call.at).is_well_formed(marked.functions.map(each => each.signature()))
     and block_at(marked, call.at).is_well_formed()
   claim reference.function_of(pair.run.sites, call.at) == other.function

@@ -67,7 +67,7 @@ pub proof fn at_mark(marked: Marked, sites: [Site], at: Int) {
     and block.is_well_formed()
   claim if begins_block(sites, at) {
     sites[at].instruction == function_at(marked, at).header(mark.block)
-      and mark.known == Known.start(block, mark.homes)
+      and mark.known == Known.start(block, mark.block_homes(marked.functions))
   }
 }
 

@@ -1,4 +1,5 @@
 // Where a block's values are after each of its instructions, and which instructions may come next.
+// `homes` has those of the shared values that the block defines or inherits.
 
 import ../../instructions { Instruction }
 import ../../reference { operands }
@@ -31,7 +32,7 @@ pub spec fn Known.start(block: Block, homes: [Home]) -> Known {
   }
 }
 
-// The cells of the shared values that come before a block's own.
+// The cells of the values that a block inherits, which come before its own.
 pub spec fn inherited(homes: [Home], first: Value) -> Cells {
   claim every cell in 0..256 {
     if result[cell] is some(value) {
@@ -59,7 +60,7 @@ pub spec fn Known.next(self, block: Block, homes: [Home], written: Written) -> K
     :fill(cell) => Known { ..self, record: @record.start(1, try @cells[cell]).end_cycle() }
     else => {
       if not @performs(step, written.instruction) { return none }
-      if step.action.is_branch() and not @has_saved(homes, block.lasting_at(step)) { return none }
+      if step.action.is_branch() and not @has_saved(homes, step.results.first) { return none }
       Known { ..self, record: record_after_step(@record, step), done: @done + 1 }
     }
   }

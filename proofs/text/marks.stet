@@ -1,11 +1,17 @@
 // Which function and block each assembled instruction is in, and what's known just after it.
 
-import ../../room { Home }
+import ../../room { Home, homes_in }
 import ../../steps { Function }
 import ../../writer { Written }
 import ./block_code { Known, follow }
 
+// `homes` has all of the function's.
 pub spec data Mark { function: Int, block: Int, homes: [Home], known: Known }
+
+pub spec fn Mark.block_homes(self, functions: [Function]) -> [Home] {
+  function = functions.get(@function) else return []
+  homes_in(function, @block, @homes)
+}
 
 // `marks` has one for each instruction of `code`.
 pub spec data Marked { functions: [Function], code: [Written] = [], marks: [Mark] = [] }
@@ -38,12 +44,12 @@ pub spec fn leads_to(functions: [Function], before: Mark?, written: Written, mar
   block = function.blocks.get(mark.block) else return false
   if written.instruction.begins_block() {
     written.instruction == function.header(mark.block)
-      and mark.known == Known.start(block, mark.homes)
+      and mark.known == Known.start(block, mark.block_homes(functions))
       and comes_next(functions, before, mark.function, mark.block, mark.homes)
   } else {
     before is some(previous)
       and mark == Mark { ..previous, known: mark.known }
-      and previous.known.next(block, mark.homes, written) == mark.known
+      and previous.known.next(block, mark.block_homes(functions), written) == mark.known
   }
 }
 
@@ -70,7 +76,7 @@ pub spec fn comes_next(
 pub spec fn Marked.with_block(self, first: Mark, header: Written, body: [Written]) -> Marked {
   last = body.last() else return @with_one(header, first)
   block = @functions.get(first.function)?.blocks.get(first.block) else return self
-  known = follow(block, first.homes, body) else return self
+  known = follow(block, first.block_homes(@functions), body) else return self
   @with_block(first, header, body[..body.size - 1]).with_one(last, Mark { ..first, known })
 }
 
@@ -83,13 +89,13 @@ pub proof fn adding_a_block(marked: Marked, first: Mark, header: Written, body: 
   require header.instruction.begins_block(),
     leads_to(marked.functions, marked.marks.last(), header, first)
   require marked.functions.get(first.function)?.blocks.get(first.block) is some(block)
-    and follow(block, first.homes, body) is not none
+    and follow(block, first.block_homes(marked.functions), body) is not none
 
   spec after = marked.with_block(first, header, body)
   spec own = marked.functions[first.function].blocks[first.block]
   claim after.is_right() and after.functions == marked.functions
   claim after.code == marked.code + [header] + body
-  claim follow(own, first.homes, body) is some(known)
+  claim follow(own, first.block_homes(marked.functions), body) is some(known)
     and after.marks.last() == Mark { ..first, known }
 
   if body.last() is some(last) { adding_a_block(marked, first, header, body[..body.size - 1]) }
