@@ -1,9 +1,11 @@
-// Turns names into numbers, and finds the first line at fault.
+// Turns names into numbers, and finds the first line at fault. The names of functions and labels
+// are looked up here, and those of values in scope.stet.
 
-import ./instructions { Count, Target, belt_size }
+import ./instructions { Count, Target }
 import ./paths
 import ./refusals { NameKind, Reason, Refusal }
-import ./steps { Action, Block, Function, Signature, Span, Step, Value, Values, is_well_formed }
+import ./scope { FirstValues, Scope }
+import ./steps { Action, Block, Function, Signature, Span, Step, is_well_formed }
 import ./syntax { Statement }
 
 // The functions that come before the first fault, and that fault if there is one.
@@ -48,67 +50,43 @@ fn first_positions(names: [Str]) -> Map<Str, Size> {
   positions
 }
 
-// The first block's values, as a later block sees them.
-type Outer {
-  names: Set<Str> = Set(),  // A value's number is its position here.
-  early: Size = 0,  // How many come before the first branch. No block can reuse their names.
-  lasting: Size = 0,  // How many have been defined, however the block is reached.
-  exit_line: Int = 0,  // The line of the earliest branch that skips the rest, if there are any.
-  hidden: Set<Value> = Set(),  // Those whose names the block defines for itself.
-}
-  claim @lasting <= @names.size
-
-fn Outer.new(first: Block, take names: Set<Str>) -> Outer {
-  early = first.steps.first_where(step => step.action.is_branch())?.results.first else names.size
-  Outer { names, early }
-}
-
-fn Outer.enter(edit self, block: syntax.Block, exit: Step) {
-  proved require exit.results.first <= @names.size
-  claim @lasting == exit.results.first
-
-  @lasting = exit.results.first
-  @exit_line = exit.line
-  @hidden = Set()
-
-  // A parameter needs no hiding, as nothing comes before it.
-  for statement in block.body() {
-    for name in statement.results {
-      if @names.position(name) is some(value) and value >= @early { @hidden.add(value) }
-    }
-  }
-}
-
-fn Outer.find(self, name: Str) -> Value fails Reason {
-  value = Size(@names.position(name) else fail :unknown_name(:value, name))
-  if @hidden.has(value) { fail :unknown_name(:value, name) }
-  if value >= @lasting { fail :skipped_definition(name, @exit_line) }
-  value
-}
-
-fn Outer.is_early(self, name: Str) -> Bool {
-  @names.position(name) is some(value) and value < @early
-}
-
-// What the names in one function may refer to.
-type Scope {
-  sources: [syntax.Function],
-  functions: read Map<Str, Size>,
-  source: read syntax.Function,
-  results: Count,
-  labels: Map<Str, Size>,
-  outer: Outer = Outer {},
-  own: Set<Str> = Set(),  // The current block's values, whose numbers follow the lasting ones.
-}
-  claim every _, number in @functions { number < @sources.size }
-  claim every _, label in @labels { label + 1 < @source.blocks.size }
-
 fn resolve_function(sources: [syntax.Function], functions: Map<Str, Size>, number: Size) -> Function
     fails Refusal {
   proved require number < sources.size and every _, each in functions { each < sources.size }
   claim if succeeds {
     result.signature() == signature_of(sources[number])
       and result.is_well_formed(sources.map(signature_of))
+  }
+
+  context = Context(sources, functions, number)
+  (first, values) = context.first_block()
+  onward = context.onward()
+  exits = paths.find_exits(first, onward)
+  later = context.later_blocks(first, values, exits)
+  function = Function { results: context.results, blocks: [first] + later }
+  proof resolved_blocks_fit(context, function, exits, onward)
+  function
+}
+
+// What stays the same throughout one function: its header, and where it can call or branch to.
+type Context {
+  sources: [syntax.Function],
+  functions: read Map<Str, Size>,
+  source: read syntax.Function,
+  results: Count,
+  labels: Map<Str, Size>,
+}
+  claim every _, number in @functions { number < @sources.size }
+  claim every _, label in @labels { label + 1 < @source.blocks.size }
+
+// Checks a function's name and its number of results.
+fn Context.new(sources: [syntax.Function], functions: Map<Str, Size>, number: Size) -> Context
+    fails Refusal {
+  proved require number < sources.size and every _, each in functions { each < sources.size }
+  claim if succeeds {
+    result.sources == sources
+      and result.source == sources[number]
+      and result.results == result_count(sources[number])
   }
 
   source = sources[number]
@@ -120,114 +98,132 @@ fn resolve_function(sources: [syntax.Function], functions: Map<Str, Size>, numbe
   results = Count.of(result_count(source))
     else fail Refusal { line, reason: :too_many_values(source.results) }
   labels = first_positions(source.blocks[1..].map(block => block.name))
-  var scope = Scope { sources, functions, source, results, labels }
-
-  first = scope.block(source.blocks[0])
-  scope.outer = Outer(first, replace(edit scope.own, Set()))
-  onward = source.blocks[1..].map(block => scope.destinations(block))
-  exits = paths.find_exits(first, onward)
-  spec first_steps = first.steps
-  spec lasting = exits.map(exit => first_steps[exit].results.first)
-
-  var blocks: List<Block> = [first]
-  for label, block in source.blocks[1..] {
-    // Each later block starts from its lasting values, which every branch to it has.
-    invariant blocks.size == label + 1 and blocks[0].steps == first_steps
-    invariant every at, done in blocks {
-      scope.accepts(done)
-        and done.parameters.count() == source.blocks[at].parameters.size
-        and done.parameters.first == (if at == 0 { 0 } else { lasting[at - 1] })
-        and every step in done.steps {
-          if step.action.label() is some(to) {
-            to < lasting.size
-              and lasting[to]
-                <= (if at == 0 { step.results.first } else { done.parameters.first })
-                <= step.results.first
-          }
-        }
-    }
-
-    if scope.labels.get(block.name) != label {
-      fail Refusal { line: block.line, reason: :already_defined(:label, block.name) }
-    }
-
-    // Naming `first` here would make `blocks` start with a copy of it.
-    scope.outer.enter(block, blocks[0].steps[exits[label]])
-    scope.own = Set()
-    blocks.push(scope.block(block))
-  }
-
-  prove blocks[1..].map(label => Int(label.parameters.count())) == scope.label_counts()
-  Function { results, blocks }
+  Context { sources, functions, source, results, labels }
 }
 
 // A number of results that's beyond 64 bits is too many, like any other above 16.
 fn result_count(source: syntax.Function) -> Int { source.results.to_int() else Int.max_value() }
 
-// The labels that a block branches to. An unknown one is left to be refused when its line comes.
-fn Scope.destinations(self, block: syntax.Block) -> List<Size> {
-  block.body().filter_map(statement => @destination(statement.verb))
+// Returns the labels that each label's block branches to. An unknown one is left to be refused when
+// its line comes.
+fn Context.onward(self) -> List<List<Size>> {
+  claim @has_branches(result)
+
+  @source.blocks[1..].map(block => block.body().filter_map(each => @destination(each.verb)))
 }
 
-fn Scope.destination(self, verb: syntax.Verb) -> Size? {
+fn Context.destination(self, verb: syntax.Verb) -> Size? {
   if verb is :jump(name) | :jump_if(name) { @labels.get(name) } else { none }
 }
 
-fn Scope.next_value(self) -> Value { @outer.lasting + @own.size }
+fn Context.first_block(self) -> (Block, FirstValues) fails Refusal {
+  claim if succeeds {
+    @resolves_to(@source.blocks[0], result.0)
+      and result.0.parameters.first == 0
+      and every step in result.0.steps { step.results.first <= result.1.count() }
+  }
 
-spec fn Scope.label_counts(self) -> [Int] {
+  var scope = Scope.of_first_block()
+  block = @block(@source.blocks[0], edit scope)
+  values = FirstValues(block, scope)
+  (block, values)
+}
+
+// Each block's lasting values are those that come before its exit from the first.
+fn Context.later_blocks(self, first: Block, values: FirstValues, exits: [Size]) -> List<Block>
+    fails Refusal {
+  proved require exits.size + 1 == @source.blocks.size and every exit in exits {
+    exit < first.steps.size and first.steps[exit].results.first <= values.count()
+  }
+
+  claim if succeeds {
+    result.size == exits.size and every label, block in result {
+      @resolves_to(@source.blocks[label + 1], block)
+        and block.parameters.first == first.steps[exits[label]].results.first
+    }
+  }
+
+  var blocks = List<Block>()
+  for label, block in @source.blocks[1..] {
+    if @labels.get(block.name) != label {
+      fail Refusal { line: block.line, reason: :already_defined(:label, block.name) }
+    }
+
+    var scope = Scope.of_later_block(block, values, first.steps[exits[label]])
+    blocks.push(@block(block, edit scope))
+  }
+
+  blocks
+}
+
+// Whether a block is well formed, and has one step for each statement of its source.
+spec fn Context.resolves_to(self, source: syntax.Block, block: Block) -> Bool {
+  block.is_well_formed()
+    and block.parameters.count() == source.parameters.size
+    and block.steps.size == source.statements.size
+    and every at, step in block.steps {
+      @has_counts(step)
+        and @goes_the_same_way(source.statements[at].verb, step.action)
+        and block.parameters.end <= step.results.first
+    }
+}
+
+// Whether each label's list has every label that its block branches to, and only real ones.
+spec fn Context.has_branches(self, onward: [List<Size>]) -> Bool {
+  onward.size + 1 == @source.blocks.size and every label, targets in onward {
+    (every to in targets { to < onward.size })
+      and every statement in @source.blocks[label + 1].body() {
+        if @destination(statement.verb) is some(to) { targets.has(to) }
+      }
+  }
+}
+
+spec fn Context.label_counts(self) -> [Int] {
   @source.blocks[1..].map(label => Int(label.parameters.size))
 }
 
-spec fn Scope.has_counts(self, step: Step) -> Bool {
+spec fn Context.has_counts(self, step: Step) -> Bool {
   step.has_counts(@sources.map(signature_of), @label_counts(), @results)
 }
 
-spec fn Scope.goes_the_same_way(self, verb: syntax.Verb, action: Action) -> Bool {
+spec fn Context.goes_the_same_way(self, verb: syntax.Verb, action: Action) -> Bool {
   action.ends_block() == (verb is :jump(_) | :ret) and action.label() == @destination(verb)
 }
 
-spec fn Scope.accepts(self, block: Block) -> Bool {
-  block.is_well_formed() and every step in block.steps { @has_counts(step) }
-}
-
-fn Scope.block(edit self, block: syntax.Block) -> Block fails Refusal {
+fn Context.block(self, block: syntax.Block, edit scope: Scope) -> Block fails Refusal {
   from block
 
-  // The block's values are numbered from the next free number, and each statement is one step.
+  // The block's values are numbered from the scope's next free number.
   claim if succeeds {
-    @accepts(result)
-      and result.parameters.first == (old self).next_value()
-      and result.parameters.count() == block.parameters.size
-      and result.parameters.end <= @next_value()
-      and (every step in result.steps {
-        result.parameters.end <= step.results.first <= @next_value()
-      })
-      and result.steps.size == block.statements.size
-      and every at, step in result.steps {
-        @goes_the_same_way(block.statements[at].verb, step.action)
-      }
+    @resolves_to(block, result)
+      and result.parameters.first == (old scope).next_value()
+      and result.parameters.end <= scope.next_value()
+      and every step in result.steps { step.results.first <= scope.next_value() }
   }
 
-  parameters = @define(block.parameters) catch reason { fail Refusal { line: block.line, reason } }
+  parameters = scope.define(block.parameters) catch reason {
+    fail Refusal { line: block.line, reason }
+  }
+
   var steps = List<Step>()
   for done, statement in block.statements {
     invariant steps.size == done
-    invariant @next_value() == (steps.last()?.results.end else parameters.end)
-      and parameters.end <= @next_value()
+    invariant scope.next_value() == (steps.last()?.results.end else parameters.end)
+      and parameters.end <= scope.next_value()
     invariant every at, step in steps {
       @has_counts(step)
         and (at + 1 == steps.size or not step.action.ends_block())
         and step.results.first == (if at == 0 { parameters.end } else { steps[at - 1].results.end })
-        and parameters.end <= step.results.first <= @next_value()
+        and parameters.end <= step.results.first <= scope.next_value()
         and @goes_the_same_way(block.statements[at].verb, step.action)
     }
 
+    line = statement.line
     if steps.last() is some(last) and last.action.ends_block() {
-      fail Refusal { line: statement.line, reason: :misplaced(statement.verb.word()) }
+      fail Refusal { line, reason: :misplaced(statement.verb.word()) }
     }
 
-    steps.push(@step(statement) catch reason { fail Refusal { line: statement.line, reason } })
+    steps.push(@step(statement, edit scope) catch reason { fail Refusal { line, reason } })
   }
 
   if not (steps.last() is some(last) and last.action.ends_block()) {
@@ -237,22 +233,22 @@ fn Scope.block(edit self, block: syntax.Block) -> Block fails Refusal {
   Block { line: block.line, parameters, steps }
 }
 
-fn Scope.step(edit self, statement: Statement) -> Step fails Reason {
+fn Context.step(self, statement: Statement, edit scope: Scope) -> Step fails Reason {
   from statement
   claim if succeeds {
     @has_counts(result)
       and @goes_the_same_way(statement.verb, result.action)
-      and result.results == Span { first: (old self).next_value(), end: @next_value() }
+      and result.results == Span { first: (old scope).next_value(), end: scope.next_value() }
   }
 
-  operands = @look_up(statement.operands)
-  results = @define(statement.results)
+  operands = scope.look_up(statement.operands)
+  results = scope.define(statement.results)
   action = @action(statement.verb, operands.size, results.count())
   Step(statement.line, action, operands, results)
 }
 
 // Checks that a verb has the right numbers of operands and results.
-fn Scope.action(self, verb: syntax.Verb, operands: Size, results: Count) -> Action fails Reason {
+fn Context.action(self, verb: syntax.Verb, operands: Size, results: Count) -> Action fails Reason {
   match verb {
     :jump(name) => :jump(@label(name, operands))
     :jump_if(name) => :jump_if(@label(name, operands - 1))
@@ -278,7 +274,7 @@ fn Scope.action(self, verb: syntax.Verb, operands: Size, results: Count) -> Acti
   }
 }
 
-fn Scope.label(self, name: Str, carried: Int) -> Target fails Reason {
+fn Context.label(self, name: Str, carried: Int) -> Target fails Reason {
   number = target(@labels, :label, name)
   check_count(name, @source.blocks[Int(number) + 1].parameters.size, carried)
   number
@@ -294,28 +290,37 @@ fn check_count(word: Str, expected: Int, given: Int) fails Reason {
   if given != expected { fail :wrong_count(word, expected, given) }
 }
 
-fn Scope.look_up(self, names: [Str]) -> Values fails Reason {
-  check_length(names)
-  names.map(name => @find(name))
-}
+// Blocks that were resolved one by one make a function in which no branch skips a lasting value.
+proof fn resolved_blocks_fit(
+  context: Context,
+  function: Function,
+  exits: [Size],
+  onward: [List<Size>],
+) {
+  spec first = function.blocks[0]
 
-fn Scope.find(self, name: Str) -> Value fails Reason {
-  position = @own.position(name) else return @outer.find(name)
-  @outer.lasting + position
-}
-
-fn Scope.define(edit self, names: [Str]) -> Span fails Reason {
-  from names
-
-  check_length(names)
-  first = @next_value()
-  for name in names {
-    if @outer.is_early(name) or not @own.add(name) { fail :already_defined(:value, name) }
+  require function.blocks.size == context.source.blocks.size, function.results == context.results
+  require every at, block in function.blocks {
+    context.resolves_to(context.source.blocks[at], block)
   }
 
-  Span { first, end: @next_value() }
-}
+  require context.has_branches(onward), paths.is_safe(exits, first.steps, onward)
+  require first.parameters.first == 0,
+    every label, exit in exits {
+      function.blocks[label + 1].parameters.first == first.steps[exit].results.first
+    }
 
-fn check_length(names: [Str]) fails Reason {
-  if names.get(belt_size) is some(extra) { fail :too_many_values(extra) }
+  claim function.is_well_formed(context.sources.map(signature_of))
+
+  prove function.blocks[1..].map(label => Int(label.parameters.count())) == context.label_counts()
+  prove every later, step in first.steps {
+    every earlier in 0..=later { first.steps[earlier].results.first <= step.results.first }
+  }
+
+  prove every step in first.steps { function.supplies(0, step) }
+  prove every label, targets in onward {
+    every step in function.blocks[label + 1].steps {
+      if step.action.label() is some(to) { targets.has(to) }
+    }
+  }
 }

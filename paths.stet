@@ -65,7 +65,7 @@ fn lower(edit exits: List<Size>, onward: [List<Size>], start: Size, limit: Size)
 }
 
 // Whether each exit is a step of the first block, and none that's earlier leads to its label.
-spec fn is_safe(exits: [Size], first: [Step], onward: [List<Size>]) -> Bool {
+pub spec fn is_safe(exits: [Size], first: [Step], onward: [List<Size>]) -> Bool {
   never_gains(exits, onward)
     and (every exit in exits { exit < first.size })
     and every at, step in first {
