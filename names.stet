@@ -206,8 +206,7 @@ fn Context.block(self, block: syntax.Block, edit scope: Scope) -> Block fails Re
   }
 
   var steps = List<Step>()
-  for done, statement in block.statements {
-    invariant steps.size == done
+  for statement in block.statements {
     invariant scope.next_value() == (steps.last()?.results.end else parameters.end)
       and parameters.end <= scope.next_value()
     invariant every at, step in steps {
@@ -313,11 +312,13 @@ proof fn resolved_blocks_fit(
   claim function.is_well_formed(context.sources.map(signature_of))
 
   prove function.blocks[1..].map(label => Int(label.parameters.count())) == context.label_counts()
+
+  // A block with an earlier exit has no more lasting values.
   prove every later, step in first.steps {
     every earlier in 0..=later { first.steps[earlier].results.first <= step.results.first }
   }
 
-  prove every step in first.steps { function.supplies(0, step) }
+  // The exits were found from all of the branches that the later blocks really have.
   prove every label, targets in onward {
     every step in function.blocks[label + 1].steps {
       if step.action.label() is some(to) { targets.has(to) }

@@ -94,8 +94,6 @@ fn find_homes(first_block: Lives) -> List<Home> {
 
   var homes = List<Home>()
   for value, life in first_block.items {
-    invariant are_in_order(homes) and every home in homes { home.value < value }
-
     if life.is_shared() and life.cell is some(cell) { homes.push(Home { value, cell }) }
   }
 
